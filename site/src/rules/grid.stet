@@ -1,0 +1,124 @@
+// The map's hexagons, and how to get from one to another. They stand on a point, and each odd row
+// is set half a hex to the east.
+import json { Json }
+
+pub const columns = 40
+pub const rows = 28
+pub const cell_count = columns * rows
+
+// A hex that's on the map. They're numbered in reading order, from the northwest corner.
+pub type Cell = Int where 0 <= it < cell_count
+
+pub table Compass | short: Str | down: Int {
+  north           | "N"        | -1
+  northeast       | "NE"       | -1
+  east            | "E"        | 0
+  southeast       | "SE"       | 1
+  south           | "S"        | 1
+  southwest       | "SW"       | 1
+  west            | "W"        | 0
+  northwest       | "NW"       | -1
+}
+
+pub Compass is Json
+
+// A hex's sides, clockwise. It has none due north or south, so a line that goes that way zigzags.
+pub const sides: List<Compass> = [:northeast, :east, :southeast, :southwest, :west, :northwest]
+
+pub fn Compass.opposite(self) -> Compass {
+  match self {
+    :north => :south
+    :northeast => :southwest
+    :east => :west
+    :southeast => :northwest
+    :south => :north
+    :southwest => :northeast
+    :west => :east
+    :northwest => :southeast
+  }
+}
+
+// A hex that may lie beyond the edge of the map.
+pub data Hex { column: Int, row: Int }
+
+pub fn Hex.of(cell: Cell) -> Hex { Hex { column: cell % columns, row: cell / columns } }
+
+pub fn Hex.cell(self) -> Cell? {
+  if 0 <= @column < columns and 0 <= @row < rows { @row * columns + @column } else { none }
+}
+
+pub fn Hex.nearest_cell(self) -> Cell {
+  @row.clamp(0, rows - 1) * columns + @column.clamp(0, columns - 1)
+}
+
+pub fn Hex.toward(self, direction: Compass) -> Hex {
+  indent = @row.floor_mod(2)
+  across = match direction {
+    :north | :south => 0
+    :east => 1
+    :west => -1
+    :northeast | :southeast => indent
+    :northwest | :southwest => indent - 1
+  }
+
+  Hex { column: @column + across, row: @row + direction.down }
+}
+
+// The next cell in a direction, or none at the edge of the map.
+pub fn step(cell: Cell, direction: Compass) -> Cell? { Hex.of(cell).toward(direction).cell() }
+
+// Two lines that go the same way never meet.
+pub proof fn lines_never_merge(a: Cell, b: Cell, direction: Compass) {
+  claim if a != b and step(a, direction) is some(next) { step(b, direction) != next }
+}
+
+pub fn neighbors(cell: Cell) -> List<Cell> { sides.filter_map(side => step(cell, side)) }
+
+// The cells from this one to the edge of the map, beginning with this one.
+pub fn ray(cell: Cell, direction: Compass) -> List<Cell> {
+  var cells: List<Cell> = [cell], at = cell
+  while step(at, direction) is some(next) {
+    cells.push(next)
+    at = next
+  }
+
+  cells
+}
+
+// The fewest steps between two cells.
+pub fn distance(a: Cell, b: Cell) -> Int {
+  (from, to) = (Hex.of(a), Hex.of(b))
+  down = to.row - from.row
+  across = (to.column - to.row / 2) - (from.column - from.row / 2)
+  (across.abs() + down.abs() + (across + down).abs()) / 2
+}
+
+pub fn cells_where(is_wanted: fn(Cell) -> Bool) -> List<Cell> {
+  var cells = List<Cell>()
+  for cell in 0..cell_count {
+    if is_wanted(cell) { cells.push(cell) }
+  }
+
+  cells
+}
+
+pub fn disc(center: Cell, radius: Int) -> List<Cell> {
+  cells_where(cell => distance(center, cell) <= radius)
+}
+
+// The starting cells, and then all those that they're joined to through open cells.
+pub fn flood(starts: [Cell], is_open: fn(Cell) -> Bool) -> List<Cell> {
+  var reached: List<Cell> = copy starts, seen = Set.of(starts), done = 0
+  while done < reached.size {
+    for next in neighbors(reached[done]) {
+      if is_open(next) and not seen.has(next) {
+        seen.add(next)
+        reached.push(next)
+      }
+    }
+
+    done += 1
+  }
+
+  reached
+}
