@@ -1,0 +1,34 @@
+// Small worlds for the tests of the rules.
+import ./geography { Geography, Ground, Latitudes, Winds }
+import ./grid { Cell }
+
+pub fn at(column: Int, row: Int) -> Cell { row * grid.columns + column }
+
+// Plains at 40 degrees, with a sea in the five western columns and a west wind all year.
+pub fn west_coast() -> Geography {
+  var land = Geography.all_of(:plains)
+  land.latitudes = Latitudes { south: 40, north: 40 }
+  land.winds = Winds { summer: :west, winter: :west }
+  for column in 0..5 { fill_column(edit land, column, :sea) }
+  land
+}
+
+pub fn fill_column(edit land: Geography, column: Int, ground: Ground) {
+  for row in 0..grid.rows { land.ground[at(column, row)] = ground }
+}
+
+pub type Radius = Int where 0 <= it <= 9
+
+pub data Blob { center: Cell, radius: Radius, ground: Ground }
+
+// Any map at all, in a form that's easy to generate and to shrink.
+pub data Sketch { base: Ground, blobs: List<Blob>, latitudes: Latitudes, winds: Winds }
+
+pub fn Sketch.geography(self) -> Geography {
+  var land = Geography { ..Geography.all_of(@base), latitudes: @latitudes, winds: @winds }
+  for blob in @blobs {
+    for cell in grid.disc(blob.center, blob.radius) { land.ground[cell] = blob.ground }
+  }
+
+  land
+}
