@@ -3,7 +3,7 @@ import ./geography { Geography, Ground, TenthsOfLatitude, Warmth }
 import ./grid { Cell, Compass, cell_count }
 
 // Water is counted in millimeters: how deep it would lie if it all fell on one hex.
-pub type Water = Int where 0 <= it <= 10_000
+pub type Water = Int where 0 <= it <= 20_000
 
 pub type Meters = Int where 0 <= it <= 3600
 
@@ -15,7 +15,7 @@ pub data Crossing {
   // How high the air is flowing, which is above the ground in the lee of a range.
   altitude: Meters = 0,
   climb: Meters = 0,
-} where dropped <= arrived_with + picked_up <= 10_000
+} where dropped <= arrived_with + picked_up <= 20_000
 
 pub fn Crossing.left_with(self) -> Water { @arrived_with + @picked_up - @dropped }
 
@@ -23,18 +23,22 @@ pub fn Crossing.left_with(self) -> Water { @arrived_with + @picked_up - @dropped
 const meters_sunk_per_hex = 250
 
 // Warm air holds more water.
-pub fn capacity(warmth: Warmth) -> Water { (warmth + 700) * (warmth + 700) / 100 }
+pub fn capacity(warmth: Warmth) -> Water { (warmth + 700) * (warmth + 700) / 50 }
 
-// How many thousandths of its water damp air drops on level ground. Air rises at the equator and in
-// the storm belts, and sinks near 25 degrees and at the poles, where the Earth has its deserts.
+// A share of the air's water is counted in parts of this.
+const all_of_it = 10_000
+
+// The share that damp air drops on level ground. Air rises at the equator and in the storm belts,
+// and sinks near 25 degrees and at the poles, where the Earth has its deserts.
 pub fn raininess(latitude: TenthsOfLatitude) -> Int {
-  match latitude.abs() {
-    0..80 => 110
-    80..220 => 110 - (latitude.abs() - 80) / 2
-    220..300 => 40
-    300..480 => 40 + (latitude.abs() - 300) / 4
-    480..620 => 85
-    else => 85 - (latitude.abs() - 620) / 6
+  from_equator = latitude.abs()
+  match from_equator {
+    0..80 => 620
+    80..220 => 620 - (from_equator - 80) * 3
+    220..300 => 200
+    300..480 => 200 + (from_equator - 300) * 3 / 2
+    480..620 => 470
+    else => 470 - (from_equator - 620)
   }
 }
 
@@ -44,11 +48,11 @@ fn evaporation(arrived_with: Water, capacity: Water, is_open_ocean: Bool) -> Wat
   if is_open_ocean { room } else { room / 4 }
 }
 
-// The thousandths of its water that the air drops. `lift` is how far it's being forced up, and
-// `lee` is how far it has yet to sink, which warms it and clears its clouds.
+// `humidity` is in thousandths. `lift` is how far the air is being forced up, and `lee` is how far
+// it has yet to sink, which warms it and clears its clouds.
 fn share_dropped(latitude: TenthsOfLatitude, humidity: Int, lift: Int, lee: Int) -> Int {
-  eagerness = raininess(latitude) + lift / 8
-  (eagerness * humidity / 1000 * 900 / (900 + lee)).clamp(0, 500)
+  eagerness = raininess(latitude) + lift * 2 / 3
+  (eagerness * humidity / 1000 * 700 / (700 + lee)).clamp(0, all_of_it / 3)
 }
 
 // `before` is the crossing of the hex upwind, or none at the edge of the map. Air begins to rise a
@@ -69,7 +73,7 @@ fn cross(land: Geography, cell: Cell, before: Crossing?, ahead: Ground) -> Cross
   lift = climb + max(ahead.meters - altitude, 0) / 3
   share = share_dropped(land.latitudes.at(cell), held * 1000 / most, lift, altitude - ground)
 
-  Crossing { arrived_with, picked_up, dropped: held * share / 1000, altitude, climb }
+  Crossing { arrived_with, picked_up, dropped: held * share / all_of_it, altitude, climb }
 }
 
 // A season's crossing of each cell.

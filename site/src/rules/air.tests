@@ -6,11 +6,11 @@ fn rain_at(land: Geography, column: Int) -> Int { blow(land, :west)[at(column, 1
 test "the first hexes of a crossing, worked by hand" {
   air = blow(west_coast(), :west)
 
-  // At 40 degrees the sea is at 16.0 °C, so the air holds 860 × 860 / 100, and drops 6.5% of it.
-  expect air[at(0, 10)] == Crossing { picked_up: 7396, dropped: 480 }
+  // At 40 degrees the sea is at 16.0 °C, so the air holds 860 × 860 / 50, and drops 3.5% of it.
+  expect air[at(0, 10)] == Crossing { picked_up: 14_792, dropped: 517 }
 
-  // It makes up a quarter of what it lost. It's then 95.1% full, and drops 6.1% of 7036.
-  expect air[at(1, 10)] == Crossing { arrived_with: 6916, picked_up: 120, dropped: 429 }
+  // It makes up a quarter of what it lost. It's then 97.3% full, and drops 3.4% of 14,404.
+  expect air[at(1, 10)] == Crossing { arrived_with: 14_275, picked_up: 129, dropped: 489 }
 }
 
 test "rain thins out inland" {
