@@ -1,0 +1,59 @@
+// All that the storyteller has put on her map.
+import json { Json }
+import ./geography { Geography, Ground, Latitudes, Winds }
+import ./grid { Cell }
+import ./landscape { Landscape }
+
+pub type Painting {
+  pub readonly title: Text,
+  pub readonly land: Geography,
+  // The landscape that she would like each of these cells to have.
+  pub readonly wishes: Map<Cell, Landscape>,
+  // The names of her towns.
+  pub readonly towns: Map<Cell, Text>,
+}
+  // Wishes and towns are always on dry land.
+  claim every cell, _ in @wishes { @land.ground[cell] != :sea }
+  claim every cell, _ in @towns { @land.ground[cell] != :sea }
+
+pub Painting is Json
+
+pub fn Painting.new(title: Str, take land: Geography) -> Painting {
+  Painting { title, land, wishes: Map(), towns: Map() }
+}
+
+pub fn Painting.retitle(edit self, title: Str) { @title = title }
+
+pub fn Painting.set_latitudes(edit self, latitudes: Latitudes) { @land.latitudes = latitudes }
+
+pub fn Painting.set_winds(edit self, winds: Winds) { @land.winds = winds }
+
+// The sea washes a wish away, but flows around a town.
+pub fn Painting.shape(edit self, cell: Cell, ground: Ground) {
+  claim @towns == old @towns
+  claim @land.ground[cell] == ground or (ground == :sea and @towns.has(cell))
+
+  if ground == :sea {
+    if @towns.has(cell) { return }
+    _ = @wishes.swap_remove(cell)
+  }
+
+  @land.ground[cell] = ground
+}
+
+// A wish for none rubs out the one that was there.
+pub fn Painting.wish(edit self, cell: Cell, wanted: Landscape?) {
+  claim @land == old @land
+
+  if @land.is_sea(cell) { return }
+  if wanted is some(landscape) { @wishes[cell] = landscape } else { _ = @wishes.swap_remove(cell) }
+}
+
+// Founds a town, or renames the one that's there. The sea can't have one.
+pub fn Painting.name_town(edit self, cell: Cell, name: Str) {
+  claim @land == old @land
+
+  if not @land.is_sea(cell) { @towns[cell] = name }
+}
+
+pub fn Painting.remove_town(edit self, cell: Cell) { @towns.retain((other, _) => other != cell) }
