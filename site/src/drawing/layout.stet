@@ -1,0 +1,75 @@
+// Where each hex lies in the picture. The units are small enough that whole numbers will do.
+import ../rules/grid { Cell, Hex }
+
+pub const hex_width = 100
+const row_height = 87
+const hex_radius = 58
+
+pub const width = grid.columns * hex_width + hex_width / 2
+pub const height = (grid.rows - 1) * row_height + 2 * hex_radius
+
+pub data Point { x: Int, y: Int }
+
+// As it's written in a path.
+pub fn Point.svg(self) -> Text { "{@x} {@y}" }
+
+pub fn Point.halfway_to(self, other: Point) -> Point {
+  Point { x: (@x + other.x) / 2, y: (@y + other.y) / 2 }
+}
+
+// A number below `limit` that looks random, but is always the same for this point and salt.
+pub fn Point.scatter(self, salt: Int, limit: Int) -> Int {
+  var bits = u32.wrap(@x * 7919 + @y * 104_729 + salt * 15_485_863)
+  bits = (bits ^ (bits >> 15)) *% 0x2c1b3c6d
+  bits = (bits ^ (bits >> 12)) *% 0x297a2d39
+  Int(bits ^ (bits >> 15)) % limit
+}
+
+// The point moved by up to `reach` each way, as if it had been drawn by hand.
+pub fn Point.wobbled(self, reach: Int) -> Point {
+  span = 2 * reach + 1
+  Point { x: @x + @scatter(1, span) - reach, y: @y + @scatter(2, span) - reach }
+}
+
+pub fn hex_center(hex: Hex) -> Point {
+  Point {
+    x: hex.column * hex_width + (1 + hex.row.floor_mod(2)) * hex_width / 2,
+    y: hex.row * row_height + hex_radius,
+  }
+}
+
+pub fn center(cell: Cell) -> Point { hex_center(Hex.of(cell)) }
+
+const corner_offsets = [(0, -58), (50, -29), (50, 29), (0, 58), (-50, 29), (-50, -29)]
+
+// Corners are counted clockwise from the top, so each of `grid.sides` begins at the corner that has
+// its number.
+pub fn corner(hex: Hex, number: Int) -> Point {
+  (middle, (right, down)) = (hex_center(hex), corner_offsets[number % 6])
+  Point { x: middle.x + right, y: middle.y + down }
+}
+
+pub fn hexagon(cell: Cell) -> Text {
+  "M" + List.filled_by(6, number => corner(Hex.of(cell), number).svg()).join("L") + "Z"
+}
+
+// The cell under a point, or the nearest one if the point is off the map.
+pub fn cell_at(point: Point) -> Cell {
+  guess = Hex { column: point.x.floor_div(hex_width), row: point.y.floor_div(row_height) }
+  nearby = [guess.nearest_cell()] + grid.neighbors(guess.nearest_cell())
+  nearby.min_by(cell => squared_distance(center(cell), point)) else panic("the list has a cell")
+}
+
+fn squared_distance(a: Point, b: Point) -> Int { (a.x - b.x).pow(2) + (a.y - b.y).pow(2) }
+
+// The cells that a straight line passes over, so that a quick stroke leaves no gaps.
+pub fn cells_between(from: Cell, to: Cell) -> List<Cell> {
+  (start, end, steps) = (center(from), center(to), grid.distance(from, to))
+  List.filled_by(steps + 1, done => {
+    // The line is nudged, so that one that runs along an edge keeps to one side of it.
+    cell_at(Point {
+      x: start.x + (end.x - start.x) * done / max(steps, 1) + 2,
+      y: start.y + (end.y - start.y) * done / max(steps, 1),
+    })
+  })
+}
