@@ -1,0 +1,72 @@
+// Draws a world as a storybook map.
+import ../rules/grid { Cell, Hex }
+import ../rules/landscape { Landscape }
+import ../rules/world { World }
+import ./colors
+import ./layer { Layer, ink }
+import ./layout { Point }
+import ./outline
+import ./symbols
+
+pub fn layers(world: World) -> List<Layer> {
+  landscapes = world.landscapes()
+  coast = outline.around(landscapes.map(it => it.map(_ => true)), true)
+
+  var all = sea(coast)
+  for landscape in Landscape.all {
+    path = outline.around(landscapes, landscape)
+    all.push(Layer { path, fill: colors.of_landscape(landscape) })
+  }
+
+  all.push(Layer { path: hex_lines, stroke: "#4a3b2a14", width: 3 })
+  all.push(Layer { path: coast, stroke: ink, width: 7 })
+  all + plants(world) + high_ground(world)
+}
+
+// Wide strokes along the coast, each a little narrower than the last, leave rings of ripples.
+fn sea(coast: Str) -> List<Layer> {
+  [
+    Layer { path: "M0 0H{layout.width}V{layout.height}H0Z", fill: colors.sea },
+    Layer { path: coast, stroke: "#a9cbcb", width: 170 },
+    Layer { path: coast, stroke: "#92b7bb", width: 96 },
+    Layer { path: coast, stroke: "#b5d3d0", width: 88 },
+    Layer { path: coast, stroke: "#86acb1", width: 46 },
+    Layer { path: coast, fill: colors.sand, stroke: "#c6ded6", width: 38 },
+  ]
+}
+
+// Each hex draws three of its sides, and its neighbors draw the rest.
+const hex_lines: Text = List
+  .filled_by(grid.cell_count, cell => { "M{layout.corner(Hex.of(cell), 0).svg()}l50 29v58l-50 29" })
+  .join("")
+
+fn plants(world: World) -> List<Layer> {
+  var feet = Map<Landscape, List<Point>>()
+  for cell in grid.cells_where(cell => world.land.ground[cell] == :plains) {
+    landscape = world.landscape(cell) else continue
+    middle = layout.center(cell)
+    for (right, down) in symbols.plant_offsets(landscape) {
+      foot = Point { x: middle.x + right, y: middle.y + down }
+      feet.get_or_insert(landscape, []).push(foot.wobbled(8))
+    }
+  }
+
+  Landscape.all.flat_map(landscape => {
+    symbols.of_landscape(landscape).map(part => symbols.placed(part, feet.get(landscape) else []))
+  })
+}
+
+// These go from north to south, so that a nearer mountain hides the one behind it.
+fn high_ground(world: World) -> List<Layer> {
+  var all = List<Layer>()
+  for cell in 0..grid.cell_count {
+    cover = colors.of_landscape(world.landscape(cell) else continue)
+    middle = layout.center(cell)
+    foot = Point { x: middle.x, y: middle.y + 28 }.wobbled(9)
+    for part in symbols.of_ground(world.land.ground[cell], cover) {
+      all.push(symbols.placed(part, [foot]))
+    }
+  }
+
+  all
+}
