@@ -62,7 +62,7 @@ fn cross(land: Geography, cell: Cell, before: Crossing?, ahead: Ground) -> Cross
   claim land.is_sea(cell) or result.picked_up == 0
 
   ground = land.ground[cell].meters
-  most = capacity(land.warmth(cell))
+  most = capacity(land.air_warmth(cell))
   arrived_with = before?.left_with() else 0
   picked_up = if land.is_sea(cell) { evaporation(arrived_with, most, before is none) } else { 0 }
   held = arrived_with + picked_up

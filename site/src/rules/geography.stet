@@ -64,7 +64,18 @@ pub fn Latitudes.at(self, cell: Cell) -> TenthsOfLatitude {
 
 // The year's mean. It's 27 °C by the sea at the equator, and falls toward the poles and by 5 °C for
 // each kilometer of height.
-pub fn Geography.warmth(self, cell: Cell) -> Warmth {
+pub fn Geography.air_warmth(self, cell: Cell) -> Warmth {
   latitude = @latitudes.at(cell)
   270 - latitude * latitude / 1450 - @ground[cell].meters / 20
+}
+
+// Lines of equal warmth wander on the Earth, and a map looks wrong if they're ruled straight. So
+// the ground in each column is warmer or cooler than its air by this many tenths of a degree.
+const wander = [
+  0, 4, 8, 11, 12, 10, 5, -1, -7, -11, -12, -10, -6, -3, -2, -4, -7, -9, -8, -4,
+  2, 8, 12, 12, 9, 4, 0, -2, -1, 3, 6, 6, 2, -4, -9, -12, -11, -7, -3, 0,
+]
+
+pub fn Geography.warmth(self, cell: Cell) -> Warmth {
+  @air_warmth(cell) + wander[cell % grid.columns]
 }

@@ -8,7 +8,12 @@ test "the top and bottom rows are at the chosen latitudes" {
 test "it's colder toward either pole, and higher up" {
   var land = Geography { ..Geography.all_of(:sea), latitudes: Latitudes { south: -90, north: 0 } }
   land.ground[at(1, 0)] = :peaks
-  expect land.warmth(at(0, 0)) == 270
-  expect land.warmth(at(1, 0)) == 90
-  expect land.warmth(at(0, 27)) == -288
+  expect land.air_warmth(at(0, 0)) == 270
+  expect land.air_warmth(at(1, 0)) == 90
+  expect land.air_warmth(at(0, 27)) == -288
+}
+
+test "the ground is never more than 1.2 degrees from its air" (cell: Cell) {
+  land = Geography.all_of(:plains)
+  expect (land.warmth(cell) - land.air_warmth(cell)).abs() <= 12
 }
