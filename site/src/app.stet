@@ -1,12 +1,16 @@
-import ./rules/sample
-import ./rules/world { World }
+import widgets/tooltips
+import ./brush
+import ./views/header { Header }
 import ./views/map { MapView }
-
-var painting = sample.painting()
-live world = World.of(@painting.land)
+import ./views/tools { Paints }
 
 view Page() {
-  <main>
-    <MapView painting={@painting} world={@world}/>
-  </main>
+  <div class="studio" on.keydown.escape={brush.cancel()}>
+    <Header/>
+    <main class="easel">
+      <Paints/>
+      <MapView/>
+    </main>
+    <tooltips.Tooltips/>
+  </div>
 }

@@ -1,4 +1,13 @@
-.picture { display: block; width: 100%; }
+/* The map is as wide as it can be while the legend still fits below it. */
+.map {
+  width: min(100%, max(36rem, (100dvh - 15rem) * 1.643));
+  margin-inline: auto;
+  border: 3px double #6b5539;
+  border-radius: 4px;
+  box-shadow: 0 2px 12px #3b2b1426;
+}
+
+.picture { display: block; max-width: 100%; }
 
 .town circle { fill: #a8321f; stroke: #fbf4df; stroke-width: 9; }
 .town text {
@@ -10,3 +19,20 @@
   paint-order: stroke;
   text-anchor: middle;
 }
+
+.sheet { position: relative; width: 100%; }
+
+.surface {
+  position: absolute;
+  inset: 0;
+  width: 100%;
+  cursor: crosshair;
+  touch-action: none;
+  user-select: none;
+  outline-offset: -3px;
+  will-change: transform;
+}
+
+.surface > *, .surface :global(g) { pointer-events: none; }
+
+.cursor { fill: #ffffff40; stroke: #fff; stroke-width: 8; }

@@ -1,36 +1,109 @@
-// The map itself.
-import ../drawing/layer { Layer }
-import ../drawing/layout
+// The map itself, which takes the pointer and the arrow keys.
+import extra/zoomable { Zoomable }
+import ../atlas
+import ../brush
+import ../drawing/layout { Point }
+import ../drawing/outline
 import ../drawing/picture
-import ../rules/painting { Painting }
-import ../rules/world { World }
+import ../rules/grid { Cell, Compass, Hex }
+import ./layers { Layers }
 
-pub view MapView(painting: Painting, world: World) {
-  live layers = picture.layers(world)
+pub view MapView() {
+  live layers = picture.layers(atlas.world)
 
-  <div class="map">
-    <svg
-      class="picture"
-      viewBox="0 0 {layout.width} {layout.height}"
-      role="img"
-      aria-label="The map"
-    >
-      <Layers layers={@layers}/>
-      for cell, name in painting.towns key cell {
-        at = layout.center(cell)
-        <g class="town">
-          <circle cx={at.x} cy={at.y} r="19"/>
-          <text x={at.x} y={at.y - 44}>{name}</text>
-        </g>
-      }
-    </svg>
-  </div>
+  <Zoomable label="Zoom and pan" class="map" most={4.0}>
+    <div class="sheet">
+      <svg
+        class="picture"
+        width={layout.width}
+        viewBox="0 0 {layout.width} {layout.height}"
+        aria-hidden="true"
+      >
+        <Layers layers={@layers}/>
+      </svg>
+      // What moves is in a picture of its own, so that the browser needn't redraw every tree.
+      <Surface>
+        <Towns/>
+        <path class="cursor" d={outline.around_cells(brush.covered)}/>
+      </Surface>
+    </div>
+  </Zoomable>
 }
 
-pub view Layers(layers: [Layer]) {
-  <g stroke-linecap="round" stroke-linejoin="round">
-    for at, layer in layers key at {
-      <path d={layer.path} fill={layer.fill} stroke={layer.stroke} stroke-width={layer.width}/>
+view Surface(children: view()) {
+  // Only the pointer that began a stroke may carry it on.
+  var holder: Int? = none
+
+  fn press(event: PointerEvent) {
+    if event.button != 0 { return }
+
+    // Otherwise the frame around the map would take this for the start of a pan.
+    event.stop_propagation()
+    if brush.is_painting { return }
+    @holder = event.id
+    brush.press(cell_under(event))
+  }
+
+  fn is_holder(event: PointerEvent) -> Bool { brush.is_painting and @holder == event.id }
+
+  <svg
+    class="surface"
+    viewBox="0 0 {layout.width} {layout.height}"
+    role="application"
+    aria-label="The map. The arrow keys move over it, and Enter uses the tool."
+    tabindex="0"
+    on.pointerdown={press(event)}
+    on.pointermove={
+      if is_holder(event) or not brush.is_painting { brush.move_to(cell_under(event)) }
     }
-  </g>
+    on.pointerup={if is_holder(event) { brush.release() }}
+    on.pointercancel={if is_holder(event) { brush.cancel() }}
+    on.pointerleave={brush.leave()}
+    on.dblclick={event.stop_propagation()}
+    on.keydown={use_key(event)}
+  >
+    children()
+  </svg>
+}
+
+fn cell_under(event: PointerEvent) -> Cell {
+  scale = F64(layout.width) / event.width
+  layout.cell_at(Point {
+    x: (event.x * scale).to_int_clamped(0, layout.width),
+    y: (event.y * scale).to_int_clamped(0, layout.height),
+  })
+}
+
+const middle: Cell = Hex { column: grid.columns / 2, row: grid.rows / 2 }.nearest_cell()
+
+fn use_key(event: KeyEvent) {
+  match event.key {
+    "ArrowUp" => move_cursor(:north)
+    "ArrowDown" => move_cursor(:south)
+    "ArrowLeft" => move_cursor(:west)
+    "ArrowRight" => move_cursor(:east)
+    "Enter" | " " => {
+      brush.press(brush.cursor else middle)
+      brush.release()
+    }
+    else => return
+  }
+
+  event.prevent_default()
+  event.stop_propagation()
+}
+
+fn move_cursor(direction: Compass) {
+  from = brush.cursor else return brush.move_to(middle)
+  brush.move_to(grid.step(from, direction) else from)
+}
+
+view Towns() {
+  for cell, name in atlas.painting.towns key cell {
+    at = layout.center(cell)
+    <g class="town">
+      <circle cx={at.x} cy={at.y} r="19"/>
+      <text x={at.x} y={at.y - 44}>{name}</text>
+    </g>
+  }
 }

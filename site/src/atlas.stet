@@ -1,0 +1,64 @@
+// The open map: its painting, which is kept in the browser, its history and its world.
+import storage
+import extra/undo
+import ./rules/painting { Painting }
+import ./rules/sample
+import ./rules/world { World }
+
+const undo_steps = 200
+
+live saved = storage.slot("painting", sample.painting(), on.outside_change: start_afresh())
+var history = undo.History<Painting>.new(max_steps: undo_steps)
+
+// The painting as it is partway through a gesture, such as a stroke of the brush.
+var draft: Painting? = none
+
+pub live painting = @draft else @saved.value
+
+// This is a value of its own so that the weather isn't worked out again for a wish or a name.
+live land = @painting.land
+pub live world = World.of(@land)
+
+pub live can_undo = @history.can_undo()
+pub live can_redo = @history.can_redo()
+
+// Makes one part of a gesture. All the parts up to the next `finish` are undone together.
+pub fn sketch(change: fn(edit Painting)) {
+  var changed = copy @painting
+  change(edit changed)
+  @draft = changed
+}
+
+pub fn finish() {
+  finished = @draft.take() else return
+  if finished == @saved.value { return }
+  @history.record(@saved.value)
+  @saved.set(finished)
+}
+
+pub fn abandon() { @draft = none }
+
+// Makes a change that's one whole step.
+pub fn change(make_change: fn(edit Painting)) {
+  finish()
+  sketch(make_change)
+  finish()
+}
+
+pub fn undo_step() {
+  finish()
+  var shown = copy @painting
+  if @history.undo(edit shown) { @saved.set(shown) }
+}
+
+pub fn redo_step() {
+  finish()
+  var shown = copy @painting
+  if @history.redo(edit shown) { @saved.set(shown) }
+}
+
+// Another tab has changed the map. Going back to one of this tab's versions would erase its work.
+fn start_afresh() {
+  @draft = none
+  @history.clear()
+}

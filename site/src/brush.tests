@@ -1,0 +1,97 @@
+import test_tabs { BrowserTab, css, open_tab }
+import ./page { open_with, point, saved, stroke }
+import ./rules/fixtures { at, west_coast }
+import ./rules/painting { Painting }
+
+with test_tabs
+
+fn open_coast() -> BrowserTab { open_with(Painting("Coast", west_coast())) }
+
+fn cells_of(tab: BrowserTab, wanted: Ground) -> List<Cell> {
+  land = saved(tab).land
+  grid.cells_where(cell => land.ground[cell] == wanted)
+}
+
+test "a quick stroke paints every hex on its way, and is one step to undo" {
+  tab = open_coast()
+  expect tab.is_disabled("Undo")
+  tab.click("Peaks")
+  stroke(tab, [(10, 4), (13, 4)])
+  line = [at(10, 4), at(11, 4), at(12, 4), at(13, 4)]
+  expect cells_of(tab, :peaks) == line
+  tab.click("Undo")
+  expect cells_of(tab, :peaks) == [] and tab.is_disabled("Undo")
+  tab.click("Redo")
+  expect cells_of(tab, :peaks) == line
+}
+
+test "a broad brush covers 19 hexes" {
+  tab = open_coast()
+  tab.click("Hills")
+  tab.click("Broad brush")
+  stroke(tab, [(20, 10)])
+  expect cells_of(tab, :hills).size == 19
+}
+
+test "a stroke that changes nothing isn't a step" {
+  tab = open_coast()
+  tab.click("Plains")
+  stroke(tab, [(20, 10), (22, 10)])
+  expect tab.is_disabled("Undo")
+}
+
+test "Escape takes back a stroke, and the rest of the drag paints nothing" {
+  tab = open_coast()
+  point(tab, 10, 4)
+  tab.pointer_down()
+  point(tab, 12, 4)
+  tab.press("escape")
+  point(tab, 15, 4)
+  tab.pointer_up()
+  expect cells_of(tab, :mountains) == [] and tab.is_disabled("Undo")
+}
+
+test "an interrupted touch paints nothing, and a second finger is ignored" {
+  tab = open_coast()
+  (surface, first, second) = (css(".surface"), layout.center(at(10, 4)), layout.center(at(20, 9)))
+  tab.finger_down(surface, F64(second.x), F64(second.y))
+  tab.cancel_touch()
+  tab.finger_down(surface, F64(first.x), F64(first.y))
+  tab.finger_down(surface, F64(second.x), F64(second.y), finger: 2)
+  tab.finger_move(surface, F64(second.x + 300), F64(second.y), finger: 2)
+  tab.finger_up(finger: 2)
+  tab.finger_up()
+  expect cells_of(tab, :mountains) == [at(10, 4)]
+}
+
+test "the keyboard paints too" {
+  tab = open_coast()
+  tab.focus(css(".surface"))
+  for key in ["right", "right", "up", "enter"] { tab.press(key) }
+  expect cells_of(tab, :mountains) == [at(21, 13)]
+}
+
+test "the brush lands on the hex under the pointer when the map is zoomed in" {
+  tab = open_coast()
+  tab.click("Zoom in")
+  test_tabs.wait(1s)
+  stroke(tab, [(23, 12)])
+  expect cells_of(tab, :mountains) == [at(23, 12)]
+}
+
+test "the painting is still there after a reload" {
+  tab = open_coast()
+  stroke(tab, [(10, 4)])
+  tab.reload()
+  stroke(tab, [(20, 4)])
+  expect cells_of(tab, :mountains) == [at(10, 4), at(20, 4)]
+}
+
+test "Undo can't erase what another tab has painted" {
+  (tab, other) = (open_coast(), open_tab("/"))
+  stroke(tab, [(10, 4)])
+  stroke(other, [(20, 4)])
+  expect tab.is_disabled("Undo")
+  stroke(tab, [(30, 4)])
+  expect cells_of(tab, :mountains) == [at(10, 4), at(20, 4), at(30, 4)]
+}

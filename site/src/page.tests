@@ -1,0 +1,33 @@
+// Steps and questions that the page's tests share.
+import json
+import test_tabs { BrowserTab, css, open_blank_tab }
+import ./drawing/layout
+import ./rules/fixtures { at }
+import ./rules/painting { Painting }
+
+pub fn open_with(painting: Painting) -> BrowserTab {
+  tab = open_blank_tab()
+  tab.store(:local, "painting", json.encode(painting))
+  tab.visit("/")
+  tab
+}
+
+pub fn saved(tab: BrowserTab) -> Painting {
+  text = tab.stored(:local, "painting") else panic("nothing has been saved")
+  json.try_decode<Painting>(text) else panic("what was saved can't be read")
+}
+
+pub fn point(tab: BrowserTab, column: Int, row: Int) {
+  middle = layout.center(at(column, row))
+  tab.point_at(css(".surface"), F64(middle.x), F64(middle.y))
+}
+
+// Presses on the first hex, drags through the others, and lets go.
+pub fn stroke(tab: BrowserTab, hexes: [(Int, Int)]) {
+  for index, (column, row) in hexes {
+    point(tab, column, row)
+    if index == 0 { tab.pointer_down() }
+  }
+
+  tab.pointer_up()
+}

@@ -1,0 +1,29 @@
+// The bar along the top of the page.
+import icons { Icon }
+import ../atlas
+
+pub view Header() {
+  <header class="bar">
+    <h1>"Invented World Climate"</h1>
+    <div class="actions">
+      <button
+        class="ghost icon"
+        aria-label="Undo"
+        data-tip="Undo"
+        disabled={not atlas.can_undo}
+        on.click={atlas.undo_step()}
+      >
+        <Icon name={icons.undo_2}/>
+      </button>
+      <button
+        class="ghost icon"
+        aria-label="Redo"
+        data-tip="Redo"
+        disabled={not atlas.can_redo}
+        on.click={atlas.redo_step()}
+      >
+        <Icon name={icons.redo_2}/>
+      </button>
+    </div>
+  </header>
+}

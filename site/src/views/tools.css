@@ -1,0 +1,21 @@
+.paints { display: flex; align-items: center; gap: 0.75rem; min-height: 3.9rem; }
+.paints > .segmented { flex: none; margin-inline-start: auto; }
+
+.pots { display: flex; gap: 2px; min-width: 0; overflow-x: auto; padding: 2px; }
+
+.pot {
+  flex: none;
+  flex-direction: column;
+  gap: 1px;
+  height: auto;
+  min-width: 3.7rem;
+  padding: 0.25rem 0.35rem;
+  border-color: transparent;
+  background: none;
+  box-shadow: none;
+  font-size: 0.75rem;
+}
+
+.pot:hover { background: var(--muted); }
+.pot[aria-pressed="true"] { border-color: var(--primary); background: var(--card); }
+.pot :global(.swatch) { width: 2rem; height: 2rem; }

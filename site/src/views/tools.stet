@@ -1,0 +1,43 @@
+// The row of paints and brushes above the map.
+import ../brush { BrushSize }
+import ../drawing/colors
+import ../drawing/symbols
+import ../rules/geography { Ground }
+import ./layers { Swatch }
+
+pub view Paints() {
+  <div class="paints">
+    <div class="pots" role="group" aria-label="Ground to paint">
+      for ground in Ground.all {
+        color = colors.of_ground(ground)
+        <button
+          class="pot"
+          aria-pressed={brush.ground == ground}
+          on.click={brush.choose_ground(ground)}
+        >
+          <Swatch color={color} symbol={symbols.of_ground(ground, color)} scale={0.66}/>
+          {ground.label}
+        </button>
+      }
+    </div>
+    <Sizes/>
+  </div>
+}
+
+view Sizes() {
+  <div class="segmented" role="group" aria-label="Brush size">
+    for size in BrushSize.all {
+      <button
+        class="icon"
+        aria-label={size.label}
+        data-tip={size.label}
+        aria-pressed={brush.size == size}
+        on.click={brush.choose_size(size)}
+      >
+        <svg viewBox="-10 -10 20 20" width="18" height="18" aria-hidden="true">
+          <circle r={3 + 3 * size.radius} fill="currentColor"/>
+        </svg>
+      </button>
+    }
+  </div>
+}
