@@ -26,3 +26,20 @@
 }
 
 .easel > * { flex: none; }
+
+.notes {
+  grid-area: notes;
+  display: flex;
+  flex-direction: column;
+  border-inline-start: 1px solid var(--border);
+  background: var(--card);
+}
+
+.panel { display: flex; flex-direction: column; gap: 1.1rem; padding: 0.9rem 1.1rem 1.5rem; overflow-y: auto; }
+.panel > * { flex: none; }
+.panel .stack { --gap: 0.55rem; }
+.panel h2 { margin: 0; font-size: 1.2rem; }
+.panel p { margin: 0; font-size: 0.875rem; line-height: 1.45; }
+
+.summer { --season: light-dark(#b5430f, #f5a06c); }
+.winter { --season: light-dark(#25549b, #94bdf5); }

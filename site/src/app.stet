@@ -1,7 +1,9 @@
 import widgets/tooltips
 import ./brush
 import ./views/header { Header }
+import ./views/legend { Legend }
 import ./views/map { MapView }
+import ./views/skies { SkiesPanel }
 import ./views/tools { Paints }
 
 view Page() {
@@ -10,7 +12,9 @@ view Page() {
     <main class="easel">
       <Paints/>
       <MapView/>
+      <Legend/>
     </main>
+    <aside class="notes"><div class="panel"><SkiesPanel/></div></aside>
     <tooltips.Tooltips/>
   </div>
 }

@@ -1,11 +1,8 @@
 import test_tabs { BrowserTab, css, open_tab }
-import ./page { open_with, point, saved, stroke }
-import ./rules/fixtures { at, west_coast }
-import ./rules/painting { Painting }
+import ./page { open_coast, point, saved, stroke }
+import ./rules/fixtures { at }
 
 with test_tabs
-
-fn open_coast() -> BrowserTab { open_with(Painting("Coast", west_coast())) }
 
 fn cells_of(tab: BrowserTab, wanted: Ground) -> List<Cell> {
   land = saved(tab).land

@@ -2,7 +2,7 @@
 import json
 import test_tabs { BrowserTab, css, open_blank_tab }
 import ./drawing/layout
-import ./rules/fixtures { at }
+import ./rules/fixtures { at, west_coast }
 import ./rules/painting { Painting }
 
 pub fn open_with(painting: Painting) -> BrowserTab {
@@ -30,4 +30,13 @@ pub fn stroke(tab: BrowserTab, hexes: [(Int, Int)]) {
   }
 
   tab.pointer_up()
+}
+
+// Plains at 40 degrees, with a sea to the west and a west wind all year.
+pub fn open_coast() -> BrowserTab { open_with(Painting("Coast", west_coast())) }
+
+// How many separate patches the map has in this color.
+pub fn patches(tab: BrowserTab, color: Str) -> Int {
+  path = tab.attribute(css(".picture path[fill='{color}']"), "d") else panic("it has no shape")
+  path.bytes.count(it => it == 'M')
 }

@@ -3,24 +3,43 @@ import ../rules/grid { Cell, Hex }
 import ../rules/landscape { Landscape }
 import ../rules/world { World }
 import ./colors
-import ./layer { Layer, ink }
+import ./layer { Layer, ink, no_paint }
 import ./layout { Point }
+import ./lens { Lens }
 import ./outline
 import ./symbols
 
-pub fn layers(world: World) -> List<Layer> {
+pub fn layers(world: World, lens: Lens) -> List<Layer> {
   landscapes = world.landscapes()
   coast = outline.around(landscapes.map(it => it.map(_ => true)), true)
 
-  var all = sea(coast)
-  for landscape in Landscape.all {
-    path = outline.around(landscapes, landscape)
-    all.push(Layer { path, fill: colors.of_landscape(landscape) })
-  }
+  lines = [
+    Layer { path: hex_lines, stroke: "#4a3b2a14", width: 3 },
+    Layer { path: coast, stroke: ink, width: 7 },
+  ]
 
-  all.push(Layer { path: hex_lines, stroke: "#4a3b2a14", width: 3 })
-  all.push(Layer { path: coast, stroke: ink, width: 7 })
-  all + plants(world) + high_ground(world)
+  if lens == :landscape {
+    sea(coast) + landscape_washes(landscapes) + lines + plants(world) + high_ground(world, lens)
+  } else {
+    sea(coast) + band_washes(world, lens) + lines + high_ground(world, lens)
+  }
+}
+
+fn landscape_washes(landscapes: [Landscape?]) -> List<Layer> {
+  Landscape.all.map(landscape => {
+    Layer { path: outline.around(landscapes, landscape), fill: colors.of_landscape(landscape) }
+  })
+}
+
+fn band_washes(world: World, lens: Lens) -> List<Layer> {
+  bands = lens.bands()
+  cell_bands = List.filled_by(grid.cell_count, cell => {
+    if world.land.is_sea(cell) { none } else { lens.band_of(world.climate(cell)) }
+  })
+
+  List.filled_by(bands.size, at => {
+    Layer { path: outline.around(cell_bands, at), fill: bands[at].color }
+  })
 }
 
 // Wide strokes along the coast, each a little narrower than the last, leave rings of ripples.
@@ -57,14 +76,15 @@ fn plants(world: World) -> List<Layer> {
 }
 
 // These go from north to south, so that a nearer mountain hides the one behind it.
-fn high_ground(world: World) -> List<Layer> {
+fn high_ground(world: World, lens: Lens) -> List<Layer> {
   var all = List<Layer>()
   for cell in 0..grid.cell_count {
     cover = colors.of_landscape(world.landscape(cell) else continue)
     middle = layout.center(cell)
     foot = Point { x: middle.x, y: middle.y + 28 }.wobbled(9)
     for part in symbols.of_ground(world.land.ground[cell], cover) {
-      all.push(symbols.placed(part, [foot]))
+      // The other lenses keep just the outlines, which leave their colors in view.
+      if lens == :landscape or part.fill == no_paint { all.push(symbols.placed(part, [foot])) }
     }
   }
 

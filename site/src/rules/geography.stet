@@ -13,7 +13,10 @@ pub table Ground | label: Str  | meters: Int {
 
 pub Ground is Json
 
-pub type Season = summer | winter
+pub table Season | label: Str {
+  summer         | "Summer"
+  winter         | "Winter"
+}
 
 // In degrees, with the south below zero.
 pub type Latitude = Int where -90 <= it <= 90
@@ -32,6 +35,13 @@ pub fn Winds.during(self, season: Season) -> Compass {
   match season {
     :summer => @summer
     :winter => @winter
+  }
+}
+
+pub fn Winds.turned(self, season: Season, from: Compass) -> Winds {
+  match season {
+    :summer => Winds { ..self, summer: from }
+    :winter => Winds { ..self, winter: from }
   }
 }
 

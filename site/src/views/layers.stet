@@ -1,7 +1,9 @@
 // Draws layers in SVG.
+import ../drawing/colors
 import ../drawing/layer { Layer }
 import ../drawing/layout { Point }
 import ../drawing/symbols
+import ../rules/landscape { Landscape }
 
 pub view Layers(layers: [Layer]) {
   <g stroke-linecap="round" stroke-linejoin="round">
@@ -19,4 +21,12 @@ pub view Swatch(color: Literal, symbol: [Layer], scale: F64 = 1.0) {
       <Layers layers={symbol.map(part => symbols.placed(part, [Point { x: 0, y: 0 }]))}/>
     </g>
   </svg>
+}
+
+pub view LandscapeSwatch(landscape: Landscape) {
+  <Swatch
+    color={colors.of_landscape(landscape)}
+    symbol={symbols.of_landscape(landscape)}
+    scale={1.5}
+  />
 }

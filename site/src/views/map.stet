@@ -2,14 +2,16 @@
 import extra/zoomable { Zoomable }
 import ../atlas
 import ../brush
+import ../desk
 import ../drawing/layout { Point }
 import ../drawing/outline
 import ../drawing/picture
 import ../rules/grid { Cell, Compass, Hex }
 import ./layers { Layers }
+import ./margins { Margins }
 
 pub view MapView() {
-  live layers = picture.layers(atlas.world)
+  live layers = picture.layers(atlas.world, desk.lens)
 
   <Zoomable label="Zoom and pan" class="map" most={4.0}>
     <div class="sheet">
@@ -23,6 +25,7 @@ pub view MapView() {
       </svg>
       // What moves is in a picture of its own, so that the browser needn't redraw every tree.
       <Surface>
+        <Margins/>
         <Towns/>
         <path class="cursor" d={outline.around_cells(brush.covered)}/>
       </Surface>

@@ -1,0 +1,83 @@
+// The panel for the map's latitudes and winds.
+import icons { Icon }
+import widgets/range_slider { Range }
+import ../atlas
+import ../rules/geography { Latitudes, Season }
+import ../rules/grid { Compass }
+import ../words
+
+pub view SkiesPanel() {
+  <section class="stack">
+    <h2>"Prevailing winds"</h2>
+    <div class="dials">
+      for season in Season.all { <WindDial season={season}/> }
+    </div>
+    <p class="muted">
+      "Each wind blows for half the year. On Earth they come mostly from the east in the tropics"
+      " and near the poles, and from the west in between. Opposite winds make a monsoon."
+    </p>
+  </section>
+  <LatitudeSlider/>
+}
+
+view WindDial(season: Season) {
+  live wind = atlas.painting.land.winds.during(season)
+
+  <figure class="wind {season.name}">
+    <div class="dial" role="group" aria-label="{season.label} wind">
+      <span class="needle" style.rotate="{Int(@wind) * 45}deg"><Icon name={icons.move_down}/></span>
+      for from in Compass.all {
+        <button
+          style.--angle="{Int(from) * 45}deg"
+          aria-label="{season.label} wind from the {from.name}"
+          aria-pressed={from == @wind}
+          on.click={atlas.change(it => it.set_winds(it.land.winds.turned(season, from)))}
+        >
+          {from.short}
+        </button>
+      }
+    </div>
+    <figcaption><b>{season.label}</b>"from the {@wind.name}"</figcaption>
+  </figure>
+}
+
+view LatitudeSlider() {
+  live latitudes = atlas.painting.land.latitudes
+  var thumbs = Range { low: @latitudes.south, high: @latitudes.north }
+
+  // Undo, a hint or another map can change the latitudes too.
+  task follow_painting {
+    restart on @latitudes
+
+    @thumbs = Range { low: @latitudes.south, high: @latitudes.north }
+  }
+
+  fn slide() {
+    atlas.sketch(it => it.set_latitudes(Latitudes { south: @thumbs.low, north: @thumbs.high }))
+  }
+
+  <section class="stack">
+    <h2>"Latitudes"</h2>
+    <p class="span">
+      "From {words.latitude(@latitudes.south * 10)} at the bottom"
+      " to {words.latitude(@latitudes.north * 10)} at the top"
+    </p>
+    <div on.input={slide()} on.change={atlas.finish()}>
+      <range_slider.Slider
+        aria-label="Latitudes"
+        low_label="Southern edge"
+        high_label="Northern edge"
+        min={-90}
+        max={90}
+        value={edit @thumbs}
+      />
+      <div class="scale" aria-hidden="true">
+        <span>"South Pole"</span><span>"Equator"</span><span>"North Pole"</span>
+      </div>
+    </div>
+    <p class="muted">
+      "It's warmest at the equator. Rain comes easily there and at 50° to 60°, and least"
+      " between 20° and 30°, where the air sinks."
+    </p>
+  </section>
+}
