@@ -6,7 +6,7 @@
   --font-heading: "Iowan Old Style", "Palatino Linotype", Palatino, Georgia, "Liberation Serif", serif;
   --background: light-dark(#f5eedc, #201b16);
   --card: light-dark(#fdf9ee, #2a241d);
-  --muted: light-dark(#ece3cc, #372f26);
+  --muted: light-dark(#f1e9d4, #372f26);
   --border: light-dark(#ddd0b2, #453b2f);
 }
 
