@@ -35,11 +35,16 @@
   background: var(--card);
 }
 
-.panel { display: flex; flex-direction: column; gap: 1.1rem; padding: 0.9rem 1.1rem 1.5rem; overflow-y: auto; }
+.panel { margin: 0; display: flex; flex-direction: column; gap: 1.1rem; padding: 0.9rem 1.1rem 1.5rem; overflow-y: auto; }
+.notes > [role="tablist"] { flex: none; padding-inline: 1.1rem; }
+
 .panel > * { flex: none; }
 .panel .stack { --gap: 0.55rem; }
 .panel h2 { margin: 0; font-size: 1.2rem; }
 .panel p { margin: 0; font-size: 0.875rem; line-height: 1.45; }
+
+.titled { display: flex; align-items: center; gap: 0.45rem; }
+.titled .swatch { flex: none; width: 1.9rem; height: 1.9rem; }
 
 .summer { --season: light-dark(#b5430f, #f5a06c); }
 .winter { --season: light-dark(#25549b, #94bdf5); }

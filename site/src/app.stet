@@ -3,7 +3,7 @@ import ./brush
 import ./views/header { Header }
 import ./views/legend { Legend }
 import ./views/map { MapView }
-import ./views/skies { SkiesPanel }
+import ./views/notes { Notes }
 import ./views/tools { Paints }
 
 view Page() {
@@ -14,7 +14,7 @@ view Page() {
       <MapView/>
       <Legend/>
     </main>
-    <aside class="notes"><div class="panel"><SkiesPanel/></div></aside>
+    <Notes/>
     <tooltips.Tooltips/>
   </div>
 }

@@ -1,8 +1,14 @@
 // The tool that's in hand, and what the pointer does with it.
 import ./atlas
+import ./desk
 import ./drawing/layout
 import ./rules/geography { Ground }
 import ./rules/grid { Cell }
+
+pub table Tool | label: Str   | paints: Bool {
+  land         | "Paint land" | true
+  ask          | "Ask why"    | false
+}
 
 pub table BrushSize | label: Str     | radius: Int {
   fine              | "Fine brush"   | 0
@@ -10,6 +16,7 @@ pub table BrushSize | label: Str     | radius: Int {
   broad             | "Broad brush"  | 2
 }
 
+pub var tool = Tool.land
 pub var ground = Ground.mountains
 pub var size = BrushSize.fine
 
@@ -22,16 +29,33 @@ var stroke_end: Cell? = none
 pub live is_painting = @stroke_end is not none
 
 pub live covered: List<Cell> = if @cursor is some(cell) {
-  grid.disc(cell, @size.radius)
+  grid.disc(cell, if @tool.paints { @size.radius } else { 0 })
 } else {
   []
+}
+
+pub fn choose_tool(chosen: Tool) {
+  release()
+  @tool = chosen
 }
 
 pub fn choose_ground(chosen: Ground) { @ground = chosen }
 
 pub fn choose_size(chosen: BrushSize) { @size = chosen }
 
-pub fn press(cell: Cell) {
+// Uses the tool on one hex.
+pub fn tap(cell: Cell) {
+  @cursor = cell
+  match @tool {
+    :land => {
+      begin_stroke(cell)
+      release()
+    }
+    :ask => desk.ask_about(cell)
+  }
+}
+
+pub fn begin_stroke(cell: Cell) {
   @cursor = cell
   @stroke_end = cell
   dab([cell])

@@ -1,10 +1,12 @@
 // The bar along the top of the page.
 import icons { Icon }
 import ../atlas
+import ./tools { Toolbox }
 
 pub view Header() {
   <header class="bar">
     <h1>"Invented World Climate"</h1>
+    <Toolbox/>
     <div class="actions">
       <button
         class="ghost icon"

@@ -36,3 +36,5 @@
 .surface > *, .surface :global(g) { pointer-events: none; }
 
 .cursor { fill: #ffffff40; stroke: #fff; stroke-width: 8; }
+
+.surface:focus:not(:focus-visible) { outline: none; }

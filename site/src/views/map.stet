@@ -7,6 +7,7 @@ import ../drawing/layout { Point }
 import ../drawing/outline
 import ../drawing/picture
 import ../rules/grid { Cell, Compass, Hex }
+import ./journey { Trails }
 import ./layers { Layers }
 import ./margins { Margins }
 
@@ -26,6 +27,7 @@ pub view MapView() {
       // What moves is in a picture of its own, so that the browser needn't redraw every tree.
       <Surface>
         <Margins/>
+        if desk.traced is some(cell) { <Trails cell={cell}/> }
         <Towns/>
         <path class="cursor" d={outline.around_cells(brush.covered)}/>
       </Surface>
@@ -38,13 +40,13 @@ view Surface(children: view()) {
   var holder: Int? = none
 
   fn press(event: PointerEvent) {
-    if event.button != 0 { return }
+    if event.button != 0 or not brush.tool.paints { return }
 
     // Otherwise the frame around the map would take this for the start of a pan.
     event.stop_propagation()
     if brush.is_painting { return }
     @holder = event.id
-    brush.press(cell_under(event))
+    brush.begin_stroke(cell_under(event))
   }
 
   fn is_holder(event: PointerEvent) -> Bool { brush.is_painting and @holder == event.id }
@@ -62,6 +64,7 @@ view Surface(children: view()) {
     on.pointerup={if is_holder(event) { brush.release() }}
     on.pointercancel={if is_holder(event) { brush.cancel() }}
     on.pointerleave={brush.leave()}
+    on.click={if not brush.tool.paints { brush.tap(cell_under(event)) }}
     on.dblclick={event.stop_propagation()}
     on.keydown={use_key(event)}
   >
@@ -85,10 +88,7 @@ fn use_key(event: KeyEvent) {
     "ArrowDown" => move_cursor(:south)
     "ArrowLeft" => move_cursor(:west)
     "ArrowRight" => move_cursor(:east)
-    "Enter" | " " => {
-      brush.press(brush.cursor else middle)
-      brush.release()
-    }
+    "Enter" | " " => brush.tap(brush.cursor else middle)
     else => return
   }
 

@@ -17,5 +17,7 @@
 }
 
 .pot:hover { background: var(--muted); }
-.pot[aria-pressed="true"] { border-color: var(--primary); background: var(--card); }
+.pot[aria-pressed="true"] { box-shadow: inset 0 0 0 1.5px var(--primary); background: var(--card); }
 .pot :global(.swatch) { width: 2rem; height: 2rem; }
+
+.paints p { margin: 0; color: var(--muted-foreground); }

@@ -1,26 +1,49 @@
-// The row of paints and brushes above the map.
-import ../brush { BrushSize }
+// The tools, and the row of paints and brushes above the map.
+import icons { Icon }
+import ../brush { BrushSize, Tool }
 import ../drawing/colors
 import ../drawing/symbols
 import ../rules/geography { Ground }
 import ./layers { Swatch }
 
+pub view Toolbox() {
+  <div class="segmented toolbox" role="group" aria-label="Tool">
+    for tool in Tool.all {
+      <button aria-pressed={brush.tool == tool} on.click={brush.choose_tool(tool)}>
+        <Icon name={icon_of(tool)}/>{tool.label}
+      </button>
+    }
+  </div>
+}
+
+table icon_of(tool: Tool) -> icons.Drawing {
+  :land => icons.mountain
+  :ask  => icons.wind
+}
+
 pub view Paints() {
   <div class="paints">
-    <div class="pots" role="group" aria-label="Ground to paint">
-      for ground in Ground.all {
-        color = colors.of_ground(ground)
-        <button
-          class="pot"
-          aria-pressed={brush.ground == ground}
-          on.click={brush.choose_ground(ground)}
-        >
-          <Swatch color={color} symbol={symbols.of_ground(ground, color)} scale={0.66}/>
-          {ground.label}
-        </button>
-      }
-    </div>
-    <Sizes/>
+    match brush.tool {
+      :land => <Grounds/>
+      :ask => <p>"Click a hex to trace the air that reaches it."</p>
+    }
+    if brush.tool.paints { <Sizes/> }
+  </div>
+}
+
+view Grounds() {
+  <div class="pots" role="group" aria-label="Ground to paint">
+    for ground in Ground.all {
+      color = colors.of_ground(ground)
+      <button
+        class="pot"
+        aria-pressed={brush.ground == ground}
+        on.click={brush.choose_ground(ground)}
+      >
+        <Swatch color={color} symbol={symbols.of_ground(ground, color)} scale={0.66}/>
+        {ground.label}
+      </button>
+    }
   </div>
 }
 

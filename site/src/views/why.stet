@@ -1,0 +1,44 @@
+// The panel that explains one hex.
+import ../atlas
+import ../brush
+import ../desk
+import ../rules/grid { Cell }
+import ../words
+import ./journey { Journeys }
+import ./layers { LandscapeSwatch }
+
+pub view WhyPanel() {
+  if desk.asked is some(cell) {
+    <Explanation cell={cell}/>
+  } else {
+    <div class="empty">
+      <p>
+        "Pick any hex, and see where its air has been and why it has the landscape that it does."
+      </p>
+      if brush.tool != :ask {
+        <button on.click={brush.choose_tool(:ask)}>"Pick a hex"</button>
+      }
+    </div>
+  }
+}
+
+view Explanation(cell: Cell) {
+  live climate = atlas.world.climate(cell)
+  live latitude = words.latitude(atlas.world.land.latitudes.at(cell))
+
+  <section class="stack">
+    <h2 class="titled">
+      if atlas.world.landscape(cell) is some(landscape) {
+        <LandscapeSwatch landscape={landscape}/>
+        "{landscape.label} on {atlas.world.land.ground[cell].name}"
+      } else {
+        "Sea"
+      }
+    </h2>
+    <p class="facts">
+      "At {@latitude}, it averages {words.celsius(@climate.warmth)}"
+      " and gets {words.millimeters(@climate.rain)} of rain a year."
+    </p>
+    <Journeys cell={cell}/>
+  </section>
+}

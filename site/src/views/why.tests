@@ -1,0 +1,48 @@
+import test_tabs { BrowserTab, css }
+import ../page { open_with, stroke }
+import ../rules/fixtures { fill_column, west_coast }
+import ../rules/painting { Painting }
+
+with test_tabs
+
+// This is the coast that story.tests works by hand, except that winter's wind is from the east.
+fn ask_behind_the_peaks() -> BrowserTab {
+  var land = west_coast()
+  for inland in 1..5 { fill_column(edit land, inland, :plains) }
+  fill_column(edit land, 2, :peaks)
+  land.winds.winter = :east
+  tab = open_with(Painting("Coast", land))
+  tab.click("Ask why")
+  stroke(tab, [(3, 10)])
+  tab
+}
+
+test "asking about a hex explains it, and paints nothing" {
+  tab = ask_behind_the_peaks()
+  expect tab.texts(css(".panel h2")) == ["Desert on plains"]
+  expect tab.texts(css(".facts"))
+    == ["At 40° N, it averages 16.6 °C and gets 29 mm of rain a year."]
+  expect tab.texts(css(".summary")) == ["Summer: 29 mm Rain shadow", "Winter: 0 mm No sea upwind"]
+  expect tab.has_text(css(".story"), "By the top of the peaks 1 hex upwind, it has lost 41%")
+  expect tab.is_disabled("Undo")
+}
+
+test "each season has its own story, and its own trail on the map" {
+  tab = ask_behind_the_peaks()
+  expect tab.count(css(".trail.summer circle")) == 4
+    and tab.count(css(".trail.winter circle")) == 37
+  expect tab.attribute(css(".trail.summer .flow"), "d")
+    == "M50 928Q150 928 200 928Q250 928 300 928L350 928"
+  tab.click(css(".summary.winter"))
+  expect tab.has_text(css(".story"), "The winter wind comes from the east over dry land")
+  expect tab.count(css(".trail.summer.faint")) == 1
+}
+
+test "the explanation follows the painting" {
+  tab = ask_behind_the_peaks()
+  tab.click("Paint land")
+  tab.click("Sea")
+  stroke(tab, [(2, 10), (3, 10)])
+  expect tab.texts(css(".panel h2")) == ["Sea"]
+  expect tab.has_text(css(".summary.summer"), "Open water")
+}
