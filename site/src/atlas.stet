@@ -3,6 +3,7 @@ import storage
 import extra/undo
 import ./rules/painting { Painting }
 import ./rules/sample
+import ./rules/wish
 import ./rules/world { World }
 
 const undo_steps = 200
@@ -18,6 +19,7 @@ pub live painting = @draft else @saved.value
 // This is a value of its own so that the weather isn't worked out again for a wish or a name.
 live land = @painting.land
 pub live world = World.of(@land)
+pub live wishes = wish.all_in(@painting)
 
 pub live can_undo = @history.can_undo()
 pub live can_redo = @history.can_redo()

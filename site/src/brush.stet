@@ -4,10 +4,12 @@ import ./desk
 import ./drawing/layout
 import ./rules/geography { Ground }
 import ./rules/grid { Cell }
+import ./rules/landscape { Landscape }
 
-pub table Tool | label: Str   | paints: Bool {
-  land         | "Paint land" | true
-  ask          | "Ask why"    | false
+pub table Tool | label: Str     | paints: Bool {
+  land         | "Paint land"   | true
+  wish         | "Paint wishes" | true
+  ask          | "Ask why"      | false
 }
 
 pub table BrushSize | label: Str     | radius: Int {
@@ -19,6 +21,9 @@ pub table BrushSize | label: Str     | radius: Int {
 pub var tool = Tool.land
 pub var ground = Ground.mountains
 pub var size = BrushSize.fine
+
+// The landscape to wish for, or none to rub wishes out.
+pub var wanted: Landscape? = :desert
 
 // The hex that the pointer or the keyboard is on.
 pub var cursor: Cell? = none
@@ -41,13 +46,15 @@ pub fn choose_tool(chosen: Tool) {
 
 pub fn choose_ground(chosen: Ground) { @ground = chosen }
 
+pub fn choose_wanted(chosen: Landscape?) { @wanted = chosen }
+
 pub fn choose_size(chosen: BrushSize) { @size = chosen }
 
 // Uses the tool on one hex.
 pub fn tap(cell: Cell) {
   @cursor = cell
   match @tool {
-    :land => {
+    :land | :wish => {
       begin_stroke(cell)
       release()
     }
@@ -83,5 +90,13 @@ pub fn leave() { @cursor = none }
 
 fn dab(centers: [Cell]) {
   cells = centers.flat_map(center => grid.disc(center, @size.radius))
+  if @tool == :wish { return wish_on(cells) }
   atlas.sketch(painting => for cell in cells { painting.shape(cell, @ground) })
+}
+
+fn wish_on(cells: [Cell]) {
+  atlas.sketch(painting => for cell in cells { painting.wish(cell, @wanted) })
+  if cells.first_where(cell => atlas.painting.wishes.has(cell)) is some(cell) {
+    desk.choose_wish(cell)
+  }
 }

@@ -1,22 +1,35 @@
 // What the page is showing. None of this is part of the painting.
+import ./atlas
 import ./drawing/lens { Lens }
 import ./rules/geography { Season }
 import ./rules/grid { Cell }
+import ./rules/wish { Wish }
 
 pub table Note | label: Str {
+  wishes       | "Wishes"
   why          | "Why here?"
   skies        | "Winds & latitudes"
 }
 
 pub var lens = Lens.landscape
-pub var note = Note.skies
+pub var note = Note.wishes
 pub var season = Season.summer
 
 // The hex that was last asked about.
 pub var asked: Cell? = none
 
+// Wishes merge and split as they're painted, so the chosen one is known by a cell that's in it.
+var wish_cell: Cell = 0
+
+pub live wish: Wish? =
+  atlas.wishes.first_where(it => it.cells.has(@wish_cell)) else atlas.wishes.first()
+
 // The hex whose air is traced on the map.
-pub live traced: Cell? = if @note == :why { @asked } else { none }
+pub live traced: Cell? = match @note {
+  :wishes => @wish.map(it => it.witness(atlas.world))
+  :why => @asked
+  :skies => none
+}
 
 pub fn look_through(chosen: Lens) { @lens = chosen }
 
@@ -27,4 +40,9 @@ pub fn follow(chosen: Season) { @season = chosen }
 pub fn ask_about(cell: Cell) {
   @asked = cell
   @note = :why
+}
+
+pub fn choose_wish(cell: Cell) {
+  @wish_cell = cell
+  @note = :wishes
 }

@@ -57,3 +57,9 @@ pub fn Painting.name_town(edit self, cell: Cell, name: Str) {
 }
 
 pub fn Painting.remove_town(edit self, cell: Cell) { @towns.retain((other, _) => other != cell) }
+
+// A town whose name has been rubbed out still has to be called something.
+pub fn Painting.town_name(self, cell: Cell) -> Text {
+  name = (@towns.get(cell) else "").trim()
+  if name.is_empty() { "the unnamed town" } else { name }
+}

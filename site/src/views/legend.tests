@@ -15,6 +15,7 @@ test "the readout gives the hex under the pointer" {
 
   // With the wind from the east there's no sea upwind. Mountains are 11 degrees colder than the
   // sea.
+  tab.click("Winds & latitudes")
   tab.click("Summer wind from the east")
   tab.click("Winter wind from the east")
   stroke(tab, [(26, 10)])

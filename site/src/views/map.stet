@@ -10,6 +10,7 @@ import ../rules/grid { Cell, Compass, Hex }
 import ./journey { Trails }
 import ./layers { Layers }
 import ./margins { Margins }
+import ./wishes { WishMarks }
 
 pub view MapView() {
   live layers = picture.layers(atlas.world, desk.lens)
@@ -27,6 +28,7 @@ pub view MapView() {
       // What moves is in a picture of its own, so that the browser needn't redraw every tree.
       <Surface>
         <Margins/>
+        <WishMarks/>
         if desk.traced is some(cell) { <Trails cell={cell}/> }
         <Towns/>
         <path class="cursor" d={outline.around_cells(brush.covered)}/>

@@ -3,6 +3,7 @@ import widgets/tabs
 import ../desk { Note }
 import ./skies { SkiesPanel }
 import ./why { WhyPanel }
+import ./wishes { WishesPanel }
 
 pub view Notes() {
   <aside class="notes">
@@ -17,6 +18,7 @@ pub view Notes() {
     </tabs.Tabs>
     <tabs.Panel id="notes" class="panel" key={desk.note}>
       match desk.note {
+        :wishes => <WishesPanel/>
         :why => <WhyPanel/>
         :skies => <SkiesPanel/>
       }

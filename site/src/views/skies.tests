@@ -6,6 +6,7 @@ with test_tabs
 
 test "each dial turns its own season's wind, and that season's vane" {
   tab = open_coast()
+  tab.click("Winds & latitudes")
   tab.click("Winter wind from the southeast")
   expect saved(tab).land.winds == Winds { summer: :west, winter: :southeast }
   expect tab.attribute(css(".vane.summer path"), "transform") == "rotate(270)"
@@ -14,6 +15,7 @@ test "each dial turns its own season's wind, and that season's vane" {
 
 test "the slider moves the map's latitudes, and follows Undo" {
   tab = open_coast()
+  tab.click("Winds & latitudes")
   tab.type("Southern edge", "-14")
   tab.focus("Northern edge")
   expect tab.texts(css(".span")) == ["From 14° S at the bottom to 40° N at the top"]

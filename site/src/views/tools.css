@@ -21,3 +21,4 @@
 .pot :global(.swatch) { width: 2rem; height: 2rem; }
 
 .paints p { margin: 0; color: var(--muted-foreground); }
+.eraser { padding: 0.3rem; stroke-width: 1.5; }

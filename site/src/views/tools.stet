@@ -4,7 +4,8 @@ import ../brush { BrushSize, Tool }
 import ../drawing/colors
 import ../drawing/symbols
 import ../rules/geography { Ground }
-import ./layers { Swatch }
+import ../rules/landscape { Landscape }
+import ./layers { LandscapeSwatch, Swatch }
 
 pub view Toolbox() {
   <div class="segmented toolbox" role="group" aria-label="Tool">
@@ -18,6 +19,7 @@ pub view Toolbox() {
 
 table icon_of(tool: Tool) -> icons.Drawing {
   :land => icons.mountain
+  :wish => icons.sparkles
   :ask  => icons.wind
 }
 
@@ -25,6 +27,7 @@ pub view Paints() {
   <div class="paints">
     match brush.tool {
       :land => <Grounds/>
+      :wish => <Landscapes/>
       :ask => <p>"Click a hex to trace the air that reaches it."</p>
     }
     if brush.tool.paints { <Sizes/> }
@@ -44,6 +47,25 @@ view Grounds() {
         {ground.label}
       </button>
     }
+  </div>
+}
+
+view Landscapes() {
+  <div class="pots" role="group" aria-label="Landscape to wish for">
+    for landscape in Landscape.all {
+      <button
+        class="pot"
+        aria-pressed={brush.wanted == landscape}
+        on.click={brush.choose_wanted(landscape)}
+      >
+        <LandscapeSwatch landscape={landscape}/>
+        {landscape.label}
+      </button>
+    }
+    <button class="pot" aria-pressed={brush.wanted is none} on.click={brush.choose_wanted(none)}>
+      <Icon name={icons.eraser} class="swatch eraser"/>
+      "Erase"
+    </button>
   </div>
 }
 

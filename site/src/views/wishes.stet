@@ -1,0 +1,76 @@
+// The wishes: their list, what stands in the way of the chosen one, and their marks on the map.
+import icons { Icon }
+import ../atlas
+import ../brush
+import ../desk
+import ../drawing/colors
+import ../drawing/layout
+import ../drawing/outline
+import ../rules/wish { Wish }
+import ../verdict
+import ../words
+import ./journey { Journeys }
+import ./layers { LandscapeSwatch }
+
+pub view WishesPanel() {
+  if desk.wish is some(chosen) {
+    <ul class="wishes" aria-label="Your wishes">
+      for wish in atlas.wishes key wish.cells[0] {
+        <WishRow wish={wish} is_chosen={wish == chosen}/>
+      }
+    </ul>
+    <section class="stack">
+      <p class="verdict">{verdict.of_wish(chosen, atlas.world)}</p>
+      <Journeys cell={chosen.witness(atlas.world)}/>
+    </section>
+  } else {
+    <div class="empty">
+      <p>
+        "Does your story need a desert beside the capital? Paint it as a wish, and see whether the"
+        " climate agrees, and what would persuade it."
+      </p>
+      if brush.tool != :wish {
+        <button on.click={brush.choose_tool(:wish)}>"Paint a wish"</button>
+      }
+    </div>
+  }
+}
+
+view WishRow(wish: Wish, is_chosen: Bool) {
+  live is_granted = wish.is_granted(atlas.world)
+
+  <li>
+    <button class="plain" aria-pressed={is_chosen} on.click={desk.choose_wish(wish.cells[0])}>
+      <LandscapeSwatch landscape={wish.landscape}/>
+      <span class="name">"{verdict.name_of(wish, atlas.painting)} "</span>
+      <span class="badge" class.success={@is_granted} class.warning={not @is_granted}>
+        if @is_granted { <Icon name={icons.check}/> }
+        "{wish.granted(atlas.world)} of {words.hexes(wish.cells.size)}"
+      </span>
+    </button>
+  </li>
+}
+
+// Each wish is outlined, and each of its hexes that isn't granted has a spot of the wanted color.
+pub view WishMarks() {
+  for wish in atlas.wishes key wish.cells[0] {
+    border = outline.around_cells(wish.cells)
+    is_granted = wish.is_granted(atlas.world)
+    <g class="wish" class.granted={is_granted}>
+      <path class="halo" d={border}/>
+      <path class="border" d={border}/>
+      for cell in wish.cells key cell {
+        if atlas.world.landscape(cell) != wish.landscape {
+          at = layout.center(cell)
+          <circle cx={at.x} cy={at.y} r="27" fill={colors.of_landscape(wish.landscape)}/>
+        }
+      }
+      if not is_granted {
+        top = wish.cells.map(cell => layout.center(cell).y).min() else 0
+        <text x={layout.center(wish.heart()).x} y={max(top - 72, 52)}>
+          "{wish.landscape.label}?"
+        </text>
+      }
+    </g>
+  }
+}
