@@ -1,6 +1,8 @@
 // Small worlds for the tests of the rules.
 import ./geography { Geography, Ground, Latitudes, Winds }
 import ./grid { Cell }
+import ./landscape { Landscape }
+import ./painting { Painting }
 
 pub fn at(column: Int, row: Int) -> Cell { row * grid.columns + column }
 
@@ -31,4 +33,17 @@ pub fn Sketch.geography(self) -> Geography {
   }
 
   land
+}
+
+pub data Longing { center: Cell, landscape: Landscape }
+
+// A painting with a wish around each of these cells that's on land, and a town beside it.
+pub fn Sketch.painting(self, longings: [Longing]) -> Painting {
+  var painting = Painting("Sketch", @geography())
+  for longing in longings {
+    for cell in grid.disc(longing.center, 1) { painting.wish(cell, longing.landscape) }
+    painting.name_town(max(longing.center - 2, 0), "Ys")
+  }
+
+  painting
 }

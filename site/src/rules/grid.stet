@@ -122,3 +122,14 @@ pub fn flood(starts: [Cell], is_open: fn(Cell) -> Bool) -> List<Cell> {
 
   reached
 }
+
+// How many steps each cell is from the nearest of these.
+pub fn distances_from(starts: [Cell]) -> List<Int> {
+  var steps = List.filled(cell_count, cell_count)
+  for cell in starts { steps[cell] = 0 }
+  for cell in flood(starts, _ => true) {
+    for next in neighbors(cell) { steps[next] = min(steps[next], steps[cell] + 1) }
+  }
+
+  steps
+}

@@ -28,3 +28,7 @@ test "discs hold 1, 7 and 19 hexes" {
 test "a flood doesn't cross a wall" {
   expect flood([0], cell => Hex.of(cell).column != 3).size == 3 * rows
 }
+
+test "distances from a group are those from its nearest cell" (a: Cell, b: Cell, cell: Cell) {
+  expect distances_from([a, b])[cell] == min(distance(a, cell), distance(b, cell))
+}

@@ -1,0 +1,175 @@
+// Changes that might help a wish. These are only guesses, and advice.stet decides which are good.
+import ./geography { Ground, Latitudes, Season, Winds }
+import ./grid { Cell, Compass }
+import ./painting { Painting }
+import ./wish { Wish }
+
+// The ones that change the world least come first.
+pub type Kind = ridge | inlet | pass | raising | lowering | wind | latitude
+
+pub data Earthwork { cell: Cell, ground: Ground }
+
+pub type Change = reshape(List<Earthwork>) | turn(Winds) | move(Latitudes)
+
+pub data Proposal { kind: Kind, change: Change }
+
+pub fn Change.applied_to(self, painting: Painting) -> Painting {
+  var changed = copy painting
+  match self {
+    :reshape(works) => for work in works { changed.shape(work.cell, work.ground) }
+    :turn(winds) => changed.set_winds(winds)
+    :move(latitudes) => changed.set_latitudes(latitudes)
+  }
+
+  changed
+}
+
+pub fn Change.cells(self) -> List<Cell> {
+  if self is :reshape(works) { works.map(work => work.cell) } else { [] }
+}
+
+// A wish with its surroundings. `reach` is how far each cell is from it.
+data Site { painting: Painting, wish: Wish, reach: List<Int> }
+
+pub fn all_for(painting: Painting, wish: Wish) -> List<Proposal> {
+  site = Site { painting, wish, reach: grid.distances_from(wish.cells) }
+  all = site.ridges()
+    + site.inlets()
+    + site.passes()
+    + site.levelings()
+    + turns(painting.land.winds)
+    + moves(painting.land.latitudes)
+
+  var distinct = List<Proposal>()
+  for proposal in all {
+    if proposal.change != :reshape([]) and not distinct.has(proposal) { distinct.push(proposal) }
+  }
+
+  distinct
+}
+
+fn Site.ground(self, cell: Cell) -> Ground { @painting.land.ground[cell] }
+
+// Whether a cell is land that the storyteller has no plans for.
+fn Site.is_free(self, cell: Cell) -> Bool {
+  @ground(cell) != :sea and not @painting.wishes.has(cell) and not @painting.towns.has(cell)
+}
+
+// A change can be aimed at either season's wind, or at both.
+fn Site.aims(self) -> List<List<Compass>> {
+  winds = @painting.land.winds
+  if winds.summer == winds.winter { return [[winds.summer]] }
+  [[winds.summer], [winds.winter], [winds.summer, winds.winter]]
+}
+
+// The cells that lie in any of these directions from any part of the wish.
+fn Site.lanes(self, directions: [Compass]) -> Set<Cell> {
+  Set.of(directions.flat_map(direction => @wish.cells.flat_map(cell => grid.ray(cell, direction))))
+}
+
+// A ridge upwind casts a rain shadow, and one just downwind makes the air rise over the wish.
+fn Site.ridges(self) -> List<Proposal> {
+  var ridges = List<Proposal>()
+  for winds in @aims() {
+    (upwind, downwind) = (@lanes(winds), @lanes(winds.map(wind => wind.opposite())))
+    for height in [Ground.highlands, :mountains, :peaks] {
+      for distance in 1..=3 { ridges.push(@ridge(upwind, distance, height)) }
+      ridges.push(@ridge(downwind, 1, height))
+    }
+  }
+
+  ridges
+}
+
+// An arc across the lanes, with foothills on its far side and at its ends.
+fn Site.ridge(self, lanes: Set<Cell>, distance: Int, height: Ground) -> Proposal {
+  crest = grid.cells_where(cell => @reach[cell] == distance and lanes.has(cell) and @is_free(cell))
+  foothills = Set.of(crest.flat_map(cell => grid.neighbors(cell)))
+    .keys()
+    .filter(cell => @reach[cell] >= distance and @is_free(cell) and not crest.has(cell))
+  works = @raised(crest, height)
+  Proposal {
+    kind: :ridge,
+    change: :reshape(if works.is_empty() { [] } else { works + @raised(foothills, :hills) }),
+  }
+}
+
+fn Site.raised(self, cells: [Cell], ground: Ground) -> List<Earthwork> {
+  cells.filter(cell => @ground(cell).meters < ground.meters).map(cell => Earthwork { cell, ground })
+}
+
+fn Site.lowered(self, cells: [Cell], ground: Ground) -> List<Earthwork> {
+  cells.filter(cell => @ground(cell).meters > ground.meters).map(cell => Earthwork { cell, ground })
+}
+
+// A bay upwind gives the air something to drink just before it arrives.
+fn Site.inlets(self) -> List<Proposal> {
+  var inlets = List<Proposal>()
+  for winds in @aims() {
+    for radius in 1..=3 {
+      for distance in 1..=radius + 1 {
+        cells = Set.of(winds.flat_map(wind => @inlet(wind, distance, radius))).keys()
+        inlets.push(Proposal { kind: :inlet, change: :reshape(@lowered(cells.sorted(), :sea)) })
+      }
+    }
+  }
+
+  inlets
+}
+
+// A bay and the shortest channel that joins it to the sea, or nothing if there's no way through.
+fn Site.inlet(self, wind: Compass, distance: Int, radius: Int) -> List<Cell> {
+  head = grid.ray(@wish.heart(), wind).first_where(cell => @reach[cell] >= distance) else return []
+  channel = Compass.all.filter_map(direction => @channel(head, direction)).min_by(it => it.size)
+    else return []
+  channel + grid.flood([head], cell => grid.distance(cell, head) <= radius and @can_flood(cell))
+}
+
+fn Site.channel(self, head: Cell, direction: Compass) -> List<Cell>? {
+  line = grid.ray(head, direction)
+  end = try line.find_where(cell => not @can_flood(cell))
+  if @ground(line[end]) == :sea { line[..end] } else { none }
+}
+
+fn Site.can_flood(self, cell: Cell) -> Bool {
+  @is_free(cell) and @ground(cell) is not :mountains | :peaks
+}
+
+// A gap in the high ground upwind lets wet air through.
+fn Site.passes(self) -> List<Proposal> {
+  var passes = List<Proposal>()
+  for winds in @aims() {
+    lanes = @lanes(winds)
+    for distance in [6, 12, grid.columns] {
+      cells =
+        grid.cells_where(cell => lanes.has(cell) and @reach[cell] <= distance and @is_free(cell))
+      passes.push(Proposal { kind: :pass, change: :reshape(@lowered(cells, :hills)) })
+    }
+  }
+
+  passes
+}
+
+// Higher ground is colder and catches more rain.
+fn Site.levelings(self) -> List<Proposal> {
+  cells = @wish.cells.filter(cell => not @painting.towns.has(cell))
+  Ground.all.filter(ground => ground != :sea).flat_map(ground => [
+    Proposal { kind: :raising, change: :reshape(@raised(cells, ground)) },
+    Proposal { kind: :lowering, change: :reshape(@lowered(cells, ground)) },
+  ])
+}
+
+fn turns(winds: Winds) -> List<Proposal> {
+  one_season = Season.all.flat_map(season => Compass.all.map(from => winds.turned(season, from)))
+  (one_season + Compass.all.map(from => Winds { summer: from, winter: from }))
+    .filter(turned => turned != winds)
+    .map(turned => Proposal { kind: :wind, change: :turn(turned) })
+}
+
+fn moves(latitudes: Latitudes) -> List<Proposal> {
+  [5, -5, 10, -10, 15, -15, 20, -20, 30, -30, 45, -45].filter_map(degrees => {
+    south = try geography.Latitude.of(latitudes.south + degrees)
+    north = try geography.Latitude.of(latitudes.north + degrees)
+    Proposal { kind: :latitude, change: :move(Latitudes { south, north }) }
+  })
+}
