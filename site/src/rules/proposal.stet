@@ -167,7 +167,7 @@ fn turns(winds: Winds) -> List<Proposal> {
 }
 
 fn moves(latitudes: Latitudes) -> List<Proposal> {
-  [5, -5, 10, -10, 15, -15, 20, -20, 30, -30, 45, -45].filter_map(degrees => {
+  List.filled_by(10, at => 5 * (at + 1)).flat_map(size => [size, -size]).filter_map(degrees => {
     south = try geography.Latitude.of(latitudes.south + degrees)
     north = try geography.Latitude.of(latitudes.north + degrees)
     Proposal { kind: :latitude, change: :move(Latitudes { south, north }) }

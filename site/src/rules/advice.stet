@@ -1,0 +1,121 @@
+// Reruns the world with each proposal, and keeps only those that are shown to help.
+import ./grid { Compass }
+import ./painting { Painting }
+import ./proposal { Change, Proposal }
+import ./wish { Wish }
+import ./world { World }
+
+// In a fresh run of both paintings, the wish's gap is smaller in the second. It has to be enough to
+// matter: either another hex is granted, or a quarter of the gap is closed.
+spec fn helps(wish: Wish, before: Painting, after: Painting) -> Bool {
+  (was, now) = (World.of(before.land), World.of(after.land))
+  wish.gap(now) < wish.gap(was)
+    and (wish.granted(now) > wish.granted(was) or wish.gap(now) * 4 <= wish.gap(was) * 3)
+}
+
+// Nothing that the storyteller cares about is lost. Every wish is still there, every hex of one
+// that was granted still is, and every town stands on the ground that it did.
+spec fn does_no_harm(before: Painting, after: Painting) -> Bool {
+  (was, now) = (World.of(before.land), World.of(after.land))
+  keeps_wishes = every cell, wanted in before.wishes {
+    after.wishes.get(cell) == wanted
+      and (was.landscape(cell) != wanted or now.landscape(cell) == wanted)
+  }
+
+  keeps_towns = every cell, name in before.towns {
+    after.towns.get(cell) == name and after.land.ground[cell] == before.land.ground[cell]
+  }
+
+  keeps_wishes and keeps_towns
+}
+
+pub data Hint {
+  proposal: Proposal,
+  // The very painting that was rerun, which is the one that she gets if she takes the hint.
+  after: Painting,
+  // The wish's figures in that rerun.
+  granted: Int,
+  gap: Int,
+}
+
+spec fn is_sound(hint: Hint, wish: Wish, before: Painting) -> Bool {
+  now = World.of(hint.after.land)
+  helps(wish, before, hint.after)
+    and does_no_harm(before, hint.after)
+    and hint.granted == wish.granted(now)
+    and hint.gap == wish.gap(now)
+}
+
+// The hints that have been found so far for one wish in one painting.
+pub type Advice {
+  pub readonly painting: Painting,
+  pub readonly wish: Wish,
+  pub readonly world: World,
+  // The best of each kind, with the best first.
+  pub readonly hints: List<Hint> = [],
+  pub readonly reruns: Int = 0,
+}
+  claim @world == World.of(@painting.land)
+  claim every hint in @hints { is_sound(hint, @wish, @painting) }
+
+pub fn Advice.new(painting: Painting, wish: Wish) -> Advice {
+  Advice { painting, wish, world: World.of(painting.land) }
+}
+
+pub fn Advice.consider(edit self, proposal: Proposal) {
+  @reruns += 1
+  hint = @rerun(proposal) else return
+  is_outdone =
+    @hints.any(other => other.proposal.kind == proposal.kind and @merit(other) <= @merit(hint))
+  if is_outdone { return }
+
+  @hints.retain(other => other.proposal.kind != proposal.kind)
+  @hints.push(hint)
+  @hints.sort_by(it => (-it.granted, Int(it.proposal.kind)))
+}
+
+fn Advice.rerun(self, proposal: Proposal) -> Hint? {
+  spec changed = proposal.change.applied_to(@painting)
+  claim (result is not none)
+    == (helps(@wish, @painting, changed) and does_no_harm(@painting, changed))
+  claim if result is some(hint) { hint.after == changed and is_sound(hint, @wish, @painting) }
+
+  after = proposal.change.applied_to(@painting)
+  world = World.of(after.land)
+  (granted, gap, old_gap) = (@wish.granted(world), @wish.gap(world), @wish.gap(@world))
+  if gap >= old_gap { return none }
+  if granted <= @wish.granted(@world) and gap * 4 > old_gap * 3 { return none }
+
+  for cell, wanted in @painting.wishes {
+    if after.wishes.get(cell) != wanted { return none }
+    if @world.landscape(cell) == wanted and world.landscape(cell) != wanted { return none }
+  }
+
+  for cell, name in @painting.towns {
+    if after.towns.get(cell) != name { return none }
+    if after.land.ground[cell] != @painting.land.ground[cell] { return none }
+  }
+
+  Hint { proposal, after, granted, gap }
+}
+
+// The lower the better: the most hexes granted, then the smallest gap, then the least upheaval.
+fn Advice.merit(self, hint: Hint) -> (Int, Int, Int) {
+  (-hint.granted, hint.gap, @upheaval(hint.proposal.change))
+}
+
+// This only compares changes of one kind, so each has its own unit.
+fn Advice.upheaval(self, change: Change) -> Int {
+  land = @painting.land
+  match change {
+    :reshape(works) => works.sum(work => (work.ground.meters - land.ground[work.cell].meters).abs())
+    :turn(winds) => eighths_between(winds.summer, land.winds.summer)
+      + eighths_between(winds.winter, land.winds.winter)
+    :move(latitudes) => (latitudes.south - land.latitudes.south).abs()
+  }
+}
+
+fn eighths_between(a: Compass, b: Compass) -> Int {
+  apart = (Int(a) - Int(b)).abs()
+  min(apart, 8 - apart)
+}
