@@ -7,6 +7,8 @@
   --background: light-dark(#f5eedc, #201b16);
   --card: light-dark(#fdf9ee, #2a241d);
   --muted: light-dark(#f1e9d4, #372f26);
+  --secondary: light-dark(#ebe1c8, #3d342a);
+  --accent: light-dark(#ebe1c8, #3d342a);
   --border: light-dark(#ddd0b2, #453b2f);
 }
 

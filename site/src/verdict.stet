@@ -1,6 +1,6 @@
 // Names a wish, and says what stands in its way.
 import ./drawing/layout { Point }
-import ./rules/grid { Cell, Compass }
+import ./rules/grid
 import ./rules/landscape { Climate, Landscape }
 import ./rules/painting { Painting }
 import ./rules/wish { Wish }
@@ -21,17 +21,12 @@ fn whereabouts(wish: Wish, painting: Painting) -> Text {
   if nearest is some(town) and grid.distance(town, heart) <= town_reach {
     name = painting.town_name(town)
     if wish.cells.has(town) { return "at {name}" }
-    return "{bearing(layout.center(town), layout.center(heart)).name} of {name}"
+    return "{layout.bearing(layout.center(town), layout.center(heart)).name} of {name}"
   }
 
   (middle, place) = (Point { x: layout.width / 2, y: layout.height / 2 }, layout.center(heart))
   if grid.distance(layout.cell_at(middle), heart) <= 5 { return "in the middle" }
-  "in the {bearing(middle, place).name}"
-}
-
-fn bearing(from: Point, to: Point) -> Compass {
-  eighths = F64(to.x - from.x).atan2(F64(from.y - to.y)).to_degrees() / 45.0
-  Compass.all[eighths.round().to_int_clamped(-4, 4).floor_mod(8)]
+  "in the {layout.bearing(middle, place).name}"
 }
 
 pub fn of_wish(wish: Wish, world: World) -> Text {

@@ -1,5 +1,5 @@
 // Where each hex lies in the picture. The units are small enough that whole numbers will do.
-import ../rules/grid { Cell, Hex }
+import ../rules/grid { Cell, Compass, Hex }
 
 pub const hex_width = 100
 const row_height = 87
@@ -72,4 +72,10 @@ pub fn cells_between(from: Cell, to: Cell) -> List<Cell> {
       y: start.y + (end.y - start.y) * done / max(steps, 1),
     })
   })
+}
+
+// The nearest point of the compass.
+pub fn bearing(from: Point, to: Point) -> Compass {
+  eighths = F64(to.x - from.x).atan2(F64(from.y - to.y)).to_degrees() / 45.0
+  Compass.all[eighths.round().to_int_clamped(-4, 4).floor_mod(8)]
 }

@@ -1,9 +1,9 @@
 // What's below the map: the hex under the pointer, the choice of coloring, and what the colors
 // mean.
-import ../atlas
 import ../brush
 import ../desk
 import ../drawing/lens { Lens }
+import ../hints
 import ../rules/grid { Cell }
 import ../rules/landscape { Landscape }
 import ../rules/world { World }
@@ -11,12 +11,12 @@ import ../words
 import ./layers { LandscapeSwatch, Swatch }
 
 pub view Legend() {
-  live landscapes = atlas.world.landscapes()
+  live landscapes = hints.shown_world.landscapes()
 
   <div class="caption">
     <p class="readout" aria-live="polite">
       if brush.cursor is some(cell) {
-        {readout(atlas.world, cell)}
+        {readout(hints.shown_world, cell)}
       } else {
         <span class="muted">"Paint on the map, and the climate follows."</span>
       }

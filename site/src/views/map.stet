@@ -6,14 +6,16 @@ import ../desk
 import ../drawing/layout { Point }
 import ../drawing/outline
 import ../drawing/picture
+import ../hints
 import ../rules/grid { Cell, Compass, Hex }
+import ./hint_list { Footprint }
 import ./journey { Trails }
 import ./layers { Layers }
 import ./margins { Margins }
 import ./wishes { WishMarks }
 
 pub view MapView() {
-  live layers = picture.layers(atlas.world, desk.lens)
+  live layers = picture.layers(hints.shown_world, desk.lens)
 
   <Zoomable label="Zoom and pan" class="map" most={4.0}>
     <div class="sheet">
@@ -27,9 +29,13 @@ pub view MapView() {
       </svg>
       // What moves is in a picture of its own, so that the browser needn't redraw every tree.
       <Surface>
-        <Margins/>
-        <WishMarks/>
-        if desk.traced is some(cell) { <Trails cell={cell}/> }
+        <Margins land={hints.shown_world.land}/>
+        <WishMarks world={hints.shown_world}/>
+        if hints.previewed is some(hint) {
+          <Footprint hint={hint}/>
+        } else if desk.traced is some(cell) {
+          <Trails cell={cell}/>
+        }
         <Towns/>
         <path class="cursor" d={outline.around_cells(brush.covered)}/>
       </Surface>

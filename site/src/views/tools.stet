@@ -3,8 +3,10 @@ import icons { Icon }
 import ../brush { BrushSize, Tool }
 import ../drawing/colors
 import ../drawing/symbols
+import ../hints
 import ../rules/geography { Ground }
 import ../rules/landscape { Landscape }
+import ./hint_list { PreviewBar }
 import ./layers { LandscapeSwatch, Swatch }
 
 pub view Toolbox() {
@@ -25,12 +27,16 @@ table icon_of(tool: Tool) -> icons.Drawing {
 
 pub view Paints() {
   <div class="paints">
-    match brush.tool {
-      :land => <Grounds/>
-      :wish => <Landscapes/>
-      :ask => <p>"Click a hex to trace the air that reaches it."</p>
+    if hints.previewed is some(hint) and hints.advice is some(advice) {
+      <PreviewBar hint={hint} advice={advice}/>
+    } else {
+      match brush.tool {
+        :land => <Grounds/>
+        :wish => <Landscapes/>
+        :ask => <p>"Click a hex to trace the air that reaches it."</p>
+      }
+      if brush.tool.paints { <Sizes/> }
     }
-    if brush.tool.paints { <Sizes/> }
   </div>
 }
 

@@ -7,8 +7,9 @@ import ../drawing/colors
 import ../drawing/layout
 import ../drawing/outline
 import ../rules/wish { Wish }
+import ../rules/world { World }
 import ../verdict
-import ../words
+import ./hint_list { HintList }
 import ./journey { Journeys }
 import ./layers { LandscapeSwatch }
 
@@ -20,9 +21,10 @@ pub view WishesPanel() {
       }
     </ul>
     <section class="stack">
-      <p class="verdict">{verdict.of_wish(chosen, atlas.world)}</p>
+      <p id="verdict" class="verdict" tabindex="-1">{verdict.of_wish(chosen, atlas.world)}</p>
       <Journeys cell={chosen.witness(atlas.world)}/>
     </section>
+    if not chosen.is_granted(atlas.world) { <HintList/> }
   } else {
     <div class="empty">
       <p>
@@ -43,24 +45,29 @@ view WishRow(wish: Wish, is_chosen: Bool) {
     <button class="plain" aria-pressed={is_chosen} on.click={desk.choose_wish(wish.cells[0])}>
       <LandscapeSwatch landscape={wish.landscape}/>
       <span class="name">"{verdict.name_of(wish, atlas.painting)} "</span>
-      <span class="badge" class.success={@is_granted} class.warning={not @is_granted}>
+      <span
+        title="Hexes granted"
+        class="badge"
+        class.success={@is_granted}
+        class.warning={not @is_granted}
+      >
         if @is_granted { <Icon name={icons.check}/> }
-        "{wish.granted(atlas.world)} of {words.hexes(wish.cells.size)}"
+        "{wish.granted(atlas.world)} of {wish.cells.size}"
       </span>
     </button>
   </li>
 }
 
 // Each wish is outlined, and each of its hexes that isn't granted has a spot of the wanted color.
-pub view WishMarks() {
+pub view WishMarks(world: World) {
   for wish in atlas.wishes key wish.cells[0] {
     border = outline.around_cells(wish.cells)
-    is_granted = wish.is_granted(atlas.world)
+    is_granted = wish.is_granted(world)
     <g class="wish" class.granted={is_granted}>
       <path class="halo" d={border}/>
       <path class="border" d={border}/>
       for cell in wish.cells key cell {
-        if atlas.world.landscape(cell) != wish.landscape {
+        if world.landscape(cell) != wish.landscape {
           at = layout.center(cell)
           <circle cx={at.x} cy={at.y} r="27" fill={colors.of_landscape(wish.landscape)}/>
         }

@@ -7,7 +7,7 @@ test "a wish is painted, judged, granted by a ridge, and rubbed out" {
   tab = open_coast()
   tab.click("Paint a wish")
   stroke(tab, [(9, 2), (11, 2)])
-  expect tab.texts(css(".wishes li")) == ["Desert in the northwest 0 of 3 hexes"]
+  expect tab.texts(css(".wishes li")) == ["Desert in the northwest 0 of 3"]
   expect tab.has_text(css(".verdict"), "It's too wet. Desert needs under 250 mm a year")
   expect tab.count(css(".wish circle")) == 3
 
@@ -17,14 +17,14 @@ test "a wish is painted, judged, granted by a ridge, and rubbed out" {
   tab.click("Paint land")
   tab.click("Peaks")
   stroke(tab, [(8, 2)])
-  expect tab.texts(css(".wishes .success")) == ["3 of 3 hexes"]
+  expect tab.texts(css(".wishes .success")) == ["3 of 3"]
   expect tab.has_text(css(".verdict"), "The climate agrees.")
     and tab.count(css(".wish circle")) == 0
 
   tab.click("Paint wishes")
   tab.click("Erase")
   stroke(tab, [(10, 2)])
-  expect tab.texts(css(".wishes .badge")) == ["1 of 1 hex", "1 of 1 hex"]
+  expect tab.texts(css(".wishes .badge")) == ["1 of 1", "1 of 1"]
 }
 
 test "the wish that was last painted or clicked is the one explained" {

@@ -1,0 +1,76 @@
+import test_tabs { BrowserTab, becomes_true, css, open_tab, wait }
+import ./page { open_with, saved, stroke }
+import ./rules/fixtures { at }
+import ./rules/geography { Geography }
+import ./rules/painting { Painting }
+
+with test_tabs
+
+const ridge = "Raise a ridge of mountains to the southwest"
+
+fn open_sample() -> BrowserTab {
+  tab = open_tab("/")
+  wait(1s)
+  tab
+}
+
+fn desert_count(tab: BrowserTab) -> Int {
+  text = tab.texts(css(".legend small")).first() else panic("the legend is empty")
+  text.to_int() else panic("it's not a number")
+}
+
+test "applying a hint does what it promised, and Undo takes it back" {
+  tab = open_sample()
+  expect tab.texts(css(".hints h3")).first() == ridge
+  expect tab.texts(css(".hints li b")).first() == "Grants the whole wish."
+  tab.click("Apply: {ridge}")
+  expect tab.texts(css(".wishes .badge")).first() == "12 of 12"
+  expect tab.count(css(".hints")) == 0 and tab.is_focused(css(".verdict"))
+  tab.click("Undo")
+  expect tab.texts(css(".wishes .badge")).first() == "0 of 12"
+}
+
+test "a preview shows the hint's world, and changes nothing until it's kept" {
+  tab = open_sample()
+  before = desert_count(tab)
+  tab.click("Preview: {ridge}")
+  with_ridge = desert_count(tab)
+  expect with_ridge >= before + 12 and tab.count(css(".footprint")) == 1 and tab.is_disabled("Undo")
+  tab.click("Back to my map")
+  expect desert_count(tab) == before and tab.count(css(".footprint")) == 0
+
+  tab.click("Preview: {ridge}")
+  tab.click("Keep it")
+  expect desert_count(tab) == with_ridge and tab.is_enabled("Undo")
+  tab.click("Undo")
+  wait(1s)
+  expect desert_count(tab) == before
+}
+
+test "painting during a preview paints the real map, and ends the preview" {
+  tab = open_sample()
+  tab.click("Preview: {ridge}")
+  stroke(tab, [(2, 2)])
+  wait(1s)
+  expect tab.count(css(".footprint")) == 0
+  expect tab.texts(css(".wishes .badge")).first() == "0 of 12"
+
+  // The new hint was rerun with that stroke in it, so applying it doesn't erase the stroke.
+  tab.click("Apply: {ridge}")
+  expect saved(tab).land.ground[at(2, 2)] == :mountains
+}
+
+test "one wish's hints are never shown for another" {
+  tab = open_sample()
+  tab.click(css(".wishes button", showing: "Forest"))
+  always(() => not tab.texts(css(".hints h3")).has(ridge), () => wait(1s))
+  expect tab.texts(css(".hints h3")).first() == "Let the sea in to the south"
+}
+
+test "when nothing helps, the page says so" {
+  var painting = Painting("Dry", Geography.all_of(:plains))
+  painting.wish(at(20, 20), :savanna)
+  tab = open_with(painting)
+  expect becomes_true(5s, () => tab.has_text(css(".tally"), "None of the"))
+  expect tab.count(css(".hints li")) == 0
+}

@@ -1,0 +1,34 @@
+.hints ul { display: grid; gap: 0.4rem; margin: 0; padding: 0; }
+
+.hints li {
+  display: grid;
+  grid-template-columns: 1fr auto auto;
+  align-items: center;
+  gap: 0.15rem 0.35rem;
+  margin: 0;
+  padding: 0.45rem 0.5rem 0.45rem 0.65rem;
+  border: 1px solid var(--border);
+  border-radius: 8px;
+  background: var(--background);
+}
+
+.hints li.previewed { border-color: var(--primary); }
+.hints h3 { grid-column: 1 / -1; margin: 0; font: 700 0.98rem/1.25 var(--font-heading); letter-spacing: 0; }
+.hints li p { color: var(--muted-foreground); font-size: 0.78rem; line-height: 1.35; }
+.hints b { font-weight: 600; }
+.hints .tally.muted { font-size: 0.78rem; }
+
+.preview {
+  display: flex;
+  flex: 1;
+  align-items: center;
+  gap: 0.5rem;
+  padding: 0.4rem 0.5rem 0.4rem 0.9rem;
+  border: 1px solid var(--primary);
+  border-radius: 8px;
+  background: var(--card);
+}
+
+.preview p { flex: 1; margin: 0; }
+
+.footprint { fill: none; stroke: #ffd23f; stroke-width: 13; filter: drop-shadow(0 0 6px #2f2418); }

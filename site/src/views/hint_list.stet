@@ -1,0 +1,77 @@
+// The hints for the chosen wish.
+import icons { Icon }
+import ../drawing/outline
+import ../hints
+import ../rules/advice { Advice, Hint }
+import ../rules/proposal { Kind }
+import ../wording
+
+pub view HintList() {
+  <section class="hints stack">
+    <h2>"What might help"</h2>
+    if hints.advice is some(advice) {
+      if advice.hints.is_empty() {
+        <p class="tally">
+          "None of the {advice.reruns} changes that were tried helped enough without spoiling a"
+          " wish that's already granted. Try more sea upwind, a smaller wish or another place for it."
+        </p>
+      } else {
+        <ul>
+          for hint in advice.hints key hint.proposal.kind {
+            <HintCard hint={hint} advice={advice}/>
+          }
+        </ul>
+        <p class="tally muted">
+          "The world was rerun with {advice.reruns} changes, and these are the best of each kind that helped."
+        </p>
+      }
+    } else {
+      <p class="muted" role="status">"Rerunning the world with ridges, inlets and other winds…"</p>
+    }
+  </section>
+}
+
+view HintCard(hint: Hint, advice: Advice) {
+  live kind = hint.proposal.kind
+  live title = wording.title(hint, advice)
+  live is_previewed = hints.previewed?.proposal.kind == @kind
+
+  <li class.previewed={@is_previewed}>
+    <h3>{@title}</h3>
+    <p>
+      <b class.success={hint.granted == advice.wish.cells.size}>"{wording.gain(hint, advice)} "</b>
+      {wording.cost(hint, advice)}
+    </p>
+    <button
+      class="small icon"
+      aria-label="Preview: {@title}"
+      data-tip="Preview on the map"
+      aria-pressed={@is_previewed}
+      on.click={hints.preview(if @is_previewed { none } else { @kind })}
+    >
+      <Icon name={icons.eye}/>
+    </button>
+    <button class="small" aria-label="Apply: {@title}" on.click={apply(@kind)}>"Apply"</button>
+  </li>
+}
+
+// The button goes with its hint, so the focus moves to the verdict, which says what happened.
+fn apply(kind: Kind) {
+  hints.apply(kind)
+  Window.focus("verdict")
+}
+
+// Takes the place of the paints while the map shows a hint.
+pub view PreviewBar(hint: Hint, advice: Advice) {
+  <div class="preview" role="status">
+    <Icon name={icons.eye}/>
+    <p>"Preview: " <b>{wording.title(hint, advice)}</b></p>
+    <button class="primary" on.click={apply(hint.proposal.kind)}>"Keep it"</button>
+    <button on.click={hints.preview(none)}>"Back to my map"</button>
+  </div>
+}
+
+// Outlines the ground that a hint changes, on the map.
+pub view Footprint(hint: Hint) {
+  <path class="footprint" d={outline.around_cells(hint.proposal.change.cells())}/>
+}

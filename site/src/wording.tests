@@ -1,0 +1,48 @@
+import ./rules/fixtures { at, west_coast }
+import ./rules/geography { Latitudes }
+import ./rules/painting { Painting }
+import ./rules/proposal { Change, Proposal }
+import ./rules/wish { Wish }
+
+// The title, gain and cost of one change, for a desert that's wished for in these columns.
+fn worded(columns: [Int], kind: Kind, change: Change) -> List<Text> {
+  var painting = Painting("", west_coast())
+  painting.name_town(at(7, 10), "Ys")
+  wish = Wish { landscape: :desert, cells: columns.map(column => at(column, 10)) }
+  for cell in wish.cells { painting.wish(cell, :desert) }
+
+  var advice = Advice(painting, wish)
+  advice.consider(Proposal { kind, change })
+  advice.hints.flat_map(hint => [title(hint, advice), gain(hint, advice), cost(hint, advice)])
+}
+
+test "a wind from the land dries out all that wasn't desert" {
+  // In each of 28 rows, 26 hexes of forest and steppe turn to desert. Two of those are the wish.
+  expect worded([9, 10], :wind, :turn(Winds { summer: :east, winter: :east })) == [
+    "Bring both winds from the east",
+    "Grants the whole wish.",
+    "Changes 726 other hexes, turning Ys to desert.",
+  ]
+}
+
+test "a change that only comes closer says so" {
+  // Half of the rain goes, and the gap was all of it that was above 249 mm.
+  world = World.of(west_coast())
+  rain = world.climate(at(9, 10)).rain
+  expect worded([9], :wind, :turn(Winds { summer: :west, winter: :east }))[..2] == [
+    "Bring the winter wind from the east",
+    "Comes {rain / 2 * 100 / (rain - 249)}% closer, but grants no more hexes.",
+  ]
+}
+
+test "a ridge is placed by its side of the wish, and may grant just a part" {
+  // Two of the three hexes are in its shadow, and the other is upwind of it.
+  ridge = Change.reshape([Earthwork { cell: at(8, 10), ground: :mountains }])
+  expect worded([6, 9, 10], :ridge, ridge)[..2]
+    == ["Raise a ridge of mountains to the west", "Grants 2 of 3 hexes."]
+}
+
+test "a move says which way" {
+  expect worded([9], :latitude, :move(Latitudes { south: 25, north: 25 }))[0]
+    == "Move the whole map 15° south"
+}
