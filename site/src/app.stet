@@ -1,3 +1,4 @@
+import widgets/toasts
 import widgets/tooltips
 import ./brush
 import ./views/header { Header }
@@ -16,5 +17,6 @@ view Page() {
     </main>
     <Notes/>
     <tooltips.Tooltips/>
+    <toasts.ToastList/>
   </div>
 }

@@ -11,8 +11,14 @@ const undo_steps = 200
 live saved = storage.slot("painting", sample.painting(), on.outside_change: start_afresh())
 var history = undo.History<Painting>.new(max_steps: undo_steps)
 
-// The painting as it is partway through a gesture, such as a stroke of the brush.
+// The painting as it is partway through a stroke of the brush.
 var draft: Painting? = none
+
+// The controls that change the painting a little at a time.
+pub type Field = title | town_name | latitudes
+
+// The one whose changes are being gathered into a single step.
+var adjusting: Field? = none
 
 pub live painting = @draft else @saved.value
 
@@ -24,14 +30,16 @@ pub live wishes = wish.all_in(@painting)
 pub live can_undo = @history.can_undo()
 pub live can_redo = @history.can_redo()
 
-// Makes one part of a gesture. All the parts up to the next `finish` are undone together.
+// Makes one part of a stroke. All the parts up to the next `finish` are undone together.
 pub fn sketch(change: fn(edit Painting)) {
   var changed = copy @painting
   change(edit changed)
   @draft = changed
+  @adjusting = none
 }
 
 pub fn finish() {
+  @adjusting = none
   finished = @draft.take() else return
   if finished == @saved.value { return }
   @history.record(@saved.value)
@@ -45,6 +53,18 @@ pub fn change(make_change: fn(edit Painting)) {
   finish()
   sketch(make_change)
   finish()
+}
+
+// Makes a change that's saved at once, but undone together with the field's last few. A field may
+// go while it has the focus, so its changes can't wait for it to be finished.
+pub fn adjust(field: Field, make_change: fn(edit Painting)) {
+  if @adjusting != field { finish() }
+  var changed = copy @painting
+  make_change(edit changed)
+  if changed == @painting { return }
+  if @adjusting != field { @history.record(@painting) }
+  @adjusting = field
+  @saved.set(changed)
 }
 
 pub fn undo_step() {
@@ -62,5 +82,6 @@ pub fn redo_step() {
 // Another tab has changed the map. Going back to one of this tab's versions would erase its work.
 fn start_afresh() {
   @draft = none
+  @adjusting = none
   @history.clear()
 }

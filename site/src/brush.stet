@@ -1,14 +1,17 @@
 // The tool that's in hand, and what the pointer does with it.
+import widgets/toasts
 import ./atlas
 import ./desk
 import ./drawing/layout
 import ./rules/geography { Ground }
 import ./rules/grid { Cell }
 import ./rules/landscape { Landscape }
+import ./rules/names
 
 pub table Tool | label: Str     | paints: Bool {
   land         | "Paint land"   | true
   wish         | "Paint wishes" | true
+  town         | "Towns"        | false
   ask          | "Ask why"      | false
 }
 
@@ -58,8 +61,20 @@ pub fn tap(cell: Cell) {
       begin_stroke(cell)
       release()
     }
+    :town => found_town(cell)
     :ask => desk.ask_about(cell)
   }
+}
+
+// Founds a town unless there's one there already, and offers its name for editing.
+fn found_town(cell: Cell) {
+  if atlas.painting.land.is_sea(cell) { return toasts.show("A town needs dry land.") }
+  if not atlas.painting.towns.has(cell) {
+    atlas.change(it => it.name_town(cell, names.fresh(cell, it.towns.values())))
+  }
+
+  desk.ask_about(cell)
+  Window.focus("town-name")
 }
 
 pub fn begin_stroke(cell: Cell) {

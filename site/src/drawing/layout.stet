@@ -79,3 +79,12 @@ pub fn bearing(from: Point, to: Point) -> Compass {
   eighths = F64(to.x - from.x).atan2(F64(from.y - to.y)).to_degrees() / 45.0
   Compass.all[eighths.round().to_int_clamped(-4, 4).floor_mod(8)]
 }
+
+// The middle of a town's name, on its baseline. It's above the town, and moved to stay on the map.
+pub fn town_label(cell: Cell, name: Str) -> Point {
+  (town, half_width) = (center(cell), min(name.char_count() * 18 + 10, width / 2))
+  Point {
+    x: town.x.clamp(half_width, width - half_width),
+    y: if cell < grid.columns { town.y + 78 } else { town.y - 44 },
+  }
+}

@@ -17,3 +17,8 @@ test "a line joins its ends without a gap" (from: Cell, to: Cell) {
   expect line.first() == from and line.last() == to
   expect every at in 1..line.size { grid.distance(line[at - 1], line[at]) == 1 }
 }
+
+test "a name in a corner stays on the map" {
+  expect town_label(0, "Gullhaven") == Point { x: 172, y: 136 }
+  expect town_label(grid.cell_count - 1, "Gullhaven").x == width - 172
+}

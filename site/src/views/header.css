@@ -9,4 +9,32 @@
   background: var(--card);
 }
 
-.actions { display: flex; gap: 0.15rem; }
+.actions { display: flex; flex: 1 1 0; justify-content: end; gap: 0.15rem; }
+
+.titles { flex: 1 1 0; min-width: 8rem; }
+
+.titles h1 {
+  margin: 0;
+  color: var(--primary-text);
+  font: 600 0.66rem/1.3 var(--font-sans);
+  letter-spacing: 0.12em;
+  text-transform: uppercase;
+  white-space: nowrap;
+}
+
+.titles input {
+  display: block;
+  width: 100%;
+  max-width: 24rem;
+  height: 1.8rem;
+  min-height: 0;
+  margin-inline-start: -0.3rem;
+  padding: 0 0.3rem;
+  border: 0;
+  background: none;
+  box-shadow: none;
+  font: 700 1.35rem var(--font-heading);
+  text-overflow: ellipsis;
+}
+
+.titles input:hover { background: var(--muted); }

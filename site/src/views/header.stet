@@ -5,7 +5,18 @@ import ./tools { Toolbox }
 
 pub view Header() {
   <header class="bar">
-    <h1>"Invented World Climate"</h1>
+    <div class="titles">
+      <h1>"Invented World Climate"</h1>
+      <input
+        aria-label="Map's title"
+        placeholder="Name your world"
+        maxlength="60"
+        autocomplete="off"
+        value={atlas.painting.title}
+        on.input={atlas.adjust(:title, it => it.retitle(value))}
+        on.change={atlas.finish()}
+      />
+    </div>
     <Toolbox/>
     <div class="actions">
       <button

@@ -9,17 +9,6 @@
 
 .picture { display: block; max-width: 100%; }
 
-.town circle { fill: #a8321f; stroke: #fbf4df; stroke-width: 9; }
-.town text {
-  font: italic 700 66px var(--font-heading);
-  fill: #2f2418;
-  stroke: #fbf4df;
-  stroke-width: 14;
-  stroke-linejoin: round;
-  paint-order: stroke;
-  text-anchor: middle;
-}
-
 .sheet { position: relative; width: 100%; }
 
 .surface {

@@ -1,6 +1,5 @@
 // The map itself, which takes the pointer and the arrow keys.
 import extra/zoomable { Zoomable }
-import ../atlas
 import ../brush
 import ../desk
 import ../drawing/layout { Point }
@@ -12,6 +11,7 @@ import ./hint_list { Footprint }
 import ./journey { Trails }
 import ./layers { Layers }
 import ./margins { Margins }
+import ./towns { TownMarks }
 import ./wishes { WishMarks }
 
 pub view MapView() {
@@ -36,7 +36,7 @@ pub view MapView() {
         } else if desk.traced is some(cell) {
           <Trails cell={cell}/>
         }
-        <Towns/>
+        <TownMarks/>
         <path class="cursor" d={outline.around_cells(brush.covered)}/>
       </Surface>
     </div>
@@ -107,14 +107,4 @@ fn use_key(event: KeyEvent) {
 fn move_cursor(direction: Compass) {
   from = brush.cursor else return brush.move_to(middle)
   brush.move_to(grid.step(from, direction) else from)
-}
-
-view Towns() {
-  for cell, name in atlas.painting.towns key cell {
-    at = layout.center(cell)
-    <g class="town">
-      <circle cx={at.x} cy={at.y} r="19"/>
-      <text x={at.x} y={at.y - 44}>{name}</text>
-    </g>
-  }
 }

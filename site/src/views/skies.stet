@@ -53,7 +53,10 @@ view LatitudeSlider() {
   }
 
   fn slide() {
-    atlas.sketch(it => it.set_latitudes(Latitudes { south: @thumbs.low, north: @thumbs.high }))
+    atlas.adjust(:latitudes, it => it.set_latitudes(Latitudes {
+      south: @thumbs.low,
+      north: @thumbs.high,
+    }))
   }
 
   <section class="stack">

@@ -22,6 +22,7 @@ pub view Toolbox() {
 table icon_of(tool: Tool) -> icons.Drawing {
   :land => icons.mountain
   :wish => icons.sparkles
+  :town => icons.castle
   :ask  => icons.wind
 }
 
@@ -33,6 +34,7 @@ pub view Paints() {
       match brush.tool {
         :land => <Grounds/>
         :wish => <Landscapes/>
+        :town => <p>"Click dry land to found a town, or click a town to rename or remove it."</p>
         :ask => <p>"Click a hex to trace the air that reaches it."</p>
       }
       if brush.tool.paints { <Sizes/> }

@@ -6,6 +6,7 @@ import ../rules/grid { Cell }
 import ../words
 import ./journey { Journeys }
 import ./layers { LandscapeSwatch }
+import ./towns { TownForm }
 
 pub view WhyPanel() {
   if desk.asked is some(cell) {
@@ -26,6 +27,7 @@ view Explanation(cell: Cell) {
   live climate = atlas.world.climate(cell)
   live latitude = words.latitude(atlas.world.land.latitudes.at(cell))
 
+  if atlas.painting.towns.get(cell) is some(name) { <TownForm key={cell} cell={cell} name={name}/> }
   <section class="stack">
     <h2 class="titled">
       if atlas.world.landscape(cell) is some(landscape) {

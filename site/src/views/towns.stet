@@ -1,0 +1,34 @@
+// Towns: their marks on the map, and the form that names one.
+import icons { Icon }
+import ../atlas
+import ../drawing/layout
+import ../rules/grid { Cell }
+
+pub view TownMarks() {
+  for cell, name in atlas.painting.towns key cell {
+    (at, label) = (layout.center(cell), layout.town_label(cell, name))
+    <g class="town">
+      <circle cx={at.x} cy={at.y} r="19"/>
+      <text x={label.x} y={label.y}>{name}</text>
+    </g>
+  }
+}
+
+pub view TownForm(cell: Cell, name: Text) {
+  <div class="town-form">
+    <label>
+      "Town's name"
+      <input
+        id="town-name"
+        maxlength="30"
+        autocomplete="off"
+        value={name}
+        on.input={atlas.adjust(:town_name, it => it.name_town(cell, value))}
+        on.change={atlas.finish()}
+      />
+    </label>
+    <button on.click={atlas.change(it => it.remove_town(cell))}>
+      <Icon name={icons.trash_2}/>"Remove"
+    </button>
+  </div>
+}
