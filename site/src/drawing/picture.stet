@@ -8,6 +8,7 @@ import ./layout { Point }
 import ./lens { Lens }
 import ./outline
 import ./symbols
+import ./waterways
 
 pub fn layers(world: World, lens: Lens) -> List<Layer> {
   landscapes = world.landscapes()
@@ -19,7 +20,8 @@ pub fn layers(world: World, lens: Lens) -> List<Layer> {
   ]
 
   if lens == :landscape {
-    sea(coast) + landscape_washes(landscapes) + lines + plants(world) + high_ground(world, lens)
+    growth = plants(world) + waterways.layers(world)
+    sea(coast) + landscape_washes(landscapes) + growth + lines + high_ground(world, lens)
   } else {
     sea(coast) + band_washes(world, lens) + lines + high_ground(world, lens)
   }
