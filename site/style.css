@@ -7,6 +7,7 @@
   --background: light-dark(#f5eedc, #201b16);
   --card: light-dark(#fdf9ee, #2a241d);
   --muted: light-dark(#f1e9d4, #372f26);
+  --popover: var(--card);
   --secondary: light-dark(#ebe1c8, #3d342a);
   --accent: light-dark(#ebe1c8, #3d342a);
   --border: light-dark(#ddd0b2, #453b2f);
@@ -50,3 +51,5 @@
 
 .summer { --season: light-dark(#b5430f, #f5a06c); }
 .winter { --season: light-dark(#25549b, #94bdf5); }
+
+dialog.logbook { width: 39rem; }

@@ -9,9 +9,11 @@ import ../rules/grid { Cell }
 import ../rules/journey { Journey }
 import ../story
 import ../words
+import ./logbook { Logbook }
 
 pub view Journeys(cell: Cell) {
   live journey = Journey.to(atlas.world, cell, desk.season)
+  var shows_logbook = false
 
   <div class="journeys stack">
     <tabs.Tabs
@@ -26,8 +28,14 @@ pub view Journeys(cell: Cell) {
     </tabs.Tabs>
     <tabs.Panel id="seasons" class="telling stack">
       <CrossSection journey={@journey}/>
-      <p class="story">{story.of_journey(@journey)}</p>
+      <p class="story">
+        <span>"{story.of_journey(@journey)} "</span>
+        <button class="link" on.click={@shows_logbook = true}>"See its logbook"</button>
+      </p>
     </tabs.Panel>
+    if @shows_logbook {
+      <Logbook journey={@journey} on.close={@shows_logbook = false}/>
+    }
   </div>
 }
 

@@ -1,4 +1,5 @@
 // Towns: their marks on the map, and the form that names one.
+import browser
 import icons { Icon }
 import ../atlas
 import ../drawing/layout
@@ -24,6 +25,7 @@ pub view TownForm(cell: Cell, name: Text) {
         autocomplete="off"
         value={name}
         on.input={atlas.adjust(:town_name, it => it.name_town(cell, value))}
+        on.focus={document.element("input#town-name").select()}
         on.change={atlas.finish()}
       />
     </label>

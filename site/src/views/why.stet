@@ -6,6 +6,7 @@ import ../rules/grid { Cell }
 import ../words
 import ./journey { Journeys }
 import ./layers { LandscapeSwatch }
+import ./niches { Niches }
 import ./towns { TownForm }
 
 pub view WhyPanel() {
@@ -43,4 +44,10 @@ view Explanation(cell: Cell) {
     </p>
     <Journeys cell={cell}/>
   </section>
+  if not atlas.world.land.is_sea(cell) {
+    <section class="stack">
+      <h2>"What grows in this climate"</h2>
+      <Niches climate={@climate}/>
+    </section>
+  }
 }

@@ -19,7 +19,7 @@ fn ask_behind_the_peaks() -> BrowserTab {
 
 test "asking about a hex explains it, and paints nothing" {
   tab = ask_behind_the_peaks()
-  expect tab.texts(css(".panel h2")) == ["Desert on plains"]
+  expect tab.texts(css("h2.titled")) == ["Desert on plains"]
   expect tab.texts(css(".facts"))
     == ["At 40° N, it averages 16.6 °C and gets 29 mm of rain a year."]
   expect tab.texts(css(".summary")) == ["Summer: 29 mm Rain shadow", "Winter: 0 mm No sea upwind"]
@@ -43,6 +43,30 @@ test "the explanation follows the painting" {
   tab.click("Paint land")
   tab.click("Sea")
   stroke(tab, [(2, 10), (3, 10)])
-  expect tab.texts(css(".panel h2")) == ["Sea"]
+  expect tab.texts(css("h2.titled")) == ["Sea"]
   expect tab.has_text(css(".summary.summer"), "Open water")
+}
+
+test "the logbook has each hex's figures, and their totals" {
+  tab = ask_behind_the_peaks()
+  tab.click("See its logbook")
+  expect tab.has_text(css(".logbook p"), "it picks up 14,792 mm and drops 6,428 mm.")
+  expect tab.texts(css(".logbook tbody tr")) == [
+    "1 Sea 14,792 550 14,242",
+    "2 Plains 0 1,654 12,588",
+    "3 Peaks 0 4,195 8,393",
+    "4 Plains 0 29 8,364",
+  ]
+  tab.click("Close")
+  expect tab.count(css(".logbook")) == 0
+}
+
+test "the chart marks the hex's climate inside its landscape's box" {
+  tab = ask_behind_the_peaks()
+  expect tab.texts(css(".niche.current")) == ["Desert"]
+
+  // 40 + 300 × √(29 / 2500) across, and (30 - 16.6) × 4 down.
+  expect tab.attribute(css(".niches circle"), "cx") == "72"
+  expect tab.attribute(css(".niches circle"), "cy") == "53"
+  expect tab.attribute(css(".niche.current rect"), "width") == "95"
 }
