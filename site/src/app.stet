@@ -1,3 +1,4 @@
+import widgets/dialog
 import widgets/toasts
 import widgets/tooltips
 import ./brush
@@ -18,5 +19,6 @@ view Page() {
     <Notes/>
     <tooltips.Tooltips/>
     <toasts.ToastList/>
+    <dialog.ConfirmDialog/>
   </div>
 }

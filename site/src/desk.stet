@@ -46,3 +46,9 @@ pub fn choose_wish(cell: Cell) {
   @wish_cell = cell
   @note = :wishes
 }
+
+// What was picked on one map means nothing on the next.
+pub fn forget_hexes() {
+  @asked = none
+  @wish_cell = 0
+}

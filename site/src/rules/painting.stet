@@ -63,3 +63,7 @@ pub fn Painting.town_name(self, cell: Cell) -> Text {
   name = (@towns.get(cell) else "").trim()
   if name.is_empty() { "the unnamed town" } else { name }
 }
+
+pub fn Painting.shown_title(self) -> Text {
+  if @title.is_blank() { "An invented world" } else { @title.trim() }
+}

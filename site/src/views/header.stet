@@ -1,6 +1,7 @@
 // The bar along the top of the page.
 import icons { Icon }
 import ../atlas
+import ./file_menus { FileMenus }
 import ./tools { Toolbox }
 
 pub view Header() {
@@ -37,6 +38,7 @@ pub view Header() {
       >
         <Icon name={icons.redo_2}/>
       </button>
+      <FileMenus/>
     </div>
   </header>
 }

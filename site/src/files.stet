@@ -1,0 +1,77 @@
+// Starts new maps, and moves them in and out of files.
+import browser
+import json
+import widgets/dialog
+import widgets/toasts
+import ./atlas
+import ./brush
+import ./desk
+import ./rules/continent
+import ./rules/geography { Geography }
+import ./rules/painting { Painting }
+import ./rules/sample
+
+// In bytes. A map with a wish and a town on every hex is well under this.
+const largest_file = 1_000_000
+
+// The map as it was when it was last started, opened or saved to a file.
+var unworked = sample.painting()
+
+// Undo doesn't outlast the tab, so this asks first if there's work to lose. It returns whether the
+// map was replaced.
+fn replace_map(painting: Painting) -> Bool {
+  if atlas.painting != @unworked {
+    is_sure = await dialog.confirm(
+      "Replace this map?",
+      detail: "Undo can bring it back only while this page stays open. To keep it, save a map file first.",
+      accept: "Replace",
+      is_destructive: true,
+    )
+    if not is_sure { return false }
+  }
+
+  atlas.change(it => it = copy painting)
+  @unworked = painting
+  desk.forget_hexes()
+  true
+}
+
+pub action start_with_ocean() {
+  skip if running
+
+  if await replace_map(Painting("", Geography.all_of(:sea))) {
+    brush.choose_tool(:land)
+    brush.choose_ground(:plains)
+    brush.choose_size(:broad)
+  }
+}
+
+pub action start_with_continent() {
+  skip if running
+
+  _ = await replace_map(Painting("", continent.invent(u32(Random.below(1 << 32)))))
+}
+
+pub action start_with_sample() {
+  skip if running
+
+  _ = await replace_map(sample.painting())
+}
+
+pub action open_map(file: File) {
+  queue if running
+
+  text = if Files.size(file) <= largest_file { await Files.read_text(file) } else { none }
+  if text is some(saved) and json.try_decode<Painting>(saved) is some(painting) {
+    _ = await replace_map(painting)
+  } else {
+    toasts.show("{Files.name(file)} isn't a map that this page saved.", kind: :error)
+  }
+}
+
+pub fn save_map() {
+  Files.download(File([json.encode(atlas.painting)], file_name("json")))
+  @unworked = atlas.painting
+}
+
+fn file_name(extension: Str) -> Text { "{atlas.painting.shown_title()}.{extension}" }

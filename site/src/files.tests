@@ -1,0 +1,79 @@
+import test_tabs { BrowserTab, css, open_tab }
+import ./page { open_coast, saved, stroke }
+
+with test_tabs
+
+fn pick(tab: BrowserTab, menu: Str, item: Str) {
+  tab.click(menu)
+  tab.click(item)
+}
+
+test "a new map replaces the old one, which Undo brings back" {
+  tab = open_tab("/")
+  pick(tab, "New", "Empty ocean")
+  expect tab.count(css(".town")) == 0 and tab.count(css(".legend li:not(.absent)")) == 0
+
+  // The brush is ready to paint land.
+  stroke(tab, [(20, 10)])
+  expect saved(tab).land.ground.count(it => it == :plains) == 19
+  tab.click("Undo")
+  tab.click("Undo")
+  expect saved(tab) == sample.painting()
+}
+
+test "a map that's been worked on isn't replaced without asking, unless it's in a file" {
+  tab = open_tab("/")
+  tab.type("Map's title", "Mine")
+  pick(tab, "New", "Empty ocean")
+  tab.click("Cancel")
+  expect saved(tab).title == "Mine"
+  pick(tab, "New", "Empty ocean")
+  tab.click("Replace")
+  expect saved(tab).title == ""
+
+  tab.click("Undo")
+  pick(tab, "Save", "Map file, to open again")
+  pick(tab, "New", "The sample map")
+  expect saved(tab) == sample.painting()
+}
+
+test "each random continent is another" {
+  tab = open_tab("/")
+  pick(tab, "New", "Random continent")
+  first = saved(tab)
+  pick(tab, "New", "Random continent")
+  expect saved(tab).land != first.land
+}
+
+test "a saved file gives the same world in another browser" {
+  tab = open_coast()
+  stroke(tab, [(10, 4), (12, 20)])
+  pick(tab, "Save", "Map file, to open again")
+  [file] = tab.downloads() else panic("there should be one download")
+  expect file.name == "Coast.json"
+
+  other = open_tab("/", browser: "laptop")
+  other.add_file(file.name, "application/json", file.body)
+  other.type(css("input[type=file]"), file.name)
+  expect saved(other) == saved(tab)
+  expect other.texts(css(".legend li")) == tab.texts(css(".legend li"))
+}
+
+test "a file that isn't a map is refused, and the map stays" {
+  tab = open_tab("/")
+  tab.add_file("novel.json", "application/json", `{"title":"Chapter 1"}`.bytes)
+  tab.type(css("input[type=file]"), "novel.json")
+  expect tab.is_visible("novel.json isn't a map that this page saved.")
+  expect tab.count(css(".town")) == 4 and tab.is_disabled("Undo")
+}
+
+test "painting goes on when the browser can't save it" {
+  tab = open_coast()
+  tab.set_storage_full(true)
+  tab.click("Towns")
+  stroke(tab, [(10, 4)])
+  stroke(tab, [(20, 4)])
+  expect tab.count(css(".town")) == 2
+  tab.click("Undo")
+  expect tab.count(css(".town")) == 1
+}
