@@ -6,6 +6,8 @@ import widgets/toasts
 import ./atlas
 import ./brush
 import ./desk
+import ./drawing/poster
+import ./gazetteer
 import ./rules/continent
 import ./rules/geography { Geography }
 import ./rules/painting { Painting }
@@ -72,6 +74,23 @@ pub action open_map(file: File) {
 pub fn save_map() {
   Files.download(File([json.encode(atlas.painting)], file_name("json")))
   @unworked = atlas.painting
+}
+
+pub fn save_notes() {
+  Files.download(File([gazetteer.of(atlas.painting)], file_name("md")))
+}
+
+pub action save_picture() {
+  skip if running
+
+  name = file_name("png")
+  canvas = poster.of(atlas.painting, desk.lens) else return tell_of_no_picture()
+  picture = await canvas.convert_to_blob() catch _ { return tell_of_no_picture() }
+  Files.download(File([picture], name))
+}
+
+fn tell_of_no_picture() {
+  toasts.show("This browser couldn't make the picture.", kind: :error)
 }
 
 fn file_name(extension: Str) -> Text { "{atlas.painting.shown_title()}.{extension}" }

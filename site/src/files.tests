@@ -1,4 +1,4 @@
-import test_tabs { BrowserTab, css, open_tab }
+import test_tabs { BrowserTab, becomes_true, css, open_tab }
 import ./page { open_coast, saved, stroke }
 
 with test_tabs
@@ -76,4 +76,18 @@ test "painting goes on when the browser can't save it" {
   expect tab.count(css(".town")) == 2
   tab.click("Undo")
   expect tab.count(css(".town")) == 1
+}
+
+test "the notes and the picture are saved under the map's title" {
+  tab = open_tab("/")
+  pick(tab, "Save", "Notes on towns and wishes")
+  pick(tab, "Save", "Picture of the map")
+  expect becomes_true(30s, () => tab.downloads().size == 2)
+  [notes, picture] = tab.downloads() else panic("there should be two downloads")
+  expect notes.name == "The Realm of Ambrath.md" and notes.text() == gazetteer.of(sample.painting())
+
+  // A PNG gives its width and height here. A blank one of that size would be far smaller.
+  expect picture.name == "The Realm of Ambrath.png" and picture.body[1..4] == "PNG".bytes
+  expect picture.body.be32(16) == 4230 and picture.body.be32(20) == 2835
+  expect picture.body.size > 1_000_000
 }

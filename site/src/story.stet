@@ -1,6 +1,20 @@
-// Tells the air's journey in sentences that a novelist could borrow.
+// Tells of a hex and of its air's journey, in sentences that a novelist could borrow.
+import ./rules/grid { Cell }
 import ./rules/journey { Journey }
+import ./rules/world { World }
 import ./words
+
+// As in "Forest on hills".
+pub fn heading(world: World, cell: Cell) -> Text {
+  landscape = world.landscape(cell) else return "Sea"
+  "{landscape.label} on {world.land.ground[cell].name}"
+}
+
+pub fn of_climate(world: World, cell: Cell) -> Text {
+  (climate, latitude) = (world.climate(cell), world.land.latitudes.at(cell))
+  "At {words.latitude(latitude)}, it averages {words.celsius(climate.warmth)}"
+    + " and gets {words.millimeters(climate.rain)} of rain a year."
+}
 
 pub fn of_journey(journey: Journey) -> Text {
   opening = "The {journey.season.name} wind comes from the {journey.wind.name}"

@@ -1,6 +1,5 @@
 import ./rules/fixtures { at, fill_column, west_coast }
 import ./rules/geography { Geography }
-import ./rules/world { World }
 
 // A coast one hex from the edge, with peaks just behind it, is short enough to work by hand.
 //

@@ -8,6 +8,9 @@ const hex_radius = 58
 pub const width = grid.columns * hex_width + hex_width / 2
 pub const height = (grid.rows - 1) * row_height + 2 * hex_radius
 
+// A path around the whole map.
+pub const frame: Text = "M0 0H{width}V{height}H0Z"
+
 pub data Point { x: Int, y: Int }
 
 // As it's written in a path.

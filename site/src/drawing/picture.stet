@@ -47,7 +47,7 @@ fn band_washes(world: World, lens: Lens) -> List<Layer> {
 // Wide strokes along the coast, each a little narrower than the last, leave rings of ripples.
 fn sea(coast: Str) -> List<Layer> {
   [
-    Layer { path: "M0 0H{layout.width}V{layout.height}H0Z", fill: colors.sea },
+    Layer { path: layout.frame, fill: colors.sea },
     Layer { path: coast, stroke: "#a9cbcb", width: 170 },
     Layer { path: coast, stroke: "#92b7bb", width: 96 },
     Layer { path: coast, stroke: "#b5d3d0", width: 88 },

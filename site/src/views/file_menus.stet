@@ -30,6 +30,12 @@ pub view FileMenus() {
     view label() {
       <Icon name={icons.download}/><span class="roomy-only">"Save"</span>
     }
+    <MenuItem on.click={files.save_picture()}>
+      <Icon name={icons.image}/>"Picture of the map"
+    </MenuItem>
+    <MenuItem on.click={files.save_notes()}>
+      <Icon name={icons.scroll_text}/>"Notes on towns and wishes"
+    </MenuItem>
     <MenuItem on.click={files.save_map()}>
       <Icon name={icons.file}/>"Map file, to open again"
     </MenuItem>

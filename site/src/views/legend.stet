@@ -7,6 +7,7 @@ import ../hints
 import ../rules/grid { Cell }
 import ../rules/landscape { Landscape }
 import ../rules/world { World }
+import ../story
 import ../words
 import ./layers { LandscapeSwatch, Swatch }
 
@@ -46,13 +47,11 @@ pub view Legend() {
 }
 
 fn readout(world: World, cell: Cell) -> Text {
-  (climate, ground) = (world.climate(cell), world.land.ground[cell])
-  what = if world.landscape(cell) is some(landscape) {
-    "{landscape.label} on {ground.name}"
-  } else {
-    "Sea"
-  }
-
-  latitude = words.latitude(world.land.latitudes.at(cell))
-  "{what} · {latitude} · {words.celsius(climate.warmth)} · {words.millimeters(climate.rain)} a year"
+  climate = world.climate(cell)
+  [
+    story.heading(world, cell),
+    words.latitude(world.land.latitudes.at(cell)),
+    words.celsius(climate.warmth),
+    "{words.millimeters(climate.rain)} a year",
+  ].join(" · ")
 }

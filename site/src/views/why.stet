@@ -3,7 +3,7 @@ import ../atlas
 import ../brush
 import ../desk
 import ../rules/grid { Cell }
-import ../words
+import ../story
 import ./journey { Journeys }
 import ./layers { LandscapeSwatch }
 import ./niches { Niches }
@@ -25,29 +25,21 @@ pub view WhyPanel() {
 }
 
 view Explanation(cell: Cell) {
-  live climate = atlas.world.climate(cell)
-  live latitude = words.latitude(atlas.world.land.latitudes.at(cell))
-
   if atlas.painting.towns.get(cell) is some(name) { <TownForm key={cell} cell={cell} name={name}/> }
   <section class="stack">
     <h2 class="titled">
       if atlas.world.landscape(cell) is some(landscape) {
         <LandscapeSwatch landscape={landscape}/>
-        "{landscape.label} on {atlas.world.land.ground[cell].name}"
-      } else {
-        "Sea"
       }
+      {story.heading(atlas.world, cell)}
     </h2>
-    <p class="facts">
-      "At {@latitude}, it averages {words.celsius(@climate.warmth)}"
-      " and gets {words.millimeters(@climate.rain)} of rain a year."
-    </p>
+    <p class="facts">{story.of_climate(atlas.world, cell)}</p>
     <Journeys cell={cell}/>
   </section>
   if not atlas.world.land.is_sea(cell) {
     <section class="stack">
       <h2>"What grows in this climate"</h2>
-      <Niches climate={@climate}/>
+      <Niches climate={atlas.world.climate(cell)}/>
     </section>
   }
 }
