@@ -1,15 +1,24 @@
+// A map to paint, whose climate follows from its coasts, its heights and its winds.
 import widgets/dialog
+import widgets/shortcuts
 import widgets/toasts
 import widgets/tooltips
-import ./brush
+import ./commands
+import ./desk
 import ./views/header { Header }
+import ./views/help { Help }
 import ./views/legend { Legend }
 import ./views/map { MapView }
 import ./views/notes { Notes }
 import ./views/tools { Paints }
 
 view Page() {
-  <div class="studio" on.keydown.escape={brush.cancel()}>
+  var keys = shortcuts.Listener()
+
+  <div
+    class="studio"
+    on.keydown={if @keys.press(event, commands.all) is some(deed) { commands.run(deed) }}
+  >
     <Header/>
     <main class="easel">
       <Paints/>
@@ -17,6 +26,7 @@ view Page() {
       <Legend/>
     </main>
     <Notes/>
+    if desk.shows_help { <Help/> }
     <tooltips.Tooltips/>
     <toasts.ToastList/>
     <dialog.ConfirmDialog/>

@@ -14,6 +14,7 @@ pub table Note | label: Str {
 pub var lens = Lens.landscape
 pub var note = Note.wishes
 pub var season = Season.summer
+pub var shows_help = false
 
 // The hex that was last asked about.
 pub var asked: Cell? = none
@@ -36,6 +37,8 @@ pub fn look_through(chosen: Lens) { @lens = chosen }
 pub fn open(chosen: Note) { @note = chosen }
 
 pub fn follow(chosen: Season) { @season = chosen }
+
+pub fn show_help(is_shown: Bool) { @shows_help = is_shown }
 
 pub fn ask_about(cell: Cell) {
   @asked = cell

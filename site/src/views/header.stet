@@ -1,6 +1,7 @@
 // The bar along the top of the page.
 import icons { Icon }
 import ../atlas
+import ../desk
 import ./file_menus { FileMenus }
 import ./tools { Toolbox }
 
@@ -39,6 +40,9 @@ pub view Header() {
         <Icon name={icons.redo_2}/>
       </button>
       <FileMenus/>
+      <button class="ghost icon" aria-label="Help" data-tip="Help" on.click={desk.show_help(true)}>
+        <Icon name={icons.circle_question_mark}/>
+      </button>
     </div>
   </header>
 }

@@ -1,0 +1,47 @@
+import test_tabs { css, open_tab, role, wait }
+import ./page { open_coast, point, saved, stroke }
+
+with test_tabs
+
+test "keys pick the tool, the brush and the coloring" {
+  tab = open_coast()
+  for key in ["w", "]", "]", "]", "[", "v"] { tab.press(key) }
+  expect tab.texts(css(".toolbox [aria-pressed=true]")) == ["Paint wishes"]
+  expect tab.attribute("Medium brush", "aria-pressed") == "true"
+  expect tab.attribute("Rain", "aria-pressed") == "true"
+}
+
+test "typing a title doesn't run shortcuts" {
+  tab = open_coast()
+  tab.type("Map's title", "wat?")
+  expect tab.texts(css(".toolbox [aria-pressed=true]")) == ["Paint land"]
+  expect tab.count(role(:dialog)) == 0
+}
+
+test "Undo in the middle of a stroke takes back just that stroke" {
+  tab = open_coast()
+  stroke(tab, [(10, 4)])
+  point(tab, 20, 4)
+  tab.pointer_down()
+  tab.press("ctrl+z")
+  point(tab, 25, 4)
+  tab.pointer_up()
+  expect saved(tab).land.ground.count(it => it == :mountains) == 1
+  tab.press("ctrl+z")
+  expect saved(tab).land.ground.count(it => it == :mountains) == 0
+  tab.press("ctrl+shift+z")
+  expect saved(tab).land.ground.count(it => it == :mountains) == 1
+}
+
+test "Escape ends a preview, and a question mark opens the help" {
+  tab = open_tab("/")
+  wait(1s)
+  tab.click(css(".hints li:first-child .icon"))
+  expect tab.count(css(".preview")) == 1
+  tab.press("escape")
+  expect tab.count(css(".preview")) == 0
+  tab.press("?")
+  expect tab.count(role(:dialog)) == 1
+  tab.click("Back to the map")
+  expect tab.count(role(:dialog)) == 0
+}
