@@ -28,7 +28,8 @@
   overflow-y: auto;
 }
 
-.easel > * { flex: none; }
+/* The map is as wide as it can be while the legend still fits below it. */
+.easel > * { flex: none; width: min(100%, max(44rem, (100dvh - 15rem) * 1.643)); margin-inline: auto; }
 
 .notes {
   grid-area: notes;
@@ -38,7 +39,7 @@
   background: var(--card);
 }
 
-.panel { margin: 0; display: flex; flex-direction: column; gap: 1.1rem; padding: 0.9rem 1.1rem 1.5rem; overflow-y: auto; }
+.panel { margin: 0; display: flex; flex-direction: column; gap: 0.9rem; padding: 0.7rem 1.1rem 1.5rem; overflow-y: auto; }
 .notes > [role="tablist"] { flex: none; padding-inline: 1.1rem; }
 
 .panel > * { flex: none; }
@@ -53,3 +54,15 @@
 .winter { --season: light-dark(#25549b, #94bdf5); }
 
 dialog.logbook { width: 39rem; }
+
+@media (width < 70rem) {
+  .roomy-only { display: none; }
+}
+
+/* In a narrow window the notes go below the map, and the page scrolls as a whole. */
+@media (width < 56rem) {
+  .studio { grid-template: "bar" auto "easel" auto "notes" 1fr / minmax(0, 1fr); height: auto; min-height: 100dvh; }
+  .easel { padding-inline: 0.5rem; }
+  .notes { border-inline-start: 0; border-top: 1px solid var(--border); }
+  .panel { width: 100%; max-width: 36rem; margin-inline: auto; }
+}

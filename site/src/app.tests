@@ -1,8 +1,46 @@
-import test_tabs { css, open_tab }
+import test_tabs { css, open_blank_tab, open_tab }
+import ./page { point }
 
 with test_tabs
 
-test "the page opens on the sample map" {
+test "the page opens on the sample map, with its wishes judged" {
   tab = open_tab("/")
   expect tab.texts(css(".town")) == ["Ambrath", "Kessary", "Gullhaven", "Port Sel"]
+  expect tab.texts(css(".wishes li")) == [
+    "Desert east of Ambrath 0 of 12",
+    "Forest northwest of Kessary 0 of 7",
+    "Jungle southeast of Port Sel 5 of 5",
+  ]
+}
+
+test "a saved map that can't be read gives way to the sample" {
+  tab = open_blank_tab()
+  tab.store(:local, "painting", `{"title":"Torn"`)
+  tab.visit("/")
+  expect tab.value("Map's title") == "The Realm of Ambrath"
+}
+
+test "everything fits a phone, and nothing covers the map" {
+  tab = open_blank_tab()
+  tab.add_touch_screen()
+  tab.resize(360, 740)
+  tab.visit("/")
+  for control in ["Paint wishes", "Why here?", "Winds & latitudes", "Wishes"] {
+    tab.click(control)
+    expect not tab.overflows_horizontally(css("html"))
+  }
+
+  expect not tab.bounding_box("Zoom in").overlaps(tab.bounding_box(css(".surface")))
+  expect not tab.bounding_box("Zoom in").overlaps(tab.bounding_box("Warmth"))
+}
+
+test "the climate follows the brush before it's lifted" {
+  tab = open_tab("/")
+  tab.click("Peaks")
+  point(tab, 16, 8)
+  tab.pointer_down()
+  for row in 9..=15 { point(tab, 16, row) }
+  expect tab.texts(css(".wishes .badge")).first() != "0 of 12" and tab.is_disabled("Undo")
+  tab.pointer_up()
+  expect tab.is_enabled("Undo")
 }

@@ -38,3 +38,13 @@
 }
 
 .titles input:hover { background: var(--muted); }
+
+@media (width < 56rem) {
+  .bar { flex-wrap: wrap; gap: 0.4rem 0.25rem; padding-inline: 0.75rem; }
+  .actions { flex: none; gap: 0; }
+}
+
+@media (width < 32rem) {
+  .titles { flex-basis: 100%; }
+  .actions { flex: 1; justify-content: space-between; }
+}

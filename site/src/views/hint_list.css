@@ -20,7 +20,7 @@
 
 .preview {
   display: flex;
-  flex: 1;
+  flex-wrap: wrap;
   align-items: center;
   gap: 0.5rem;
   padding: 0.4rem 0.5rem 0.4rem 0.9rem;
@@ -29,6 +29,12 @@
   background: var(--card);
 }
 
-.preview p { flex: 1; margin: 0; }
+.preview p { flex: 1 1 12rem; margin: 0; }
 
 .footprint { fill: none; stroke: #ffd23f; stroke-width: 13; filter: drop-shadow(0 0 6px #2f2418); }
+
+@media (width < 32rem) {
+  .preview { justify-content: end; gap: 0.25rem 0.5rem; padding-block: 0.25rem; }
+  .preview p { flex-basis: 100%; font-size: 0.85rem; line-height: 1.2; }
+  .preview :global(svg) { display: none; }
+}

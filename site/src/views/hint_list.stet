@@ -47,12 +47,18 @@ view HintCard(hint: Hint, advice: Advice) {
       aria-label="Preview: {@title}"
       data-tip="Preview on the map"
       aria-pressed={@is_previewed}
-      on.click={hints.preview(if @is_previewed { none } else { @kind })}
+      on.click={if @is_previewed { hints.preview(none) } else { preview(@kind) }}
     >
       <Icon name={icons.eye}/>
     </button>
     <button class="small" aria-label="Apply: {@title}" on.click={apply(@kind)}>"Apply"</button>
   </li>
+}
+
+// On a phone, the map may have been scrolled out of sight.
+fn preview(kind: Kind) {
+  hints.preview(kind)
+  Window.scroll_into_view("preview")
 }
 
 // The button goes with its hint, so the focus moves to the verdict, which says what happened.
@@ -63,7 +69,7 @@ fn apply(kind: Kind) {
 
 // Takes the place of the paints while the map shows a hint.
 pub view PreviewBar(hint: Hint, advice: Advice) {
-  <div class="preview" role="status">
+  <div id="preview" class="preview" role="status">
     <Icon name={icons.eye}/>
     <p>"Preview: " <b>{wording.title(hint, advice)}</b></p>
     <button class="primary" on.click={apply(hint.proposal.kind)}>"Keep it"</button>

@@ -1,7 +1,4 @@
-/* The map is as wide as it can be while the legend still fits below it. */
 .map {
-  width: min(100%, max(36rem, (100dvh - 15rem) * 1.643));
-  margin-inline: auto;
   border: 3px double #6b5539;
   border-radius: 4px;
   box-shadow: 0 2px 12px #3b2b1426;
@@ -27,3 +24,6 @@
 .cursor { fill: #ffffff40; stroke: #fff; stroke-width: 8; }
 
 .surface:focus:not(:focus-visible) { outline: none; }
+
+/* The zoom buttons go below the map, where they don't cover any hexes. */
+.map :global(:has(> button)) { inset: calc(100% + 0.8rem) -3px auto auto; }

@@ -1,7 +1,11 @@
+.shelf { display: grid; align-items: center; }
+.shelf > :global(*) { grid-area: 1 / 1; }
+.covered { visibility: hidden; }
+
 .paints { display: flex; align-items: center; gap: 0.75rem; min-height: 3.9rem; }
 .paints > .segmented { flex: none; margin-inline-start: auto; }
 
-.pots { display: flex; gap: 2px; min-width: 0; overflow-x: auto; padding: 2px; }
+.pots { display: flex; flex-wrap: wrap; gap: 2px; }
 
 .pot {
   flex: none;
@@ -22,3 +26,15 @@
 
 .paints p { margin: 0; color: var(--muted-foreground); }
 .eraser { padding: 0.3rem; stroke-width: 1.5; }
+
+@media (width < 56rem) {
+  .toolbox { order: 1; display: flex; flex-basis: 100%; }
+  .toolbox button { flex: 1 1 auto; padding-inline: 0.3rem; }
+  .paints { gap: 0.25rem; }
+}
+
+@media (width < 32rem) {
+  .toolbox :global(svg) { display: none; }
+  .paints { flex-wrap: wrap; }
+  .pot { min-width: 3.3rem; padding-inline: 0.15rem; }
+}

@@ -26,18 +26,22 @@ table icon_of(tool: Tool) -> icons.Drawing {
   :ask  => icons.wind
 }
 
+// A preview's bar lies over the paints, so that the map doesn't shift when it comes or goes.
 pub view Paints() {
-  <div class="paints">
-    if hints.previewed is some(hint) and hints.advice is some(advice) {
-      <PreviewBar hint={hint} advice={advice}/>
-    } else {
+  <div class="shelf">
+    <div class="paints" class.covered={hints.previewed is not none}>
       match brush.tool {
         :land => <Grounds/>
         :wish => <Landscapes/>
         :town => <p>"Click dry land to found a town, or click a town to rename or remove it."</p>
-        :ask => <p>"Click a hex to trace the air that reaches it."</p>
+        :ask => <p>
+          "Click a hex to trace the air that reaches it. When you've zoomed in, drag to pan."
+        </p>
       }
       if brush.tool.paints { <Sizes/> }
+    </div>
+    if hints.previewed is some(hint) and hints.advice is some(advice) {
+      <PreviewBar hint={hint} advice={advice}/>
     }
   </div>
 }

@@ -11,3 +11,7 @@
 
 .town-form { display: flex; align-items: end; gap: 0.5rem; }
 .town-form label { flex: 1; }
+
+@media (width < 32rem) {
+  .town text { font-size: 92px; }
+}

@@ -1,3 +1,5 @@
+p.headings { display: flex; justify-content: space-between; color: var(--muted-foreground); font-size: 0.75rem; }
+
 .wishes { display: grid; gap: 1px; max-height: 11rem; margin: 0 -0.4rem; padding: 2px; overflow-y: auto; }
 .wishes li { display: flex; margin: 0; }
 

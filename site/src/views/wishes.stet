@@ -15,11 +15,14 @@ import ./layers { LandscapeSwatch }
 
 pub view WishesPanel() {
   if desk.wish is some(chosen) {
-    <ul class="wishes" aria-label="Your wishes">
-      for wish in atlas.wishes key wish.cells[0] {
-        <WishRow wish={wish} is_chosen={wish == chosen}/>
-      }
-    </ul>
+    <div>
+      <p class="headings"><span>"Your wishes"</span><span>"Hexes granted"</span></p>
+      <ul class="wishes" aria-label="Your wishes">
+        for wish in atlas.wishes key wish.cells[0] {
+          <WishRow wish={wish} is_chosen={wish == chosen}/>
+        }
+      </ul>
+    </div>
     <section class="stack">
       <p id="verdict" class="verdict" tabindex="-1">{verdict.of_wish(chosen, atlas.world)}</p>
       <Journeys cell={chosen.witness(atlas.world)}/>
@@ -45,12 +48,7 @@ view WishRow(wish: Wish, is_chosen: Bool) {
     <button class="plain" aria-pressed={is_chosen} on.click={desk.choose_wish(wish.cells[0])}>
       <LandscapeSwatch landscape={wish.landscape}/>
       <span class="name">"{verdict.name_of(wish, atlas.painting)} "</span>
-      <span
-        title="Hexes granted"
-        class="badge"
-        class.success={@is_granted}
-        class.warning={not @is_granted}
-      >
+      <span class="badge" class.success={@is_granted} class.warning={not @is_granted}>
         if @is_granted { <Icon name={icons.check}/> }
         "{wish.granted(atlas.world)} of {wish.cells.size}"
       </span>
