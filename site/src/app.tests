@@ -13,11 +13,12 @@ test "the page opens on the sample map, with its wishes judged" {
   ]
 }
 
-test "a saved map that can't be read gives way to the sample" {
+test "a saved map that can't be read gives way to the sample, and the page says so" {
   tab = open_blank_tab()
   tab.store(:local, "painting", `{"title":"Torn"`)
   tab.visit("/")
   expect tab.value("Map's title") == "The Realm of Ambrath"
+  expect tab.is_visible("The map that was saved here couldn't be read, so this is the sample.")
 }
 
 test "everything fits a phone, and nothing covers the map" {
@@ -43,4 +44,9 @@ test "the climate follows the brush before it's lifted" {
   expect tab.texts(css(".wishes .badge")).first() != "0 of 12" and tab.is_disabled("Undo")
   tab.pointer_up()
   expect tab.is_enabled("Undo")
+}
+
+test "nothing that someone does at random breaks the page" {
+  set_time_limit(3m)
+  open_tab("/").run_random_steps(80)
 }

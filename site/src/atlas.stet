@@ -1,6 +1,7 @@
 // The open map: its painting, which is kept in the browser, its history and its world.
 import storage
 import extra/undo
+import widgets/toasts
 import ./rules/painting { Painting }
 import ./rules/sample
 import ./rules/wish
@@ -84,4 +85,11 @@ fn start_afresh() {
   @draft = none
   @adjusting = none
   @history.clear()
+}
+
+task warn_of_lost_map {
+  if @saved.is_unreadable {
+    news = "The map that was saved here couldn't be read, so this is the sample."
+    toasts.show(news, kind: :warning, duration: 0s)
+  }
 }

@@ -92,3 +92,11 @@ test "Undo can't erase what another tab has painted" {
   stroke(tab, [(30, 4)])
   expect cells_of(tab, :mountains) == [at(10, 4), at(20, 4), at(30, 4)]
 }
+
+test "a press with Ctrl held paints nothing, since on a Mac that opens a menu" {
+  tab = open_coast()
+  tab.key_down("ctrl")
+  stroke(tab, [(10, 4), (12, 4)])
+  tab.key_up("ctrl")
+  expect cells_of(tab, :mountains) == []
+}

@@ -74,3 +74,14 @@ test "when nothing helps, the page says so" {
   expect becomes_true(5s, () => tab.has_text(css(".tally"), "None of the"))
   expect tab.count(css(".hints li")) == 0
 }
+
+test "a hint that grants part of a wish grants just what it said, and more hints follow" {
+  tab = open_sample()
+  tab.click(css(".wishes button", showing: "Forest"))
+  wait(1s)
+  expect tab.has_text(css(".hints li", showing: "ground here to hills"), "Grants 3 of 7 hexes.")
+  tab.click("Apply: Raise the ground here to hills")
+  wait(1s)
+  expect tab.texts(css(".wishes .badge")) == ["0 of 12", "3 of 7", "5 of 5"]
+  expect tab.count(css(".hints li")) > 0
+}

@@ -51,7 +51,14 @@ view HintCard(hint: Hint, advice: Advice) {
     >
       <Icon name={icons.eye}/>
     </button>
-    <button class="small" aria-label="Apply: {@title}" on.click={apply(@kind)}>"Apply"</button>
+    // Another hint may have taken this one's place by the second half of a double click.
+    <button
+      class="small"
+      aria-label="Apply: {@title}"
+      on.click={if event.click_count <= 1 { apply(@kind) }}
+    >
+      "Apply"
+    </button>
   </li>
 }
 

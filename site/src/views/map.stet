@@ -48,7 +48,7 @@ view Surface(children: view()) {
   var holder: Int? = none
 
   fn press(event: PointerEvent) {
-    if event.button != 0 or not brush.tool.paints { return }
+    if event.button != 0 or event.ctrl or not brush.tool.paints { return }
 
     // Otherwise the frame around the map would take this for the start of a pan.
     event.stop_propagation()

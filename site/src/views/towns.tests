@@ -1,4 +1,4 @@
-import test_tabs { css }
+import test_tabs { css, wait }
 import ../page { open_coast, saved, stroke }
 
 with test_tabs
@@ -43,4 +43,14 @@ test "the map's title is kept" {
   tab.type("Map's title", "Earthsea")
   tab.reload()
   expect tab.value("Map's title") == "Earthsea"
+}
+
+test "dragging a zoomed map pans it, and founds no town" {
+  tab = open_coast()
+  tab.click("Towns")
+  tab.click("Zoom in")
+  wait(1s)
+  before = tab.bounding_box(css(".surface"))
+  stroke(tab, [(20, 14), (24, 14), (27, 14)])
+  expect tab.bounding_box(css(".surface")).x > before.x and tab.count(css(".town")) == 0
 }
