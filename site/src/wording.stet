@@ -68,5 +68,9 @@ pub fn cost(hint: Hint, advice: Advice) -> Text {
   })
 
   others = "Changes {changed.size.with_noun("other hex", "other hexes")}"
-  if towns.is_empty() { "{others}." } else { "{others}, turning {towns.join(" and ")}." }
+  match towns {
+    [] => "{others}."
+    [_] | [_, _] => "{others}, turning {towns.join(" and ")}."
+    else => "{others}, including those of {towns.size} towns."
+  }
 }

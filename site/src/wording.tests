@@ -46,3 +46,12 @@ test "a move says which way" {
   expect worded([9], :latitude, :move(Latitudes { south: 25, north: 25 }))[0]
     == "Move the whole map 15° south"
 }
+
+test "more than two towns are counted and not named" {
+  var painting = Painting("", west_coast())
+  for row in 0..3 { painting.name_town(at(7, row), "Ys") }
+  painting.wish(at(9, 9), :desert)
+  var advice = Advice(painting, Wish { landscape: :desert, cells: [at(9, 9)] })
+  advice.consider(Proposal { kind: :wind, change: :turn(Winds { summer: :east, winter: :east }) })
+  expect cost(advice.hints[0], advice) == "Changes 727 other hexes, including those of 3 towns."
+}

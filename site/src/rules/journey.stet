@@ -94,7 +94,7 @@ pub fn Journey.cause(self) -> Cause {
   is_sinking = end.air.altitude - end.ground.meters >= noticeable_height
   if is_sinking or @is_wrung_out(shore) { return :rain_shadow }
   if @is_in_dry_belt { return :dry_belt }
-  if @percent_lost(shore, @stops.size - 1) >= 33 { :far_inland } else { :sea_air }
+  if @hexes_back(shore) > 10 { :far_inland } else { :sea_air }
 }
 
 // Whether the air lost a third of its water in getting over mountains.

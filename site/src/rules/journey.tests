@@ -48,3 +48,7 @@ test "what's lost since the shore is a real percentage" (
     expect 0 <= journey.percent_lost(shore, position) <= 100
   }
 }
+
+test "sea air reaches ten hexes inland" {
+  expect [14, 15].map(column => journey_to(west_coast(), column).cause()) == [:sea_air, :far_inland]
+}
