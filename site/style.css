@@ -8,8 +8,9 @@
   --card: light-dark(#fdf9ee, #2a241d);
   --muted: light-dark(#f1e9d4, #372f26);
   --popover: var(--card);
-  --secondary: light-dark(#ebe1c8, #3d342a);
-  --accent: light-dark(#ebe1c8, #3d342a);
+  --secondary: light-dark(#ede4cd, #3d342a);
+  --accent: light-dark(#ede4cd, #3d342a);
+  --input: light-dark(#82745c, #978a76);
   --border: light-dark(#ddd0b2, #453b2f);
 }
 

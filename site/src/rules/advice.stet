@@ -63,13 +63,26 @@ pub fn Advice.new(painting: Painting, wish: Wish) -> Advice {
 }
 
 pub fn Advice.consider(edit self, proposal: Proposal) {
+  // A good change is passed over only for another of its kind.
+  spec changed = proposal.change.applied_to(old @painting)
+  claim if helps(@wish, @painting, changed) and does_no_harm(@painting, changed) {
+    @hints.any(hint => hint.proposal.kind == proposal.kind)
+  }
+
   @reruns += 1
-  hint = @rerun(proposal) else return
-  is_outdone =
-    @hints.any(other => other.proposal.kind == proposal.kind and @merit(other) <= @merit(hint))
+  if @rerun(proposal) is some(hint) { @keep_if_best(hint) }
+}
+
+fn Advice.keep_if_best(edit self, take hint: Hint) {
+  proved require is_sound(hint, @wish, @painting)
+  claim @painting == old @painting and @wish == old @wish
+  claim @hints.any(kept => kept.proposal.kind == (old hint).proposal.kind)
+
+  kind = hint.proposal.kind
+  is_outdone = @hints.any(other => other.proposal.kind == kind and @merit(other) <= @merit(hint))
   if is_outdone { return }
 
-  @hints.retain(other => other.proposal.kind != proposal.kind)
+  @hints.retain(other => other.proposal.kind != kind)
   @hints.push(hint)
   @hints.sort_by(it => (-it.granted, Int(it.proposal.kind)))
 }
@@ -78,7 +91,8 @@ fn Advice.rerun(self, proposal: Proposal) -> Hint? {
   spec changed = proposal.change.applied_to(@painting)
   claim (result is not none)
     == (helps(@wish, @painting, changed) and does_no_harm(@painting, changed))
-  claim if result is some(hint) { hint.after == changed and is_sound(hint, @wish, @painting) }
+  claim if result is some(hint) { hint.proposal == proposal and hint.after == changed }
+  claim if result is some(hint) { is_sound(hint, @wish, @painting) }
 
   after = proposal.change.applied_to(@painting)
   world = World.of(after.land)

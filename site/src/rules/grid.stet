@@ -67,6 +67,11 @@ pub fn Hex.toward(self, direction: Compass) -> Hex {
 // The next cell in a direction, or none at the edge of the map.
 pub fn step(cell: Cell, direction: Compass) -> Cell? { Hex.of(cell).toward(direction).cell() }
 
+// A step never jumps, or wraps around the map.
+pub proof fn steps_are_to_neighbors(cell: Cell, direction: Compass) {
+  claim if step(cell, direction) is some(next) { distance(cell, next) == 1 }
+}
+
 // Two lines that go the same way never meet.
 pub proof fn lines_never_merge(a: Cell, b: Cell, direction: Compass) {
   claim if a != b and step(a, direction) is some(next) { step(b, direction) != next }

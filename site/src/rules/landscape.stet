@@ -62,7 +62,7 @@ pub fn Landscape.miss(self, climate: Climate) -> Miss {
 
 // The miss as one number, in which a degree counts the same as 100 mm of rain.
 pub fn Landscape.gap(self, climate: Climate) -> Int {
-  claim result >= 0
+  claim 0 <= result <= 50_000
   claim (result == 0) == (climate.landscape() == self)
 
   miss = @miss(climate)

@@ -43,6 +43,7 @@ pub fn Painting.shape(edit self, cell: Cell, ground: Ground) {
 
 // A wish for none rubs out the one that was there.
 pub fn Painting.wish(edit self, cell: Cell, wanted: Landscape?) {
+  claim @land.is_sea(cell) or @wishes.get(cell) == wanted
   claim @land == old @land
 
   if @land.is_sea(cell) { return }
@@ -51,6 +52,7 @@ pub fn Painting.wish(edit self, cell: Cell, wanted: Landscape?) {
 
 // Founds a town, or renames the one that's there. The sea can't have one.
 pub fn Painting.name_town(edit self, cell: Cell, name: Str) {
+  claim @land.is_sea(cell) or @towns.get(cell) == name
   claim @land == old @land
 
   if not @land.is_sea(cell) { @towns[cell] = name }

@@ -5,7 +5,7 @@ import ./painting { Painting }
 import ./world { World }
 
 // A patch of touching cells that all wish for the same landscape.
-pub data Wish { landscape: Landscape, cells: List<Cell> } where cells.size > 0
+pub data Wish { landscape: Landscape, cells: List<Cell> } where 0 < cells.size <= grid.cell_count
 
 // In reading order, whatever order they were painted in.
 pub fn all_in(painting: Painting) -> List<Wish> {
@@ -30,6 +30,9 @@ pub fn Wish.is_granted(self, world: World) -> Bool { @granted(world) == @cells.s
 
 // How far its cells' climates are from the ones that they need, all added up.
 pub fn Wish.gap(self, world: World) -> Int {
+  claim never panics
+  claim (result == 0) == every cell in @cells { @landscape.suits(world.climate(cell)) }
+
   @cells.sum(cell => @landscape.gap(world.climate(cell)))
 }
 

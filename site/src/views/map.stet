@@ -18,7 +18,12 @@ pub view MapView() {
   live layers = picture.layers(hints.shown_world, desk.lens)
 
   <Zoomable label="Zoom and pan" class="map" most={4.0}>
-    <div class="sheet">
+    // A tool that doesn't paint waits for a click, which leaves dragging free to pan the map.
+    <div
+      class="sheet"
+      role="presentation"
+      on.click={if not brush.tool.paints { brush.tap(cell_under(event)) }}
+    >
       <svg
         class="picture"
         width={layout.width}
@@ -72,7 +77,6 @@ view Surface(children: view()) {
     on.pointerup={if is_holder(event) { brush.release() }}
     on.pointercancel={if is_holder(event) { brush.cancel() }}
     on.pointerleave={brush.leave()}
-    on.click={if not brush.tool.paints { brush.tap(cell_under(event)) }}
     on.dblclick={event.stop_propagation()}
     on.keydown={use_key(event)}
   >
