@@ -6,10 +6,10 @@
   --font-heading: "Iowan Old Style", "Palatino Linotype", Palatino, Georgia, "Liberation Serif", serif;
   --background: light-dark(#f5eedc, #201b16);
   --card: light-dark(#fdf9ee, #2a241d);
-  --muted: light-dark(#f1e9d4, #372f26);
+  --muted: light-dark(#f1e9d4, #352d24);
   --popover: var(--card);
-  --secondary: light-dark(#ede4cd, #3d342a);
-  --accent: light-dark(#ede4cd, #3d342a);
+  --secondary: light-dark(#f0e8d3, #352d24);
+  --accent: light-dark(#f0e8d3, #352d24);
   --input: light-dark(#82745c, #978a76);
   --border: light-dark(#ddd0b2, #453b2f);
 }

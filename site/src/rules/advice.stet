@@ -99,18 +99,22 @@ fn Advice.rerun(self, proposal: Proposal) -> Hint? {
   (granted, gap, old_gap) = (@wish.granted(world), @wish.gap(world), @wish.gap(@world))
   if gap >= old_gap { return none }
   if granted <= @wish.granted(@world) and gap * 4 > old_gap * 3 { return none }
+  if not @is_spared_by(after, world) { return none }
+  Hint { proposal, after, granted, gap }
+}
+
+fn Advice.is_spared_by(self, after: Painting, world: World) -> Bool {
+  proved require world == World.of(after.land)
+  claim result == does_no_harm(@painting, after)
 
   for cell, wanted in @painting.wishes {
-    if after.wishes.get(cell) != wanted { return none }
-    if @world.landscape(cell) == wanted and world.landscape(cell) != wanted { return none }
+    if after.wishes.get(cell) != wanted { return false }
+    if @world.landscape(cell) == wanted and world.landscape(cell) != wanted { return false }
   }
 
-  for cell, name in @painting.towns {
-    if after.towns.get(cell) != name { return none }
-    if after.land.ground[cell] != @painting.land.ground[cell] { return none }
-  }
-
-  Hint { proposal, after, granted, gap }
+  @painting.towns.all((cell, name) => {
+    after.towns.get(cell) == name and after.land.ground[cell] == @painting.land.ground[cell]
+  })
 }
 
 // The lower the better: the most hexes granted, then the smallest gap, then the least upheaval.
