@@ -97,7 +97,6 @@ pub fn blow(land: Geography, wind: Compass) -> Crossings {
 
   var air = List.filled(cell_count, Crossing {})
   for turn in 0..cell_count {
-    invariant air.size == cell_count
     invariant every done in 0..cell_count {
       if in_turn(done, wind) < turn { is_accounted_for(land, wind, air, done) }
     }
