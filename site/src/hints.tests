@@ -1,8 +1,12 @@
 import test_tabs { BrowserTab, becomes_true, css, open_tab, wait }
+import ./drawing/colors
+import ./drawing/outline
 import ./page { open_with, saved, stroke }
 import ./rules/fixtures { at }
 import ./rules/geography { Geography }
+import ./rules/grid
 import ./rules/painting { Painting }
+import ./rules/sample
 
 with test_tabs
 
@@ -84,4 +88,22 @@ test "a hint that grants part of a wish grants just what it said, and more hints
   wait(1s)
   expect tab.texts(css(".wishes .badge")) == ["0 of 12", "3 of 7", "5 of 5"]
   expect tab.count(css(".hints li")) > 0
+}
+
+// Highlands in the desert share its color, but only a region's outline has a Q in its path.
+fn desert_shape(tab: BrowserTab) -> Text? {
+  tab.attribute(css(".picture path[fill='{colors.of_landscape(:desert)}'][d*='Q']"), "d")
+}
+
+test "a preview draws the map that keeping it gives, and outlines the ground that changes" {
+  tab = open_sample()
+  before = desert_shape(tab)
+  tab.click("Preview: {ridge}")
+  (shape, footprint) = (desert_shape(tab), tab.attribute(css(".footprint"), "d"))
+  expect shape != before and tab.texts(css(".wish text")) == ["Forest?"]
+
+  tab.click("Keep it")
+  (was, now) = (sample.painting().land.ground, saved(tab).land.ground)
+  expect desert_shape(tab) == shape
+  expect footprint == outline.around_cells(grid.cells_where(cell => was[cell] != now[cell]))
 }

@@ -17,3 +17,9 @@ test "the ground is drawn from three hexes offshore, with the summit in its plac
 test "dry air has no rain, even on a journey of one hex" {
   expect of_journey(Journey.to(World.of(Geography.all_of(:hills)), 0, :winter)).rain == ""
 }
+
+test "the cloud is as thick as the water that the air carries on" {
+  // Over one hex of open sea that's 14,275 mm, which is 43 units above a base at 183.
+  section = of_journey(Journey.to(World.of(west_coast()), at(0, 10), :summer))
+  expect section.cloud == "M0 140Q500 140 750 140L1000 140L1000 183Q500 183 250 183L0 183Z"
+}

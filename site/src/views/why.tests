@@ -33,6 +33,11 @@ test "each season has its own story, and its own trail on the map" {
     and tab.count(css(".trail.winter circle")) == 37
   expect tab.attribute(css(".trail.summer .flow"), "d")
     == "M50 928Q150 928 200 928Q250 928 300 928L350 928"
+
+  // The air leaves the sea with 14,242 mm and arrives with 8,364 to spare, at 600 mm to a unit.
+  expect tab.attribute(css(".trail.summer circle:first-of-type"), "r") == "23"
+  expect tab.attribute(css(".trail.summer circle:last-of-type"), "r") == "13"
+
   tab.click(css(".summary.winter"))
   expect tab.has_text(css(".story"), "The winter wind comes from the east over dry land")
   expect tab.count(css(".trail.summer.faint")) == 1

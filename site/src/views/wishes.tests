@@ -13,6 +13,7 @@ test "a wish is painted, judged, granted by a ridge, and rubbed out" {
 
   // The wettest of the three is the tenth hex from the edge.
   expect tab.count(css(".trail.summer circle")) == 10
+  expect tab.has_text(css(".story"), "leaves the sea 5 hexes away")
 
   tab.click("Paint land")
   tab.click("Peaks")
