@@ -54,7 +54,7 @@
 .summer { --season: light-dark(#b5430f, #f5a06c); }
 .winter { --season: light-dark(#25549b, #94bdf5); }
 
-dialog.logbook { width: 39rem; }
+dialog.logbook { width: 42rem; }
 
 @media (width < 70rem) {
   .roomy-only { display: none; }

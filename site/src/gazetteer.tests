@@ -7,7 +7,7 @@ test "the notes cover each town and each wish" {
   painting.name_town(at(0, 0), "Ys")
   painting.wish(at(0, 4), :forest)
   hex = [
-    "Desert on plains. At 40° N, it averages 15.5 °C and gets 0 mm of rain a year.",
+    "Desert on plains. At 40° N, it averages 15.5°C and gets 0 mm of rain a year.",
     "The summer wind comes from the southwest over dry land all the way, and has no rain to give.",
     "The winter wind comes from the west over dry land all the way, and has no rain to give.",
   ]

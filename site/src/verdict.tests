@@ -30,10 +30,10 @@ test "a verdict gives each thing that's wrong, and the figures" {
   })
 
   expect of_wish(wish_at(0, 0, :jungle), world)
-    == "It's too cold and too dry. Jungle needs at least 18.0 °C and at least 1,200 mm a year,"
-      + " but the marked hex has 15.5 °C and 0 mm."
+    == "It's too cold and too dry. Jungle needs at least 18.0°C and at least 1,200 mm a year,"
+      + " but the marked hex has 15.5°C and 0 mm."
   expect of_wish(wish_at(0, 0, :tundra), world)
-    == "It's too warm. Tundra needs under 0.0 °C, but the marked hex has 15.5 °C."
+    == "It's too warm. Tundra needs under 0.0°C, but the marked hex has 15.5°C."
   expect of_wish(wish_at(0, 0, :desert), world)
-    == "The climate agrees. The marked hex averages 15.5 °C and gets 0 mm of rain a year."
+    == "The climate agrees. The marked hex averages 15.5°C and gets 0 mm of rain a year."
 }

@@ -20,13 +20,13 @@ const rain_bands: List<Band> = [
 ]
 
 const warmth_bands: List<Band> = [
-  Band { least: -600, label: "Under −7 °C", color: "#8c9fd6" },
+  Band { least: -600, label: "Under −7°C", color: "#8c9fd6" },
   Band { least: -70, label: "−7+", color: "#b5cde8" },
   Band { least: 0, label: "0+", color: "#dfeaea" },
   Band { least: 70, label: "7+", color: "#f7eebd" },
   Band { least: 130, label: "13+", color: "#f6d08e" },
   Band { least: 180, label: "18+", color: "#eda56c" },
-  Band { least: 240, label: "24+ °C", color: "#dc7655" },
+  Band { least: 240, label: "24+°C", color: "#dc7655" },
 ]
 
 pub fn Lens.bands(self) -> List<Band> {

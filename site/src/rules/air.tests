@@ -6,7 +6,7 @@ fn rain_at(land: Geography, column: Int) -> Int { blow(land, :west)[at(column, 1
 test "the first hexes of a crossing, worked by hand" {
   air = blow(west_coast(), :west)
 
-  // At 40 degrees the sea is at 16.0 °C, so the air holds 860 × 860 / 50, and drops 3.5% of it.
+  // At 40 degrees the sea is at 16.0°C, so the air holds 860 × 860 / 50, and drops 3.5% of it.
   expect air[at(0, 10)] == Crossing { picked_up: 14_792, dropped: 517 }
 
   // It makes up a quarter of what it lost. It's then 97.3% full, and drops 3.4% of 14,404.

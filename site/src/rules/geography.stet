@@ -72,7 +72,7 @@ pub fn Latitudes.at(self, cell: Cell) -> TenthsOfLatitude {
   @north * 10 - (@north - @south) * 10 * row / (grid.rows - 1)
 }
 
-// The year's mean. It's 27 °C by the sea at the equator, and falls toward the poles and by 5 °C for
+// The year's mean. It's 27°C by the sea at the equator, and falls toward the poles and by 5°C for
 // each kilometer of height.
 pub fn Geography.air_warmth(self, cell: Cell) -> Warmth {
   latitude = @latitudes.at(cell)

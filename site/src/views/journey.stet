@@ -27,7 +27,7 @@ pub view Journeys(cell: Cell) {
       view label(season) { <Summary journey={Journey.to(atlas.world, cell, season)}/> }
     </tabs.Tabs>
     <tabs.Panel id="seasons" class="telling stack">
-      <CrossSection journey={@journey}/>
+      <CrossSection key={(cell, desk.season)} journey={@journey}/>
       <p class="story">
         <span>"{story.of_journey(@journey)} "</span>
         <button class="link" on.click={@shows_logbook = true}>"See its logbook"</button>

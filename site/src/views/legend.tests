@@ -11,7 +11,7 @@ test "the readout gives the hex under the pointer" {
 
   // This is the crossing that air.tests works by hand, which drops 517 mm in each season.
   point(tab, 0, 10)
-  expect tab.texts(css(".readout")) == ["Sea · 40° N · 16.0 °C · 1,034 mm a year"]
+  expect tab.texts(css(".readout")) == ["Sea · 40° N · 16.0°C · 1,034 mm a year"]
 
   // With the wind from the east there's no sea upwind. Mountains are 11 degrees colder than the
   // sea.
@@ -19,7 +19,7 @@ test "the readout gives the hex under the pointer" {
   tab.click("Summer wind from the east")
   tab.click("Winter wind from the east")
   stroke(tab, [(26, 10)])
-  expect tab.texts(css(".readout")) == ["Desert on mountains · 40° N · 5.0 °C · 0 mm a year"]
+  expect tab.texts(css(".readout")) == ["Desert on mountains · 40° N · 5.0°C · 0 mm a year"]
 }
 
 test "the legend counts each landscape, and the map draws it" {
@@ -42,7 +42,7 @@ test "the other lenses color the land by its rain and its warmth" {
   expect tab.texts(css(".legend li")).first() == "Under 250 mm"
   expect Lens.rain.bands().map(band => patches(tab, band.color)) == [1, 0, 0, 0, 0, 0]
 
-  // From 55 degrees to 25, the plains go from about 6 °C to about 22.
+  // From 55 degrees to 25, the plains go from about 6°C to about 22.
   tab.click("Warmth")
   expect Lens.warmth.bands().map(band => patches(tab, band.color) > 0)
     == [false, false, true, true, true, true, false]

@@ -25,7 +25,7 @@ fn entries(journey: Journey) -> List<Entry> {
 pub view Logbook(journey: Journey, on.close) {
   live columns = [
     data_table.column("number", "Hex", width: 70, numeric: true),
-    data_table.column("ground", "Ground", width: 120),
+    data_table.column("ground", "Ground", width: 160),
     data_table.column("picked_up", "Picked up", numeric: true),
     data_table.column("dropped", "Dropped", numeric: true),
     data_table.column("carried_on", "Carried on", numeric: true),

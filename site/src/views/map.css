@@ -16,7 +16,7 @@
   touch-action: none;
   user-select: none;
   outline-offset: -3px;
-  will-change: transform;
+  transform: translateZ(0);
 }
 
 .surface > *, .surface :global(g) { pointer-events: none; }

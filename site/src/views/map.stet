@@ -39,7 +39,7 @@ pub view MapView() {
         if hints.previewed is some(hint) {
           <Footprint hint={hint}/>
         } else if desk.traced is some(cell) {
-          <Trails cell={cell}/>
+          <Trails key={cell} cell={cell}/>
         }
         <TownMarks/>
         <path class="cursor" d={outline.around_cells(brush.covered)}/>

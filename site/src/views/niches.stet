@@ -36,7 +36,7 @@ pub view Niches(climate: Climate) {
         <text x={x + width / 2} y={y + height / 2 + 4}>{landscape.label}</text>
       </g>
     }
-    for (warmth, label) in [(180, "18 °C"), (70, "7"), (0, "0"), (-70, "−7")] key warmth {
+    for (warmth, label) in [(180, "18°C"), (70, "7"), (0, "0"), (-70, "−7")] key warmth {
       <text class="warmth" x={left - 5} y={down(warmth) + 4}>{label}</text>
     }
     for (rain, label) in [(0, "0"), (250, "250"), (500, "500"), (1200, "1,200 mm")] key rain {

@@ -20,8 +20,7 @@ fn ask_behind_the_peaks() -> BrowserTab {
 test "asking about a hex explains it, and paints nothing" {
   tab = ask_behind_the_peaks()
   expect tab.texts(css("h2.titled")) == ["Desert on plains"]
-  expect tab.texts(css(".facts"))
-    == ["At 40° N, it averages 16.6 °C and gets 29 mm of rain a year."]
+  expect tab.texts(css(".facts")) == ["At 40° N, it averages 16.6°C and gets 29 mm of rain a year."]
   expect tab.texts(css(".summary")) == ["Summer: 29 mm Rain shadow", "Winter: 0 mm No sea upwind"]
   expect tab.has_text(css(".story"), "By the top of the peaks 1 hex upwind, it has lost 41%")
   expect tab.is_disabled("Undo")
