@@ -69,6 +69,8 @@ pub fn Advice.consider(edit self, proposal: Proposal) {
     @hints.any(hint => hint.proposal.kind == proposal.kind)
   }
 
+  claim every was in old @hints { @hints.any(kept => kept.proposal.kind == was.proposal.kind) }
+
   @reruns += 1
   if @rerun(proposal) is some(hint) { @keep_if_best(hint) }
 }
@@ -77,6 +79,7 @@ fn Advice.keep_if_best(edit self, take hint: Hint) {
   proved require is_sound(hint, @wish, @painting)
   claim @painting == old @painting and @wish == old @wish
   claim @hints.any(kept => kept.proposal.kind == (old hint).proposal.kind)
+  claim every was in old @hints { @hints.any(kept => kept.proposal.kind == was.proposal.kind) }
 
   kind = hint.proposal.kind
   is_outdone = @hints.any(other => other.proposal.kind == kind and @merit(other) <= @merit(hint))

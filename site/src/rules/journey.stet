@@ -27,6 +27,13 @@ pub fn Journey.to(world: World, cell: Cell, season: Season) -> Journey {
     Stop { cell: at, ground: land.ground[at], air: world.crossing(at, season) }
   })
 
+  // The stops' totals are the ones that the lemma is about.
+  spec blown = air.blow(land, wind)
+  prove stops.sum(stop => Int(stop.air.dropped))
+    == air.route(cell, wind).sum(at => Int(blown[at].dropped))
+  prove stops.sum(stop => Int(stop.air.picked_up))
+    == air.route(cell, wind).sum(at => Int(blown[at].picked_up))
+
   ahead = land.ground[grid.step(cell, wind.opposite()) else cell]
   Journey {
     season,
