@@ -13,6 +13,8 @@
 }
 
 .hints li.previewed { border-color: var(--primary); }
+.hints li > button { border: 1px solid var(--input); background: var(--card); }
+.hints li > button:is(:hover, [aria-pressed="true"]) { background: var(--primary); color: var(--primary-foreground); }
 .hints h3 { grid-column: 1 / -1; margin: 0; font: 700 0.98rem/1.25 var(--font-heading); letter-spacing: 0; }
 .hints li p { color: var(--muted-foreground); font-size: 0.78rem; line-height: 1.35; }
 .hints b { font-weight: 600; }
