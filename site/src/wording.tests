@@ -1,5 +1,6 @@
-import ./rules/fixtures { at, west_coast }
+import ./rules/fixtures { at, island, west_coast }
 import ./rules/geography { Latitudes }
+import ./rules/grid { Compass }
 import ./rules/painting { Painting }
 import ./rules/proposal { Change, Proposal }
 import ./rules/wish { Wish }
@@ -40,6 +41,31 @@ test "a ridge is placed by its side of the wish, and may grant just a part" {
   ridge = Change.reshape([Earthwork { cell: at(8, 10), ground: :mountains }])
   expect worded([6, 9, 10], :ridge, ridge)[..2]
     == ["Raise a ridge of mountains to the west", "Grants 2 of 3 hexes."]
+}
+
+// The title, gain and cost of the island's first hint.
+fn first_on_island(summer: Compass, winter: Compass) -> List<Text> {
+  painting = island(Winds { summer, winter })
+  var advice = Advice(painting, wish.all_in(painting)[0])
+  for proposal in proposal.all_for(painting, advice.wish) { advice.consider(proposal) }
+  hint = advice.hints[0]
+  [title(hint, advice), gain(hint, advice), cost(hint, advice)]
+}
+
+test "ridges against opposite winds are named for both of their sides" {
+  expect first_on_island(:north, :south) == [
+    "Raise ridges of mountains to the north and south",
+    "Grants the whole wish.",
+    "Changes 35 other hexes.",
+  ]
+  expect [
+    "Raise ridges of mountains to the northeast and southwest",
+    "Raise ridges of mountains around the wish",
+  ].has(first_on_island(:southwest, :northeast)[0])
+}
+
+test "a ridge against one wind is named for one side" {
+  expect first_on_island(:west, :west)[0] == "Raise a ridge of mountains to the west"
 }
 
 test "a move says which way" {

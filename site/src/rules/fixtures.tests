@@ -15,6 +15,16 @@ pub fn west_coast() -> Geography {
   land
 }
 
+// A round island of plains, with a desert wished on the seven hexes in its middle.
+pub fn island(winds: Winds) -> Painting {
+  var painting = Painting("Island", Geography.all_of(:sea))
+  painting.set_latitudes(Latitudes { south: 35, north: 45 })
+  painting.set_winds(winds)
+  for cell in grid.disc(at(20, 14), 8) { painting.shape(cell, :plains) }
+  for cell in grid.disc(at(20, 14), 1) { painting.wish(cell, :desert) }
+  painting
+}
+
 pub fn fill_column(edit land: Geography, column: Int, ground: Ground) {
   for row in 0..grid.rows { land.ground[at(column, row)] = ground }
 }
