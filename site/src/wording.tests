@@ -1,4 +1,4 @@
-import ./rules/fixtures { at, island, west_coast }
+import ./rules/fixtures { Longing, Radius, Sketch, at, island, west_coast }
 import ./rules/geography { Latitudes }
 import ./rules/grid { Compass }
 import ./rules/painting { Painting }
@@ -66,6 +66,76 @@ test "ridges against opposite winds are named for both of their sides" {
 
 test "a ridge against one wind is named for one side" {
   expect first_on_island(:west, :west)[0] == "Raise a ridge of mountains to the west"
+}
+
+// Whether a hex is within half a point of the compass of this side, seen from the wish's middle.
+fn lies_on(side: Compass, cell: Cell, wish: Wish) -> Bool {
+  centers = wish.cells.map(it => layout.center(it))
+  right = F64(layout.center(cell).x - centers.sum(it => it.x) / centers.size)
+  up = F64(centers.sum(it => it.y) / centers.size - layout.center(cell).y)
+  angle = F64(45 * Int(side)).to_radians()
+  right * angle.sin() + up * angle.cos()
+    > (right * right + up * up).sqrt() * 22.5.to_radians().cos()
+}
+
+// Reads the title of every ridge, inlet and pass that's tried against the ground that it changes.
+fn expect_true_titles(painting: Painting) {
+  wish = wish.all_in(painting).first() else return
+  advice = Advice(painting, wish)
+  for proposal in proposal.all_for(painting, wish) {
+    if proposal.kind is not :ridge | :inlet | :pass { continue }
+    after = proposal.change.applied_to(painting)
+    said =
+      title(Hint { proposal, after, granted: 0, gap: 0 }, advice).replace(",", "").split(' ').list()
+    changed = grid.cells_where(cell => after.land.ground[cell] != painting.land.ground[cell])
+    grounded = Compass.all.filter(side => changed.any(cell => lies_on(side, cell, wish)))
+    named = if said.has("around") {
+      Compass.all.filter(_ => true)
+    } else {
+      Compass.all.filter(side => said.has(side.name))
+    }
+
+    expect named.all(side => grounded.has(side))
+
+    // Each separate place is named, unless it's in the wish's very middle, and so on no side.
+    var unseen = copy changed, places = 0
+    while unseen.first() is some(first) {
+      place = grid.flood([first], cell => changed.has(cell))
+      unseen = unseen.filter(cell => not place.has(cell))
+      places += 1
+      place_sides = grounded.filter(side => place.any(cell => lies_on(side, cell, wish)))
+      expect place_sides.is_empty() or place_sides.any(side => named.has(side))
+    }
+
+    // Ground on facing sides is named on both, unless it's only the tips of one arc.
+    is_faced = grounded.any(side => grounded.has(side.opposite()))
+    if is_faced and (places > 1 or grounded.size > 5) {
+      expect named.any(side => named.has(side.opposite()))
+    }
+  }
+}
+
+test "on the island, with any winds, a title names the sides that change" {
+  set_time_limit(2m)
+  for summer in Compass.all {
+    for winter in Compass.all[Int(summer)..] {
+      expect_true_titles(island(Winds { summer, winter }))
+    }
+  }
+}
+
+test "for a wish of any length on any map, a title names the sides that change" (
+  sketch: Sketch,
+  longing: Longing,
+  heading: Compass,
+  length: Radius,
+) {
+  set_time_limit(2m)
+  var painting = sketch.painting([longing])
+  for row in 0..grid.rows { painting.shape(at(0, row), :sea) }
+  line = grid.ray(longing.center, heading)
+  for cell in line[..min(length, line.size)] { painting.wish(cell, longing.landscape) }
+  expect_true_titles(painting)
 }
 
 test "a move says which way" {
