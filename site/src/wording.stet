@@ -1,16 +1,17 @@
 // Says what a hint would change, and what its rerun showed.
-import ./drawing/layout { Point }
 import ./rules/advice { Advice, Hint }
 import ./rules/geography { Season, Winds }
-import ./rules/grid { Cell }
+import ./rules/grid { Compass }
 import ./rules/proposal { Earthwork, Kind }
+import ./rules/wish { Wish }
 import ./rules/world { World }
+import ./sides
 import ./words
 
 pub fn title(hint: Hint, advice: Advice) -> Text {
   land = advice.painting.land
   match hint.proposal.change {
-    :reshape(works) => earthworks(hint.proposal.kind, works, advice.wish.heart())
+    :reshape(works) => earthworks(hint.proposal.kind, works, advice.wish)
     :turn(winds) => turn(land.winds, winds)
     :move(latitudes) => {
       degrees = latitudes.south - land.latitudes.south
@@ -19,24 +20,27 @@ pub fn title(hint: Hint, advice: Advice) -> Text {
   }
 }
 
-fn earthworks(kind: Kind, works: [Earthwork], heart: Cell) -> Text {
-  centers = works.map(work => layout.center(work.cell))
-  middle = Point {
-    x: centers.sum(it => it.x) / works.size,
-    y: centers.sum(it => it.y) / works.size,
-  }
-
-  side = layout.bearing(layout.center(heart), middle).name
+fn earthworks(kind: Kind, works: [Earthwork], wish: Wish) -> Text {
+  named = sides.named_for(works.map(work => work.cell), sides.middle_of(wish))
+  (place, are_several) = (whereabouts(named), named.size > 1)
 
   // A ridge's crest comes before its foothills.
   ground = works[0].ground.name
   match kind {
-    :ridge => "Raise a ridge of {ground} to the {side}"
-    :inlet => "Let the sea in to the {side}"
-    :pass => "Cut a pass to the {side}"
+    :ridge => "Raise {if are_several { "ridges" } else { "a ridge" }} of {ground} {place}"
+    :inlet => "Let the sea in {place}"
+    :pass => "Cut {if are_several { "passes" } else { "a pass" }} {place}"
     :raising => "Raise the ground here to {ground}"
     else => "Lower the ground here to {ground}"
   }
+}
+
+// As in "to the north, east and south".
+fn whereabouts(named: [Compass]) -> Text {
+  if named.size == Compass.all.size { return "around the wish" }
+  last = named.last() else return "in the middle of the wish"
+  others = named[..named.size - 1].map(side => side.name).join(", ")
+  if others.is_empty() { "to the {last.name}" } else { "to the {others} and {last.name}" }
 }
 
 fn turn(before: Winds, after: Winds) -> Text {

@@ -1,9 +1,9 @@
+import ./drawing/layout
 import ./rules/fixtures { Longing, Radius, Sketch, at, island, west_coast }
 import ./rules/geography { Latitudes }
-import ./rules/grid { Compass }
+import ./rules/grid { Cell }
 import ./rules/painting { Painting }
 import ./rules/proposal { Change, Proposal }
-import ./rules/wish { Wish }
 
 // The title, gain and cost of one change, for a desert that's wished for in these columns.
 fn worded(columns: [Int], kind: Kind, change: Change) -> List<Text> {
@@ -58,14 +58,46 @@ test "ridges against opposite winds are named for both of their sides" {
     "Grants the whole wish.",
     "Changes 35 other hexes.",
   ]
-  expect [
-    "Raise ridges of mountains to the northeast and southwest",
-    "Raise ridges of mountains around the wish",
-  ].has(first_on_island(:southwest, :northeast)[0])
+  expect first_on_island(:southwest, :northeast)[0]
+    == "Raise ridges of mountains to the northeast and southwest"
 }
 
 test "a ridge against one wind is named for one side" {
   expect first_on_island(:west, :west)[0] == "Raise a ridge of mountains to the west"
+}
+
+fn titled(kind: Kind, cells: [Cell], wished: [Cell] = [at(20, 14)]) -> Text {
+  works = cells.map(cell => Earthwork { cell, ground: :peaks })
+  earthworks(kind, works, Wish { landscape: :desert, cells: wished })
+}
+
+fn row_of(row: Int, from: Int, to: Int) -> List<Cell> {
+  List.filled_by(to - from + 1, step => at(from + step, row))
+}
+
+test "each separate place is named, and a side only once" {
+  (north, east, west) = (at(20, 10), at(24, 14), at(16, 14))
+  expect titled(:inlet, [west, north]) == "Let the sea in to the north and west"
+  expect titled(:pass, [west, north, east]) == "Cut passes to the north, east and west"
+  expect titled(:pass, [west, at(10, 14)]) == "Cut a pass to the west"
+}
+
+test "an arc is on one side until it curls past halfway, and then it closes into a ring" {
+  ring = grid.cells_where(cell => grid.distance(cell, at(20, 14)) == 4)
+  arc_to = [19, 22].map(column => ring.filter(cell => cell % grid.columns <= column))
+  expect titled(:ridge, arc_to[0]) == "Raise a ridge of peaks to the west"
+  expect titled(:ridge, arc_to[1]) == "Raise ridges of peaks to the north, south and west"
+  expect titled(:ridge, ring) == "Raise ridges of peaks around the wish"
+}
+
+test "a ridge along a long wish is on one side of it" {
+  expect titled(:ridge, row_of(12, 14, 26), wished: row_of(14, 15, 25))
+    == "Raise a ridge of peaks to the north"
+}
+
+test "the hole in a wish is on no side of it" {
+  expect titled(:pass, [at(20, 14)], wished: grid.neighbors(at(20, 14)))
+    == "Cut a pass in the middle of the wish"
 }
 
 // Whether a hex is within half a point of the compass of this side, seen from the wish's middle.

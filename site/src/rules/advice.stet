@@ -1,5 +1,4 @@
 // Reruns the world with each proposal, and keeps only those that are shown to help.
-import ./grid { Compass }
 import ./painting { Painting }
 import ./proposal { Change, Proposal }
 import ./wish { Wish }
@@ -130,13 +129,8 @@ fn Advice.upheaval(self, change: Change) -> Int {
   land = @painting.land
   match change {
     :reshape(works) => works.sum(work => (work.ground.meters - land.ground[work.cell].meters).abs())
-    :turn(winds) => eighths_between(winds.summer, land.winds.summer)
-      + eighths_between(winds.winter, land.winds.winter)
+    :turn(winds) =>
+      winds.summer.eighths_from(land.winds.summer) + winds.winter.eighths_from(land.winds.winter)
     :move(latitudes) => (latitudes.south - land.latitudes.south).abs()
   }
-}
-
-fn eighths_between(a: Compass, b: Compass) -> Int {
-  apart = (Int(a) - Int(b)).abs()
-  min(apart, 8 - apart)
 }

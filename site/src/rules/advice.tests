@@ -3,6 +3,7 @@ import ./geography { Geography, Ground }
 import ./landscape { Landscape }
 import ./proposal { Earthwork, Kind }
 import ./sample
+import ./grid
 
 fn advice_for(painting: Painting, number: Int = 0) -> Advice {
   var advice = Advice(painting, wish.all_in(painting)[number])

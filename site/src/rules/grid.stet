@@ -38,6 +38,12 @@ pub fn Compass.opposite(self) -> Compass {
   }
 }
 
+// How far apart two directions are, in eighths of a turn.
+pub fn Compass.eighths_from(self, other: Compass) -> Int {
+  apart = (Int(self) - Int(other)).abs()
+  min(apart, 8 - apart)
+}
+
 // A hex that may lie beyond the edge of the map.
 pub data Hex { column: Int, row: Int }
 
@@ -126,6 +132,19 @@ pub fn flood(starts: [Cell], is_open: fn(Cell) -> Bool) -> List<Cell> {
   }
 
   reached
+}
+
+// These cells, in groups that touch.
+pub fn patches(cells: [Cell]) -> List<List<Cell>> {
+  var found = List<List<Cell>>(), left = Set.of(cells)
+  for first in cells {
+    if not left.has(first) { continue }
+    patch = flood([first], cell => left.has(cell))
+    for cell in patch { _ = left.swap_remove(cell) }
+    found.push(patch)
+  }
+
+  found
 }
 
 // How many steps each cell is from the nearest of these.
