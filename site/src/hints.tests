@@ -107,3 +107,20 @@ test "a preview draws the map that keeping it gives, and outlines the ground tha
   expect desert_shape(tab) == shape
   expect footprint == outline.around_cells(grid.cells_where(cell => was[cell] != now[cell]))
 }
+
+test "once the sea is let in, the story tells of the mountains and then of the inlet" {
+  tab = open_sample()
+  tab.click(css(".wishes button", showing: "Forest"))
+  wait(1s)
+  tab.click("Apply: Let the sea in to the south")
+  tab.click(css(".summary.winter"))
+  told = "The winter wind comes from the west, and first leaves a sea 29 hexes away."
+    + " By the top of the mountains 6 hexes upwind, it has lost 48% of its water."
+    + " Then it takes up water again, and comes straight off the sea."
+    + " Here it's sinking and its clouds are clearing, so it drops 124 mm."
+  expect tab.texts(css(".story span")) == [told]
+
+  tab.click("Ask why")
+  stroke(tab, [(33, 12)])
+  expect tab.count(css("h2.titled")) == 1 and tab.texts(css(".story span")) == [told]
+}

@@ -1,5 +1,7 @@
 import ./rules/fixtures { at, fill_column, west_coast }
 import ./rules/geography { Geography }
+import ./rules/painting { Painting }
+import ./gazetteer
 
 // A coast one hex from the edge, with peaks just behind it, is short enough to work by hand.
 //
@@ -33,4 +35,34 @@ test "the story of a coast, a summit and the shadow behind it" {
 test "the story of a world with no sea" {
   expect of_journey(Journey.to(World.of(Geography.all_of(:plains)), at(9, 9), :summer))
     == "The summer wind comes from the southwest over dry land all the way, and has no rain to give."
+}
+
+// The label and the story of the summer air in this column.
+fn told(land: Geography, column: Int) -> (Text, Text) {
+  journey = Journey.to(World.of(land), at(column, 10), :summer)
+  (journey.cause().label, of_journey(journey))
+}
+
+test "a strait far inland is the sea that the air last crossed, in the notes too" {
+  var land = west_coast()
+  fill_column(edit land, 34, :sea)
+  on_shore = "The summer wind comes from the west, straight off the sea. It drops 211 mm here."
+  beyond = "The summer wind comes from the west, and leaves the sea 4 hexes away."
+    + " It loses 6% of its water on the way. It drops 156 mm here."
+  expect told(land, 35) == ("Sea air", on_shore)
+  expect told(land, 38) == ("Sea air", beyond)
+
+  var painting = Painting("", land)
+  for column in [35, 38] { painting.name_town(at(column, 10), "Ys") }
+  notes = gazetteer.of(painting).lines()
+  expect notes.has(on_shore) and notes.has(beyond)
+}
+
+test "without the strait, the same hex is far from the sea" {
+  expect told(west_coast(), 35)
+    == (
+      "Far from the sea",
+      "The summer wind comes from the west, and leaves the sea 31 hexes away."
+        + " It loses 50% of its water on the way. It drops 108 mm here.",
+    )
 }
