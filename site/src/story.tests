@@ -1,5 +1,6 @@
-import ./rules/fixtures { at, fill_column, west_coast }
-import ./rules/geography { Geography }
+import ./rules/air
+import ./rules/fixtures { Radius, Sketch, at, fill_column, west_coast }
+import ./rules/geography { Geography, Ground }
 import ./rules/painting { Painting }
 import ./gazetteer
 
@@ -65,4 +66,77 @@ test "without the strait, the same hex is far from the sea" {
       "The summer wind comes from the west, and leaves the sea 31 hexes away."
         + " It loses 50% of its water on the way. It drops 108 mm here.",
     )
+}
+
+// The number that comes just before these words, if the sentence has them.
+fn number_before(phrase: Str, sentence: Str) -> Int? {
+  (before, some(_)) = sentence.cut_text(phrase) else return none
+  try before.words().list().last()?.to_int()
+}
+
+// Follows the story a sentence at a time, and checks each against the hexes that the air crossed.
+fn expect_true_story(journey: Journey) {
+  (stops, end, said) = (journey.stops, journey.stops.size - 1, of_journey(journey))
+  last_sea = stops.find_last_where(stop => stop.ground == :sea) else return
+  if last_sea == end { return }
+
+  // The shore that was last named, and how far the telling has got.
+  var shore = -1, reached = -1
+  for sentence in said.split_text(". ") {
+    away = if sentence.contains("straight off the sea") {
+      1
+    } else {
+      number_before(" hexes away", sentence)
+    }
+
+    if away is some(back) {
+      expect end - back > reached
+      expect stops[end - back].ground == :sea and stops[end - back + 1].ground != :sea
+      has_drunk = stops[reached + 1..=end - back].any(stop => stop.air.picked_up > 0)
+      expect sentence.contains("takes up water again") == (shore >= 0 and has_drunk)
+      shore = end - back
+      reached = shore
+    }
+
+    if number_before("% of its water", sentence) is some(percent) {
+      summit = number_before(" hex", sentence).map(back => end - back)
+      reached = summit else end - 1
+      stretch = stops[shore + 1..=reached]
+      expect stretch.all(stop => stop.ground != :sea)
+      expect summit is none or sentence.contains("the {stops[reached].ground.name} ")
+      share = F64(stretch.sum(stop => Int(stop.air.dropped))) / F64(stops[shore].air.left_with())
+      expect (share * 100.0 - F64(percent)).abs() <= 0.500001
+    }
+  }
+
+  expect shore == last_sea
+  if journey.cause() == :far_inland { expect end - last_sea > 10 }
+  if journey.cause() == :rain_shadow and stops[0].ground == :sea {
+    expect said.contains("By the top of the")
+  }
+}
+
+data Stretch { ground: Ground, length: Radius, sea_after: Radius }
+
+test "every story is true of the map, however seas and ranges take turns" (
+  sketch: Sketch,
+  goal: Cell,
+  stretches: List<Stretch>,
+) {
+  var land = sketch.geography()
+  route = air.route(goal, land.winds.summer)
+  grounds = stretches.flat_map(it => {
+    List.filled(it.length, it.ground) + List.filled(it.sea_after / 3, Ground.sea)
+  })
+
+  for position, cell in route {
+    land.ground[cell] = if position == 0 {
+      :sea
+    } else {
+      grounds.get(position - 1) else land.ground[cell]
+    }
+  }
+
+  world = World.of(land)
+  for cell in route { expect_true_story(Journey.to(world, cell, :summer)) }
 }
