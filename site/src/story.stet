@@ -1,6 +1,6 @@
 // Tells of a hex and of its air's journey, in sentences that a novelist could borrow.
 import ./rules/grid { Cell }
-import ./rules/journey { Journey }
+import ./rules/journey { Journey, Leg }
 import ./rules/world { World }
 import ./words
 
@@ -18,35 +18,64 @@ pub fn of_climate(world: World, cell: Cell) -> Text {
 
 pub fn of_journey(journey: Journey) -> Text {
   opening = "The {journey.season.name} wind comes from the {journey.wind.name}"
-  shore =
-    journey.shore() else return "{opening} over dry land all the way, and has no rain to give."
+  legs = journey.legs()
+  if legs.is_empty() {
+    return "{opening} over dry land all the way, and has no rain to give."
+  }
+
   if journey.cause() == :open_water {
     return "{opening}, takes up water from the sea, and drops {rain(journey)} here."
   }
 
-  inland = journey.hexes_back(shore)
-  landfall = if inland == 1 {
-    "straight off the sea"
-  } else {
-    "and leaves the sea {inland} hexes away"
+  var sentences: List<Text> = ["{opening}, {first_landfall(journey, legs)}."]
+  sentences.push(overland(journey, legs[0], is_first: true))
+  for at in 1..legs.size {
+    sentences.push(later_landfall(journey, legs, at))
+    sentences.push(overland(journey, legs[at], is_first: false))
   }
 
-  ["{opening}, {landfall}.", overland(journey, shore), arrival(journey)]
-    .filter(sentence => not sentence.is_empty())
-    .join(" ")
+  sentences.push(arrival(journey))
+  sentences.filter(sentence => not sentence.is_empty()).join(" ")
 }
 
 fn rain(journey: Journey) -> Text { words.millimeters(journey.end().air.dropped) }
 
-fn overland(journey: Journey, shore: Int) -> Text {
-  if journey.summit() is some(summit) {
-    (heights, back) = (journey.stops[summit].ground.name, words.hexes(journey.hexes_back(summit)))
-    lost = journey.percent_lost(shore, summit)
-    return "By the top of the {heights} {back} upwind, it has lost {lost}% of its water."
+fn first_landfall(journey: Journey, legs: [Leg]) -> Text {
+  inland = journey.hexes_back(legs[0].shore)
+  if legs.size > 1 { return "and first leaves a sea {inland} hexes away" }
+  if inland == 1 { "straight off the sea" } else { "and leaves the sea {inland} hexes away" }
+}
+
+fn later_landfall(journey: Journey, legs: [Leg], at: Int) -> Text {
+  (shore, inland) = (legs[at].shore, journey.hexes_back(legs[at].shore))
+  leaves = if at < legs.size - 1 {
+    "leaves another sea {inland} hexes away"
+  } else if inland == 1 {
+    "comes straight off the sea"
+  } else {
+    "leaves the sea {inland} hexes away"
   }
 
-  if journey.hexes_back(shore) == 1 { return "" }
-  "It loses {journey.percent_lost(shore, journey.stops.size - 2)}% of its water on the way."
+  // Air that has blown toward a pole may have cooled so much that it has no room.
+  if journey.stops[legs[at - 1].shore + 1..=shore].any(stop => stop.air.picked_up > 0) {
+    "Then it takes up water again, and {leaves}."
+  } else {
+    "Then, too full to take up more water, it {leaves}."
+  }
+}
+
+// A share is of the water that the air had at this leg's shore, and a later leg says so.
+fn overland(journey: Journey, leg: Leg, is_first: Bool) -> Text {
+  if leg.summit is some(summit) {
+    (heights, back) = (journey.stops[summit].ground.name, words.hexes(journey.hexes_back(summit)))
+    lost = journey.percent_lost(leg.shore, summit)
+    since = if is_first { "" } else { " since that sea" }
+    return "By the top of the {heights} {back} upwind, it has lost {lost}% of its water{since}."
+  }
+
+  if journey.hexes_back(leg.shore) == 1 { return "" }
+  lost = journey.percent_lost(leg.shore, journey.stops.size - 2)
+  "It loses {lost}% of its water on the way{if is_first { "" } else { " from there" }}."
 }
 
 fn arrival(journey: Journey) -> Text {

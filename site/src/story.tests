@@ -1,6 +1,6 @@
 import ./rules/air
 import ./rules/fixtures { Radius, Sketch, at, fill_column, west_coast }
-import ./rules/geography { Geography, Ground }
+import ./rules/geography { Geography, Ground, Latitudes, Winds }
 import ./rules/painting { Painting }
 import ./gazetteer
 
@@ -66,6 +66,64 @@ test "without the strait, the same hex is far from the sea" {
       "The summer wind comes from the west, and leaves the sea 31 hexes away."
         + " It loses 50% of its water on the way. It drops 108 mm here.",
     )
+}
+
+test "each range that still matters is told in its turn, with its own share" {
+  var land = west_coast()
+  for (column, ground) in [
+    (8, Ground.peaks),
+    (10, :sea),
+    (12, :mountains),
+    (14, :sea),
+    (17, :hills),
+  ] {
+    fill_column(edit land, column, ground)
+  }
+
+  // The air's water goes from 13,333 mm to 7,579, from 9,327 to 9,117, and from 10,436 to 10,163.
+  expect told(land, 19).1
+    == "The summer wind comes from the west, and first leaves a sea 15 hexes away."
+      + " By the top of the peaks 11 hexes upwind, it has lost 43% of its water."
+      + " Then it takes up water again, and leaves another sea 9 hexes away."
+      + " By the top of the mountains 7 hexes upwind, it has lost 2% of its water since that sea."
+      + " Then it takes up water again, and leaves the sea 5 hexes away."
+      + " By the top of the hills 2 hexes upwind, it has lost 3% of its water since that sea."
+      + " Here it's sinking and its clouds are clearing, so it drops 115 mm."
+  expect told(land, 16).1.contains("2 hexes away. It loses 1% of its water on the way from there.")
+}
+
+test "a range is told of while the air sinks behind it, though a sea has filled the air again" {
+  var land = west_coast()
+  fill_column(edit land, 8, :peaks)
+  for column in 9..17 { fill_column(edit land, column, :sea) }
+  expect told(land, 17)
+    == (
+      "Rain shadow",
+      "The summer wind comes from the west, and first leaves a sea 13 hexes away."
+        + " By the top of the peaks 9 hexes upwind, it has lost 43% of its water."
+        + " Then it takes up water again, and comes straight off the sea."
+        + " Here it's sinking and its clouds are clearing, so it drops 160 mm.",
+    )
+  expect told(land, 22)
+    == (
+      "Sea air",
+      "The summer wind comes from the west, and leaves the sea 6 hexes away."
+        + " It loses 8% of its water on the way. It drops 381 mm here.",
+    )
+}
+
+test "air that has cooled too much to take up water isn't said to" {
+  var land = Geography.all_of(:plains)
+  land.latitudes = Latitudes { south: 0, north: 90 }
+  land.winds = Winds { summer: :south, winter: :south }
+  for (row, ground) in [(27, Ground.sea), (4, :highlands), (2, :sea)] {
+    land.ground[at(9, row)] = ground
+  }
+
+  expect of_journey(Journey.to(World.of(land), at(9, 1), :summer))
+    == "The summer wind comes from the south, and first leaves a sea 26 hexes away."
+      + " By the top of the highlands 3 hexes upwind, it has lost 63% of its water."
+      + " Then, too full to take up more water, it comes straight off the sea. It drops 162 mm here."
 }
 
 // The number that comes just before these words, if the sentence has them.

@@ -56,24 +56,86 @@ pub fn Journey.dropped(self) -> Int { @stops.sum(stop => Int(stop.air.dropped)) 
 // How many hexes upwind of the end a stop is.
 pub fn Journey.hexes_back(self, position: Int) -> Int { @stops.size - 1 - position }
 
+fn Journey.is_shore(self, at: Int) -> Bool {
+  @stops[at].ground == :sea and @stops.get(at + 1)?.ground != :sea
+}
+
 // The position of the shore that most of the air's water comes from. That's the last one, unless
 // the air left it much drier than an earlier one, as it does a lake behind a range.
-pub fn Journey.shore(self) -> Int? {
-  var shores = List<Int>()
-  for at, stop in @stops {
-    if stop.ground == :sea and @stops.get(at + 1)?.ground != :sea { shores.push(at) }
-  }
-
+fn Journey.shore(self) -> Int? {
+  shores = List.filled_by(@stops.size, at => at).filter(at => @is_shore(at))
   fullest = try shores.map(at => Int(@stops[at].air.left_with())).max()
   shores.last_where(at => Int(@stops[at].air.left_with()) * 5 >= fullest * 4)
 }
 
-// The position of the last and highest summit since the shore, if that's higher than the end.
-pub fn Journey.summit(self) -> Int? {
-  overland = @stops[(try @shore())..]
-  highest = try overland.map(stop => stop.ground.meters).max()
-  if highest - @end().ground.meters < noticeable_height { return none }
-  @stops.find_last_where(stop => stop.ground.meters == highest)
+fn Journey.last_sea(self) -> Int? { @stops.find_last_where(stop => stop.ground == :sea) }
+
+// The position of the last of the highest stops after a shore, up to `last`.
+fn Journey.highest(self, shore: Int, last: Int) -> Int {
+  claim if shore <= last { shore <= result <= last }
+
+  var found = shore
+  for at in shore + 1..=last {
+    if @stops[at].ground.meters >= @stops[found].ground.meters { found = at }
+  }
+
+  found
+}
+
+// The position of the last and highest summit since a shore, if that's higher than the end.
+fn Journey.summit(self, shore: Int) -> Int? {
+  top = @highest(shore, @stops.size - 1)
+  if @stops[top].ground.meters - @end().ground.meters < noticeable_height { none } else { top }
+}
+
+// The land between one sea and the next, or the end. Both fields are positions.
+pub data Leg { shore: Int, summit: Int? }
+
+// The legs that explain the rain, in the order that the air meets them.
+pub fn Journey.legs(self) -> List<Leg> {
+  // The last is from the last sea, however small that is.
+  claim result.is_empty() == @stops.all(stop => stop.ground != :sea)
+  claim if result.last() is some(leg) {
+    every at in leg.shore + 1..@stops.size { @stops[at].ground != :sea }
+  }
+
+  // Each starts at a sea, and there's no other between that and its summit.
+  claim every leg in result { @is_overland(leg) }
+
+  last_sea = @last_sea() else return []
+  @earlier_ranges() + [Leg { shore: last_sea, summit: @summit(last_sea) }]
+}
+
+spec fn Journey.is_overland(self, leg: Leg) -> Bool {
+  last = leg.summit else leg.shore
+  0 <= leg.shore <= last < @stops.size
+    and @stops[leg.shore].ground == :sea
+    and every at in leg.shore + 1..=last { @stops[at].ground != :sea }
+}
+
+// The legs before the last sea that have a range which still matters: no sea since has made up the
+// air's water, or the air is still sinking behind it.
+fn Journey.earlier_ranges(self) -> List<Leg> {
+  claim every leg in result { @is_overland(leg) }
+
+  source = @shore() else return []
+  aloft_since = @stops.find_last_where(stop => stop.air.altitude == stop.ground.meters)
+  since = if @is_sinking() and aloft_since is some(crest) { min(source, crest) } else { source }
+
+  var legs = List<Leg>()
+  for shore in 0..@stops.size {
+    if not @is_shore(shore) { continue }
+    width = @stops[shore + 1..].find_where(stop => stop.ground == :sea) else break
+    summit = @highest(shore, shore + width)
+    is_range = @stops[summit].ground is :highlands | :mountains | :peaks
+    if is_range and shore + width >= since { legs.push(Leg { shore, summit }) }
+  }
+
+  legs
+}
+
+fn Journey.is_sinking(self) -> Bool {
+  @end().air.altitude - @end().ground.meters >= noticeable_height
 }
 
 // How much less water the air has on leaving a stop than it had at the shore.
@@ -94,18 +156,22 @@ pub table Cause | label: Str {
 
 // The main reason for the rain at the journey's end.
 pub fn Journey.cause(self) -> Cause {
-  (end, shore) = (@end(), @shore() else return :no_sea)
+  // The air isn't far from the sea if it crossed any within ten hexes.
+  claim if result == :far_inland {
+    every at, stop in @stops { stop.ground != :sea or @hexes_back(at) > 10 }
+  }
+
+  (end, last_sea) = (@end(), @last_sea() else return :no_sea)
   if end.ground == :sea { return :open_water }
   if end.air.climb >= noticeable_height or @has_slope_ahead { return :rising_ground }
-
-  is_sinking = end.air.altitude - end.ground.meters >= noticeable_height
-  if is_sinking or @is_wrung_out(shore) { return :rain_shadow }
+  if @is_sinking() or @is_wrung_out() { return :rain_shadow }
   if @is_in_dry_belt { return :dry_belt }
-  if @hexes_back(shore) > 10 { :far_inland } else { :sea_air }
+  if @hexes_back(last_sea) > 10 { :far_inland } else { :sea_air }
 }
 
 // Whether the air lost a third of its water in getting over mountains.
-fn Journey.is_wrung_out(self, shore: Int) -> Bool {
-  summit = @summit() else return false
+fn Journey.is_wrung_out(self) -> Bool {
+  shore = @shore() else return false
+  summit = @summit(shore) else return false
   @stops[summit].ground is :mountains | :peaks and @percent_lost(shore, summit) >= 33
 }

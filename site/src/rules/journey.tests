@@ -30,10 +30,13 @@ test "a pond behind a range doesn't hide the range, but a wide sea does" {
   var land = with_range(10, :peaks)
   for column in 11..14 { fill_column(edit land, column, :peaks) }
   fill_column(edit land, 15, :sea)
-  expect journey_to(land, 30).shore() == 4 and journey_to(land, 30).summit() == 13
+  expect journey_to(land, 30).shore() == 4 and journey_to(land, 30).summit(4) == 13
+  expect journey_to(land, 30).legs()
+    == [Leg { shore: 4, summit: 13 }, Leg { shore: 15, summit: none }]
 
   for column in 16..28 { fill_column(edit land, column, :sea) }
-  expect journey_to(land, 30).shore() == 27 and journey_to(land, 30).summit() is none
+  expect journey_to(land, 30).shore() == 27 and journey_to(land, 30).summit(27) is none
+  expect journey_to(land, 30).legs() == [Leg { shore: 27, summit: none }]
 }
 
 test "what's lost since the shore is a real percentage" (
