@@ -124,3 +124,20 @@ test "once the sea is let in, the story tells of the mountains and then of the i
   stroke(tab, [(33, 12)])
   expect tab.count(css("h2.titled")) == 1 and tab.texts(css(".story span")) == [told]
 }
+
+test "during a preview the panel tells of the hint's world, and the hints stay as they were" {
+  tab = open_sample()
+  (listed, panel) = (tab.texts(css(".hints li")), tab.texts(css(".panel")))
+  tab.click("Preview: {ridge}")
+  expect tab.texts(css(".wishes .badge")) == ["12 of 12", "0 of 7", "5 of 5"]
+  expect tab.has_text(css(".verdict"), "The climate agrees.")
+  expect tab.texts(css(".summary small")) == ["Rain shadow", "Rain shadow"]
+  expect listed.size == 3 and tab.texts(css(".hints li")) == listed
+  expect tab.is_disabled("Undo") and tab.stored(:local, "painting") is none
+
+  tab.click("Back to my map")
+  expect tab.texts(css(".wishes .badge")) == ["0 of 12", "0 of 7", "5 of 5"]
+  expect tab.has_text(css(".verdict"), "It's too wet.")
+    and tab.has_text(css(".verdict"), "has 720 mm")
+  expect tab.texts(css(".panel")) == panel
+}
