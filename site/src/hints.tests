@@ -141,3 +141,52 @@ test "during a preview the panel tells of the hint's world, and the hints stay a
     and tab.has_text(css(".verdict"), "has 720 mm")
   expect tab.texts(css(".panel")) == panel
 }
+
+// All that the page says and draws of the climate, apart from the hints.
+fn readings(tab: BrowserTab) -> List<Text?> {
+  var found = List<Text?>()
+  for season in ["summer", "winter"] {
+    tab.click(css(".summary.{season}"))
+    found.push(tab.texts(css(".wishes li, .verdict, .summary, .story, .legend li")).join("\n"))
+    for drawn in [".section .cloud", ".section .land", ".trail.{season} .flow", ".goal"] {
+      found.push(if tab.count(css(drawn)) == 1 { tab.attribute(css(drawn), "d") } else { none })
+    }
+
+    tab.click("See its logbook")
+    found.push(tab.texts(css(".logbook")).join("\n"))
+    tab.click("Close")
+  }
+
+  found
+}
+
+test "every preview reads as its map does once it's kept, and leaves no trace until then" {
+  set_time_limit(3m)
+  for wished in ["Desert", "Forest"] {
+    tab = open_tab("/", browser: wished)
+    tab.click(css(".wishes button", showing: wished))
+    wait(1s)
+    (titles, listed, before) =
+      (tab.texts(css(".hints h3")), tab.texts(css(".hints li")), readings(tab))
+    expect titles.size >= 3
+
+    // She goes straight from one preview to the next.
+    var previews = List<List<Text?>>()
+    for title in titles {
+      tab.click("Preview: {title}")
+      previews.push(readings(tab))
+      expect tab.texts(css(".hints li")) == listed
+    }
+
+    tab.click("Back to my map")
+    expect readings(tab) == before
+    expect tab.is_disabled("Undo") and tab.stored(:local, "painting") is none
+
+    for number, title in titles {
+      tab.click("Apply: {title}")
+      expect readings(tab) == previews[number]
+      tab.click("Undo")
+      wait(1s)
+    }
+  }
+}
