@@ -25,13 +25,6 @@ var wish_cell: Cell = 0
 pub live wish: Wish? =
   atlas.wishes.first_where(it => it.cells.has(@wish_cell)) else atlas.wishes.first()
 
-// The hex whose air is traced on the map.
-pub live traced: Cell? = match @note {
-  :wishes => @wish.map(it => it.witness(atlas.world))
-  :why => @asked
-  :skies => none
-}
-
 pub fn look_through(chosen: Lens) { @lens = chosen }
 
 pub fn open(chosen: Note) { @note = chosen }

@@ -26,7 +26,7 @@ fn is_current(found: Advice) -> Bool {
 pub live previewed: Hint? =
   @advice?.hints.first_where(hint => hint.proposal.kind == @previewed_kind)
 
-// The world that the map shows.
+// The world that the map shows, and that the words beside it describe.
 pub live shown_world = if @previewed is some(hint) {
   World.of(hint.after.land)
 } else {

@@ -1,9 +1,9 @@
 // The air's journeys to one hex: told, drawn from the side, and traced on the map.
 import widgets/tabs
-import ../atlas
 import ../desk
 import ../drawing/layout
 import ../drawing/section
+import ../hints
 import ../rules/geography { Season }
 import ../rules/grid { Cell }
 import ../rules/journey { Journey }
@@ -12,7 +12,7 @@ import ../words
 import ./logbook { Logbook }
 
 pub view Journeys(cell: Cell) {
-  live journey = Journey.to(atlas.world, cell, desk.season)
+  live journey = Journey.to(hints.shown_world, cell, desk.season)
   var shows_logbook = false
 
   <div class="journeys stack">
@@ -24,7 +24,7 @@ pub view Journeys(cell: Cell) {
       selected={desk.season}
       on.select={desk.follow(value)}
     >
-      view label(season) { <Summary journey={Journey.to(atlas.world, cell, season)}/> }
+      view label(season) { <Summary journey={Journey.to(hints.shown_world, cell, season)}/> }
     </tabs.Tabs>
     <tabs.Panel id="seasons" class="telling stack">
       <CrossSection key={(cell, desk.season)} journey={@journey}/>
@@ -67,7 +67,7 @@ view CrossSection(journey: Journey) {
 // Both seasons' routes, for the map. A route's beads shrink as the air dries.
 pub view Trails(cell: Cell) {
   for season in Season.all {
-    journey = Journey.to(atlas.world, cell, season)
+    journey = Journey.to(hints.shown_world, cell, season)
     path = "M" + section.rounded(journey.stops.map(stop => layout.center(stop.cell)))
     <g class="trail {season.name}" class.faint={season != desk.season}>
       <path class="bed" d={path}/>

@@ -17,6 +17,13 @@ import ./wishes { WishMarks }
 pub view MapView() {
   live layers = picture.layers(hints.shown_world, desk.lens)
 
+  // The hex whose air is traced on the map.
+  live traced: Cell? = match desk.note {
+    :wishes => desk.wish.map(it => it.witness(hints.shown_world))
+    :why => desk.asked
+    :skies => none
+  }
+
   <Zoomable label="Zoom and pan" class="map" most={4.0}>
     // A tool that doesn't paint waits for a click, which leaves dragging free to pan the map.
     <div
@@ -36,11 +43,8 @@ pub view MapView() {
       <Surface>
         <Margins land={hints.shown_world.land}/>
         <WishMarks world={hints.shown_world}/>
-        if hints.previewed is some(hint) {
-          <Footprint hint={hint}/>
-        } else if desk.traced is some(cell) {
-          <Trails key={cell} cell={cell}/>
-        }
+        if hints.previewed is some(hint) { <Footprint hint={hint}/> }
+        if @traced is some(cell) { <Trails key={cell} cell={cell}/> }
         <TownMarks/>
         <path class="cursor" d={outline.around_cells(brush.covered)}/>
       </Surface>

@@ -6,6 +6,7 @@ import ../desk
 import ../drawing/colors
 import ../drawing/layout
 import ../drawing/outline
+import ../hints
 import ../rules/wish { Wish }
 import ../rules/world { World }
 import ../verdict
@@ -24,9 +25,10 @@ pub view WishesPanel() {
       </ul>
     </div>
     <section class="stack">
-      <p id="verdict" class="verdict" tabindex="-1">{verdict.of_wish(chosen, atlas.world)}</p>
-      <Journeys cell={chosen.witness(atlas.world)}/>
+      <p id="verdict" class="verdict" tabindex="-1">{verdict.of_wish(chosen, hints.shown_world)}</p>
+      <Journeys cell={chosen.witness(hints.shown_world)}/>
     </section>
+    // The hints are for her own map, so they stay even if a preview grants the wish.
     if not chosen.is_granted(atlas.world) { <HintList/> }
   } else {
     <div class="empty">
@@ -42,7 +44,7 @@ pub view WishesPanel() {
 }
 
 view WishRow(wish: Wish, is_chosen: Bool) {
-  live is_granted = wish.is_granted(atlas.world)
+  live is_granted = wish.is_granted(hints.shown_world)
 
   <li>
     <button class="plain" aria-pressed={is_chosen} on.click={desk.choose_wish(wish.cells[0])}>
@@ -50,7 +52,7 @@ view WishRow(wish: Wish, is_chosen: Bool) {
       <span class="name">"{verdict.name_of(wish, atlas.painting)} "</span>
       <span class="badge" class.success={@is_granted} class.warning={not @is_granted}>
         if @is_granted { <Icon name={icons.check}/> }
-        "{wish.granted(atlas.world)} of {wish.cells.size}"
+        "{wish.granted(hints.shown_world)} of {wish.cells.size}"
       </span>
     </button>
   </li>
