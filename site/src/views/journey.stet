@@ -24,7 +24,9 @@ pub view Journeys(cell: Cell) {
       selected={desk.season}
       on.select={desk.follow(value)}
     >
-      view label(season) { <Summary journey={Journey.to(hints.shown_world, cell, season)}/> }
+      view label(season) {
+        <Summary journey={Journey.to(hints.shown_world, cell, season)}/>
+      }
     </tabs.Tabs>
     <tabs.Panel id="seasons" class="telling stack">
       <CrossSection key={(cell, desk.season)} journey={@journey}/>
