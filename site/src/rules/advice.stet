@@ -8,8 +8,8 @@ import ./world { World }
 // matter: either another hex is granted, or a quarter of the gap is closed.
 spec fn helps(wish: Wish, before: Painting, after: Painting) -> Bool {
   (was, now) = (World.of(before.land), World.of(after.land))
-  wish.gap(now) < wish.gap(was)
-    and (wish.granted(now) > wish.granted(was) or wish.gap(now) * 4 <= wish.gap(was) * 3)
+  (old_gap, new_gap) = (wish.distance_from(was), wish.distance_from(now))
+  new_gap < old_gap and (wish.hexes_met(now) > wish.hexes_met(was) or new_gap * 4 <= old_gap * 3)
 }
 
 // Nothing that the storyteller cares about is lost. Every wish is still there, every hex of one
@@ -41,8 +41,8 @@ spec fn is_sound(hint: Hint, wish: Wish, before: Painting) -> Bool {
   now = World.of(hint.after.land)
   helps(wish, before, hint.after)
     and does_no_harm(before, hint.after)
-    and hint.granted == wish.granted(now)
-    and hint.gap == wish.gap(now)
+    and hint.granted == wish.hexes_met(now)
+    and hint.gap == wish.distance_from(now)
 }
 
 // The hints that have been found so far for one wish in one painting.

@@ -117,11 +117,27 @@ pub fn disc(center: Cell, radius: Int) -> List<Cell> {
   cells_where(cell => distance(center, cell) <= radius)
 }
 
+pub spec fn has_no_repeats(cells: [Cell]) -> Bool {
+  every later in 0..cells.size {
+    every earlier in 0..later { cells[earlier] != cells[later] }
+  }
+}
+
 // The starting cells, and then all those that they're joined to through open cells.
 pub fn flood(starts: [Cell], is_open: fn(Cell) -> Bool) -> List<Cell> {
+  claim result.size >= starts.size and result[..starts.size] == starts
+  claim every cell in result { starts.has(cell) or is_open(cell) }
+  claim if has_no_repeats(starts) { has_no_repeats(result) }
+
   var reached: List<Cell> = copy starts, seen = Set.of(starts), done = 0
   while done < reached.size {
+    invariant every cell in reached { seen.has(cell) }
+    invariant if has_no_repeats(starts) { has_no_repeats(reached) }
+
     for next in neighbors(reached[done]) {
+      invariant every cell in reached { seen.has(cell) }
+      invariant if has_no_repeats(starts) { has_no_repeats(reached) }
+
       if is_open(next) and not seen.has(next) {
         seen.add(next)
         reached.push(next)

@@ -60,8 +60,34 @@ pub fn Landscape.miss(self, climate: Climate) -> Miss {
   }
 }
 
+// How far apart two climates are, in millimeters of rain. A degree, or ten tenths, counts as 100.
+spec fn distance(a: Climate, b: Climate) -> Int {
+  (a.rain - b.rain).abs() + (a.warmth - b.warmth).abs() * 10
+}
+
+// How far a figure is from a range that includes both its ends.
+spec fn outside(figure: Int, least: Int, most: Int) -> Int {
+  if figure < least { least - figure } else if figure > most { figure - most } else { 0 }
+}
+
+spec fn Landscape.nearest_to(self, climate: Climate) -> Climate {
+  Climate {
+    warmth: min(max(climate.warmth, @coldest), @warmest),
+    rain: min(max(climate.rain, @driest), @wettest),
+  }
+}
+
+// The distance from a climate to the nearest one in which this landscape grows.
+pub spec fn Landscape.distance_from(self, climate: Climate) -> Int {
+  claim every other: Climate { if @suits(other) { result <= distance(climate, other) } }
+  claim @suits(@nearest_to(climate)) and result == distance(climate, @nearest_to(climate))
+
+  outside(climate.rain, @driest, @wettest) + outside(climate.warmth, @coldest, @warmest) * 10
+}
+
 // The miss as one number, in which a degree counts the same as 100 mm of rain.
 pub fn Landscape.gap(self, climate: Climate) -> Int {
+  claim result == @distance_from(climate)
   claim 0 <= result <= 50_000
   claim (result == 0) == (climate.landscape() == self)
 

@@ -7,10 +7,25 @@ import ./world { World }
 // A patch of touching cells that all wish for the same landscape.
 pub data Wish { landscape: Landscape, cells: List<Cell> } where 0 < cells.size <= grid.cell_count
 
+// She has wished for this landscape on each of its cells, and none is counted twice.
+pub spec fn Wish.is_painted_in(self, painting: Painting) -> Bool {
+  grid.has_no_repeats(@cells) and every cell in @cells { painting.wishes.get(cell) == @landscape }
+}
+
 // In reading order, whatever order they were painted in.
 pub fn all_in(painting: Painting) -> List<Wish> {
+  claim every wish in result { wish.is_painted_in(painting) }
+  claim every cell in 0..grid.cell_count {
+    if painting.wishes.has(cell) { result.any(wish => wish.cells.has(cell)) }
+  }
+
   var wishes = List<Wish>(), gathered = Set<Cell>()
   for first in 0..grid.cell_count {
+    invariant every cell in gathered { wishes.any(wish => wish.cells.has(cell)) }
+    invariant every cell in 0..first {
+      if painting.wishes.has(cell) { gathered.has(cell) }
+    }
+
     landscape = painting.wishes.get(first) else continue
     if gathered.has(first) { continue }
     cells = grid.flood([first], cell => painting.wishes.get(cell) == landscape)
@@ -21,16 +36,37 @@ pub fn all_in(painting: Painting) -> List<Wish> {
   wishes
 }
 
+// These three say what a wish's figures mean. The claims on hints and verdicts use them, and never
+// the code below, so that a slip in that code can't change a claim with it.
+pub spec fn Wish.is_met_at(self, cell: Cell, world: World) -> Bool {
+  world.land.ground[cell] != :sea and @landscape.suits(world.climate(cell))
+}
+
+pub spec fn Wish.hexes_met(self, world: World) -> Int {
+  @cells.count(cell => @is_met_at(cell, world))
+}
+
+pub spec fn Wish.distance_from(self, world: World) -> Int {
+  @cells.sum(cell => @landscape.distance_from(world.climate(cell)))
+}
+
 // How many of its cells have the landscape that's wished for.
 pub fn Wish.granted(self, world: World) -> Int {
+  claim result == @hexes_met(world)
+
   @cells.count(cell => world.landscape(cell) == @landscape)
 }
 
-pub fn Wish.is_granted(self, world: World) -> Bool { @granted(world) == @cells.size }
+pub fn Wish.is_granted(self, world: World) -> Bool {
+  claim result == every cell in @cells { @is_met_at(cell, world) }
+
+  @granted(world) == @cells.size
+}
 
 // How far its cells' climates are from the ones that they need, all added up.
 pub fn Wish.gap(self, world: World) -> Int {
   claim never panics
+  claim result == @distance_from(world)
   claim (result == 0) == every cell in @cells { @landscape.suits(world.climate(cell)) }
 
   @cells.sum(cell => @landscape.gap(world.climate(cell)))
