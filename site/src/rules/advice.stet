@@ -1,6 +1,6 @@
 // Reruns the world with each proposal, and keeps only those that are shown to help.
 import ./painting { Painting }
-import ./proposal { Change, Proposal }
+import ./proposal { Change, Kind, Proposal }
 import ./wish { Wish }
 import ./world { World }
 
@@ -37,9 +37,12 @@ pub data Hint {
   gap: Int,
 }
 
+// The title and the outline are drawn from the proposal, and the preview and Apply use the
+// painting, so those two have to be the same change.
 spec fn is_sound(hint: Hint, wish: Wish, before: Painting) -> Bool {
   now = World.of(hint.after.land)
-  helps(wish, before, hint.after)
+  identical(hint.after, hint.proposal.change.applied_to(before))
+    and helps(wish, before, hint.after)
     and does_no_harm(before, hint.after)
     and hint.granted == wish.hexes_met(now)
     and hint.gap == wish.distance_from(now)
@@ -56,19 +59,36 @@ pub type Advice {
 }
   claim @world == World.of(@painting.land)
   claim every hint in @hints { is_sound(hint, @wish, @painting) }
+  // The page knows a hint by its kind.
+  claim every later in 0..@hints.size {
+    every earlier in 0..later { @hints[earlier].proposal.kind != @hints[later].proposal.kind }
+  }
 
 pub fn Advice.new(painting: Painting, wish: Wish) -> Advice {
+  claim identical(result.painting, painting) and result.wish == wish and result.reruns == 0
+
   Advice { painting, wish, world: World.of(painting.land) }
 }
 
+// Whether a hint of this kind grants more hexes than this, or as many with no larger a gap.
+spec fn Advice.has_as_good(self, kind: Kind, granted: Int, gap: Int) -> Bool {
+  @hints.any(hint => {
+    hint.proposal.kind == kind
+      and (hint.granted > granted or (hint.granted == granted and hint.gap <= gap))
+  })
+}
+
 pub fn Advice.consider(edit self, proposal: Proposal) {
-  // A good change is passed over only for another of its kind.
+  claim identical(@painting, old @painting) and @wish == old @wish and @reruns == old @reruns + 1
+
+  // A good change is passed over only for another of its kind that does as well.
   spec changed = proposal.change.applied_to(old @painting)
   claim if helps(@wish, @painting, changed) and does_no_harm(@painting, changed) {
-    @hints.any(hint => hint.proposal.kind == proposal.kind)
+    now = World.of(changed.land)
+    @has_as_good(proposal.kind, @wish.hexes_met(now), @wish.distance_from(now))
   }
 
-  claim every was in old @hints { @hints.any(kept => kept.proposal.kind == was.proposal.kind) }
+  claim every was in old @hints { @has_as_good(was.proposal.kind, was.granted, was.gap) }
 
   @reruns += 1
   if @rerun(proposal) is some(hint) { @keep_if_best(hint) }
@@ -76,9 +96,9 @@ pub fn Advice.consider(edit self, proposal: Proposal) {
 
 fn Advice.keep_if_best(edit self, take hint: Hint) {
   proved require is_sound(hint, @wish, @painting)
-  claim @painting == old @painting and @wish == old @wish
-  claim @hints.any(kept => kept.proposal.kind == (old hint).proposal.kind)
-  claim every was in old @hints { @hints.any(kept => kept.proposal.kind == was.proposal.kind) }
+  claim identical(@painting, old @painting) and @wish == old @wish and @reruns == old @reruns
+  claim @has_as_good((old hint).proposal.kind, (old hint).granted, (old hint).gap)
+  claim every was in old @hints { @has_as_good(was.proposal.kind, was.granted, was.gap) }
 
   kind = hint.proposal.kind
   is_outdone = @hints.any(other => other.proposal.kind == kind and @merit(other) <= @merit(hint))

@@ -79,7 +79,10 @@ spec fn Landscape.nearest_to(self, climate: Climate) -> Climate {
 
 // The distance from a climate to the nearest one in which this landscape grows.
 pub spec fn Landscape.distance_from(self, climate: Climate) -> Int {
-  claim every other: Climate { if @suits(other) { result <= distance(climate, other) } }
+  claim every other: Climate {
+    if @suits(other) { result <= distance(climate, other) }
+  }
+
   claim @suits(@nearest_to(climate)) and result == distance(climate, @nearest_to(climate))
 
   outside(climate.rain, @driest, @wettest) + outside(climate.warmth, @coldest, @warmest) * 10

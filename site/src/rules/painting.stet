@@ -32,6 +32,13 @@ pub fn Painting.set_winds(edit self, winds: Winds) { @land.winds = winds }
 pub fn Painting.shape(edit self, cell: Cell, ground: Ground) {
   claim @towns == old @towns
   claim @land.ground[cell] == ground or (ground == :sea and @towns.has(cell))
+  claim @title == old @title
+  claim @land.winds == old @land.winds and @land.latitudes == old @land.latitudes
+  claim every other in 0..grid.cell_count {
+    other == cell
+      or (@land.ground[other] == (old @land.ground)[other]
+        and @wishes.get(other) == (old @wishes).get(other))
+  }
 
   if ground == :sea {
     if @towns.has(cell) { return }

@@ -13,7 +13,30 @@ pub type Change = reshape(List<Earthwork>) | turn(Winds) | move(Latitudes)
 
 pub data Proposal { kind: Kind, change: Change }
 
+pub spec fn Change.touches(self, cell: Cell) -> Bool {
+  self is :reshape(works) and works.any(work => work.cell == cell)
+}
+
+pub spec fn Change.leaves(self, cell: Cell, ground: Ground) -> Bool {
+  self is :reshape(works) and works.any(work => work.cell == cell and work.ground == ground)
+}
+
 pub fn Change.applied_to(self, painting: Painting) -> Painting {
+  // It changes what it names, and nothing else.
+  claim result.title == painting.title and result.towns == painting.towns
+  claim result.land.winds == if self is :turn(winds) { winds } else { painting.land.winds }
+  claim result.land.latitudes == if self is :move(to) { to } else { painting.land.latitudes }
+  claim every cell in 0..grid.cell_count {
+    if not @touches(cell) {
+      result.land.ground[cell] == painting.land.ground[cell]
+        and result.wishes.get(cell) == painting.wishes.get(cell)
+    }
+  }
+
+  claim every cell in 0..grid.cell_count {
+    if @touches(cell) and not painting.towns.has(cell) { @leaves(cell, result.land.ground[cell]) }
+  }
+
   var changed = copy painting
   match self {
     :reshape(works) => for work in works { changed.shape(work.cell, work.ground) }
@@ -25,6 +48,8 @@ pub fn Change.applied_to(self, painting: Painting) -> Painting {
 }
 
 pub fn Change.cells(self) -> List<Cell> {
+  claim every cell in 0..grid.cell_count { result.has(cell) == @touches(cell) }
+
   if self is :reshape(works) { works.map(work => work.cell) } else { [] }
 }
 
