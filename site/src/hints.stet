@@ -42,7 +42,7 @@ task search {
   if wish.is_granted(atlas.world) or @advice is not none { return }
 
   var found = Advice(atlas.painting, wish)
-  for at, proposal in proposal.all_for(atlas.painting, wish) {
+  for at, proposal in proposal.all_for(found.painting, found.wish) {
     if at % reruns_at_once == 0 { await sleep(1ms) }
     found.consider(proposal)
   }

@@ -1,4 +1,5 @@
 // Reruns the world with each proposal, and keeps only those that are shown to help.
+import ./grid { Cell }
 import ./painting { Painting }
 import ./proposal { Change, Kind, Proposal }
 import ./wish { Wish }
@@ -42,6 +43,7 @@ pub data Hint {
 spec fn is_sound(hint: Hint, wish: Wish, before: Painting) -> Bool {
   now = World.of(hint.after.land)
   identical(hint.after, hint.proposal.change.applied_to(before))
+    and hint.proposal.is_true_to_kind(before, wish)
     and helps(wish, before, hint.after)
     and does_no_harm(before, hint.after)
     and hint.granted == wish.hexes_met(now)
@@ -64,6 +66,13 @@ pub type Advice {
     every earlier in 0..later { @hints[earlier].proposal.kind != @hints[later].proposal.kind }
   }
 
+// The outline is drawn around these cells.
+pub proof fn outlines_just_what_changes(advice: Advice, hint: Hint, cell: Cell) {
+  require advice.hints.has(hint)
+  claim hint.proposal.change.cells().has(cell)
+    == (hint.after.land.ground[cell] != advice.painting.land.ground[cell])
+}
+
 pub fn Advice.new(painting: Painting, wish: Wish) -> Advice {
   claim identical(result.painting, painting) and result.wish == wish and result.reruns == 0
 
@@ -79,6 +88,7 @@ spec fn Advice.has_as_good(self, kind: Kind, granted: Int, gap: Int) -> Bool {
 }
 
 pub fn Advice.consider(edit self, proposal: Proposal) {
+  proved require proposal.is_true_to_kind(@painting, @wish)
   claim identical(@painting, old @painting) and @wish == old @wish and @reruns == old @reruns + 1
 
   // A good change is passed over only for another of its kind that does as well.
@@ -110,6 +120,7 @@ fn Advice.keep_if_best(edit self, take hint: Hint) {
 }
 
 fn Advice.rerun(self, proposal: Proposal) -> Hint? {
+  proved require proposal.is_true_to_kind(@painting, @wish)
   spec changed = proposal.change.applied_to(@painting)
   claim (result is not none)
     == (helps(@wish, @painting, changed) and does_no_harm(@painting, changed))

@@ -87,6 +87,8 @@ pub fn neighbors(cell: Cell) -> List<Cell> { sides.filter_map(side => step(cell,
 
 // The cells from this one to the edge of the map, beginning with this one.
 pub fn ray(cell: Cell, direction: Compass) -> List<Cell> {
+  claim result.first() == cell
+
   var cells: List<Cell> = [cell], at = cell
   while step(at, direction) is some(next) {
     cells.push(next)
@@ -105,6 +107,8 @@ pub fn distance(a: Cell, b: Cell) -> Int {
 }
 
 pub fn cells_where(is_wanted: fn(Cell) -> Bool) -> List<Cell> {
+  claim every cell in result { is_wanted(cell) }
+
   var cells = List<Cell>()
   for cell in 0..cell_count {
     if is_wanted(cell) { cells.push(cell) }

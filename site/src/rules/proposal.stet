@@ -53,17 +53,50 @@ pub fn Change.cells(self) -> List<Cell> {
   if self is :reshape(works) { works.map(work => work.cell) } else { [] }
 }
 
+// Whether a proposal does what a title for its kind says. A title names the first work's ground.
+pub spec fn Proposal.is_true_to_kind(self, painting: Painting, wish: Wish) -> Bool {
+  (winds, latitudes) = (painting.land.winds, painting.land.latitudes)
+  match @change {
+    :reshape(works) => @kind is not :wind | :latitude
+      and every work in works { @kind.allows(work, works[0].ground, painting, wish) }
+    :turn(to) => @kind == :wind
+      and to != winds
+      and (to.summer == winds.summer or to.winter == winds.winter or to.summer == to.winter)
+    :move(to) => @kind == :latitude
+      and to != latitudes
+      and to.south - latitudes.south == to.north - latitudes.north
+  }
+}
+
+spec fn Kind.allows(self, work: Earthwork, named: Ground, painting: Painting, wish: Wish) -> Bool {
+  (was, now) = (painting.land.ground[work.cell], work.ground)
+  is_as_named = wish.cells.has(work.cell) and now == named
+  not painting.towns.has(work.cell) and match self {
+    :ridge => was.meters < now.meters and (now == named or now == :hills)
+    :inlet => was != :sea and now == :sea
+    :pass => was.meters > now.meters and now != :sea
+    :raising => was.meters < now.meters and is_as_named
+    :lowering => was.meters > now.meters and is_as_named
+    :wind | :latitude => false
+  }
+}
+
 // A wish with its surroundings. `reach` is how far each cell is from it.
 data Site { painting: Painting, wish: Wish, reach: List<Int> }
 
 pub fn all_for(painting: Painting, wish: Wish) -> List<Proposal> {
+  claim every proposal in result { proposal.is_true_to_kind(painting, wish) }
+  claim every proposal in result { proposal.change != :reshape([]) }
+
   site = Site { painting, wish, reach: grid.distances_from(wish.cells) }
   all = site.ridges()
     + site.inlets()
     + site.passes()
     + site.levelings()
-    + turns(painting.land.winds)
-    + moves(painting.land.latitudes)
+    + site.turns()
+    + site.moves()
+
+  prove every proposal in all { proposal.is_true_to_kind(painting, wish) }
 
   var distinct = List<Proposal>()
   for proposal in all {
@@ -94,6 +127,8 @@ fn Site.lanes(self, directions: [Compass]) -> Set<Cell> {
 
 // A ridge upwind casts a rain shadow, and one just downwind makes the air rise over the wish.
 fn Site.ridges(self) -> List<Proposal> {
+  claim every proposal in result { proposal.is_true_to_kind(@painting, @wish) }
+
   var ridges = List<Proposal>()
   for winds in @aims() {
     (upwind, downwind) = (@lanes(winds), @lanes(winds.map(wind => wind.opposite())))
@@ -108,6 +143,8 @@ fn Site.ridges(self) -> List<Proposal> {
 
 // An arc across the lanes, with foothills on its far side and at its ends.
 fn Site.ridge(self, lanes: Set<Cell>, distance: Int, height: Ground) -> Proposal {
+  claim result.is_true_to_kind(@painting, @wish)
+
   crest = grid.cells_where(cell => @reach[cell] == distance and lanes.has(cell) and @is_free(cell))
   foothills = Set.of(crest.flat_map(cell => grid.neighbors(cell)))
     .keys()
@@ -120,15 +157,25 @@ fn Site.ridge(self, lanes: Set<Cell>, distance: Int, height: Ground) -> Proposal
 }
 
 fn Site.raised(self, cells: [Cell], ground: Ground) -> List<Earthwork> {
+  claim every work in result {
+    cells.has(work.cell) and work.ground == ground and @ground(work.cell).meters < ground.meters
+  }
+
   cells.filter(cell => @ground(cell).meters < ground.meters).map(cell => Earthwork { cell, ground })
 }
 
 fn Site.lowered(self, cells: [Cell], ground: Ground) -> List<Earthwork> {
+  claim every work in result {
+    cells.has(work.cell) and work.ground == ground and @ground(work.cell).meters > ground.meters
+  }
+
   cells.filter(cell => @ground(cell).meters > ground.meters).map(cell => Earthwork { cell, ground })
 }
 
 // A bay upwind gives the air something to drink just before it arrives.
 fn Site.inlets(self) -> List<Proposal> {
+  claim every proposal in result { proposal.is_true_to_kind(@painting, @wish) }
+
   var inlets = List<Proposal>()
   for winds in @aims() {
     for radius in 1..=3 {
@@ -144,6 +191,8 @@ fn Site.inlets(self) -> List<Proposal> {
 
 // A bay and the shortest channel that joins it to the sea, or nothing if there's no way through.
 fn Site.inlet(self, wind: Compass, distance: Int, radius: Int) -> List<Cell> {
+  claim every cell in result { not @painting.towns.has(cell) }
+
   head = grid.ray(@wish.heart(), wind).first_where(cell => @reach[cell] >= distance) else return []
   channel = Compass.all.filter_map(direction => @channel(head, direction)).min_by(it => it.size)
     else return []
@@ -151,6 +200,10 @@ fn Site.inlet(self, wind: Compass, distance: Int, radius: Int) -> List<Cell> {
 }
 
 fn Site.channel(self, head: Cell, direction: Compass) -> List<Cell>? {
+  claim if result is some(cells) {
+    not @painting.towns.has(head) and every cell in cells { not @painting.towns.has(cell) }
+  }
+
   line = grid.ray(head, direction)
   end = try line.find_where(cell => not @can_flood(cell))
   if @ground(line[end]) == :sea { line[..end] } else { none }
@@ -162,6 +215,8 @@ fn Site.can_flood(self, cell: Cell) -> Bool {
 
 // A gap in the high ground upwind lets wet air through.
 fn Site.passes(self) -> List<Proposal> {
+  claim every proposal in result { proposal.is_true_to_kind(@painting, @wish) }
+
   var passes = List<Proposal>()
   for winds in @aims() {
     lanes = @lanes(winds)
@@ -177,6 +232,8 @@ fn Site.passes(self) -> List<Proposal> {
 
 // Higher ground is colder and catches more rain.
 fn Site.levelings(self) -> List<Proposal> {
+  claim every proposal in result { proposal.is_true_to_kind(@painting, @wish) }
+
   cells = @wish.cells.filter(cell => not @painting.towns.has(cell))
   Ground.all.filter(ground => ground != :sea).flat_map(ground => [
     Proposal { kind: :raising, change: :reshape(@raised(cells, ground)) },
@@ -184,14 +241,20 @@ fn Site.levelings(self) -> List<Proposal> {
   ])
 }
 
-fn turns(winds: Winds) -> List<Proposal> {
+fn Site.turns(self) -> List<Proposal> {
+  claim every proposal in result { proposal.is_true_to_kind(@painting, @wish) }
+
+  winds = @painting.land.winds
   one_season = Season.all.flat_map(season => Compass.all.map(from => winds.turned(season, from)))
   (one_season + Compass.all.map(from => Winds { summer: from, winter: from }))
     .filter(turned => turned != winds)
     .map(turned => Proposal { kind: :wind, change: :turn(turned) })
 }
 
-fn moves(latitudes: Latitudes) -> List<Proposal> {
+fn Site.moves(self) -> List<Proposal> {
+  claim every proposal in result { proposal.is_true_to_kind(@painting, @wish) }
+
+  latitudes = @painting.land.latitudes
   List.filled_by(10, at => 5 * (at + 1)).flat_map(size => [size, -size]).filter_map(degrees => {
     south = try geography.Latitude.of(latitudes.south + degrees)
     north = try geography.Latitude.of(latitudes.north + degrees)
