@@ -56,6 +56,8 @@ pub fn change(make_change: fn(edit Painting)) {
   finish()
 }
 
+pub fn replace(painting: Painting) { change(it => it = copy painting) }
+
 // Makes a change that's saved at once, but undone together with the field's last few. A field may
 // go while it has the focus, so its changes can't wait for it to be finished.
 pub fn adjust(field: Field, make_change: fn(edit Painting)) {

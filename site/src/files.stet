@@ -32,7 +32,7 @@ fn replace_map(painting: Painting) -> Bool {
     if not is_sure { return false }
   }
 
-  atlas.change(it => it = copy painting)
+  atlas.replace(painting)
   @unworked = painting
   desk.forget_hexes()
   true

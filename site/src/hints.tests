@@ -7,6 +7,7 @@ import ./rules/geography { Geography }
 import ./rules/grid
 import ./rules/painting { Painting }
 import ./rules/sample
+import ./rules/wish
 
 with test_tabs
 
@@ -189,4 +190,50 @@ test "every preview reads as its map does once it's kept, and leaves no trace un
       wait(1s)
     }
   }
+}
+
+// Taking this hint leaves part of the wish ungranted, so other hints come to take its place.
+const hills = "Raise the ground here to hills"
+
+fn open_forest() -> BrowserTab {
+  tab = open_sample()
+  tab.click(css(".wishes button", showing: "Forest"))
+  wait(1s)
+  tab
+}
+
+fn expect_just_the_hills(tab: BrowserTab) {
+  wait(1s)
+  var raised = sample.painting()
+  for cell in wish.all_in(raised)[1].cells { raised.shape(cell, :hills) }
+  expect saved(tab) == raised
+  tab.click("Undo")
+  expect saved(tab) == sample.painting() and tab.is_disabled("Undo")
+}
+
+test "a double click on Apply takes one hint" {
+  tab = open_forest()
+  tab.double_click("Apply: {hills}")
+  expect_just_the_hills(tab)
+}
+
+// A test's mouse can't wait between the halves of a double click, so this uses a finger.
+test "a slow double tap on Apply doesn't take the hint that has come to be under the finger" {
+  tab = open_forest()
+  tab.resize(1280, 1200)  // It's tall enough that the list needn't scroll.
+  (place, next) = (tab.bounding_box("Apply: {hills}"), "Apply: Cut a pass to the west")
+  tab.tap("Apply: {hills}")
+  wait(200ms)
+  expect tab.bounding_box(next) == place
+  tab.tap(next)
+  expect_just_the_hills(tab)
+}
+
+test "a double click on Keep it takes one hint, and doesn't reach the paints beneath" {
+  tab = open_forest()
+  tab.click("Preview: {hills}")
+  tab.double_click("Keep it")
+  expect tab.attribute("Mountains", "aria-pressed") == "true"
+  expect tab.attribute("Fine brush", "aria-pressed") == "true"
+  expect_just_the_hills(tab)
 }
