@@ -3,23 +3,36 @@ import ./drawing/layout { Point }
 import ./rules/grid { Cell, Compass }
 import ./rules/wish { Wish }
 
-pub fn middle_of(wish: Wish) -> Point {
+// The middle of a wish, which is always on the map.
+pub type Middle = Point where 0 <= it.x <= layout.width and 0 <= it.y <= layout.height
+
+pub fn middle_of(wish: Wish) -> Middle {
   centers = wish.cells.map(cell => layout.center(cell))
   Point { x: centers.sum(it => it.x) / centers.size, y: centers.sum(it => it.y) / centers.size }
 }
 
 // A hex in the very middle, as the hole in a ring may be, is on no side.
-fn side_of(cell: Cell, middle: Point) -> Compass? {
+fn side_of(cell: Cell, middle: Middle) -> Compass? {
+  claim never panics
+  claim (result is none) == (layout.center(cell) == middle)
+  claim if result is some(side) { layout.lies_toward(side, middle, layout.center(cell)) }
+
   if layout.center(cell) == middle { none } else { layout.bearing(middle, layout.center(cell)) }
 }
 
-fn hexes_on(side: Compass, cells: [Cell], middle: Point) -> Int {
+fn hexes_on(side: Compass, cells: [Cell], middle: Middle) -> Int {
   cells.count(cell => side_of(cell, middle) == side)
+}
+
+// Whether some of a place is on one of these sides, unless it's on no side at all.
+spec fn is_covered(place: [Cell], sides: [Compass], middle: Middle) -> Bool {
+  place.all(cell => layout.center(cell) == middle)
+    or place.any(cell => side_of(cell, middle) is some(side) and sides.has(side))
 }
 
 // The sides to name for a change to these cells, clockwise from the north. It's all eight if the
 // change rings the wish.
-pub fn named_for(cells: [Cell], middle: Point) -> List<Compass> {
+pub fn named_for(cells: [Cell], middle: Middle) -> List<Compass> {
   // A side is named only if it has changed ground, and never without the one that faces it if that
   // has some too.
   claim every side in result { cells.any(cell => side_of(cell, middle) == side) }
@@ -27,17 +40,55 @@ pub fn named_for(cells: [Cell], middle: Point) -> List<Compass> {
     result.has(side.opposite()) == cells.any(cell => side_of(cell, middle) == side.opposite())
   }
 
-  chosen = main_sides(cells, middle)
-  all_sides(cells, middle).filter(side => chosen.has(side) or chosen.has(side.opposite()))
+  // Each separate place is named, so no side is named only if there's none to name.
+  claim every place in grid.patches(cells) { is_covered(place, result, middle) }
+  claim result.is_empty() == cells.all(cell => layout.center(cell) == middle)
+
+  // Someone who looks toward a side that's named finds changed ground there.
+  claim every side in result {
+    cells.any(cell => layout.lies_toward(side, middle, layout.center(cell)))
+  }
+
+  places = grid.patches(cells)
+  chosen = main_sides(cells, places, middle)
+  named = all_sides(cells, middle).filter(side => chosen.has(side) or chosen.has(side.opposite()))
+  prove every place in places { is_covered(place, named, middle) } by {
+    if place.first_where(cell => side_of(cell, middle) is some(side) and chosen.has(side)) is some(cell) {
+      prove cells.has(cell)
+      prove side_of(cell, middle) is some(side) and named.has(side)
+    }
+  }
+
+  prove every cell in cells { layout.center(cell) == middle or not named.is_empty() }
+  prove if named.first() is some(side) { cells.any(cell => side_of(cell, middle) == side) }
+  named
 }
 
-fn all_sides(cells: [Cell], middle: Point) -> List<Compass> {
+fn all_sides(cells: [Cell], middle: Middle) -> List<Compass> {
+  claim every side in result { cells.any(cell => side_of(cell, middle) == side) }
+  claim every cell in cells {
+    if side_of(cell, middle) is some(side) { result.has(side) }
+  }
+
   Compass.all.filter(side => cells.any(cell => side_of(cell, middle) == side))
 }
 
 // One side for each separate place, and one of two that face each other.
-fn main_sides(cells: [Cell], middle: Point) -> List<Compass> {
-  (places, all) = (grid.patches(cells), all_sides(cells, middle))
+fn main_sides(cells: [Cell], places: [List<Cell>], middle: Middle) -> List<Compass> {
+  proved require every place in places {
+    every cell in place { cells.has(cell) }
+  }
+
+  claim every place in places { is_covered(place, result, middle) }
+
+  all = all_sides(cells, middle)
+  prove every place in places { is_covered(place, all, middle) } by {
+    if place.first_where(cell => layout.center(cell) != middle) is some(cell) {
+      prove cells.has(cell)
+      prove side_of(cell, middle) is some(side) and all.has(side)
+    }
+  }
+
   if places.any(place => all_sides(place, middle).size == Compass.all.size) { return all }
 
   mains = places.filter_map(place => main_side(place, middle))
@@ -55,7 +106,10 @@ fn main_sides(cells: [Cell], middle: Point) -> List<Compass> {
 }
 
 // Of the sides that a place is on, the one that's nearest to the center of the box around it.
-fn main_side(place: [Cell], middle: Point) -> Compass? {
+fn main_side(place: [Cell], middle: Middle) -> Compass? {
+  claim (result is none) == place.all(cell => layout.center(cell) == middle)
+  claim if result is some(side) { place.any(cell => side_of(cell, middle) == side) }
+
   centers = place.map(cell => layout.center(cell))
   (xs, ys) = (centers.map(it => it.x), centers.map(it => it.y))
   top_left = Point { x: try xs.min(), y: try ys.min() }

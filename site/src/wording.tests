@@ -100,6 +100,14 @@ test "the hole in a wish is on no side of it" {
     == "Cut a pass in the middle of the wish"
 }
 
+test "any choice of sides is put into words that name just those" {
+  for bits in 1..255 {
+    named = Compass.all.filter(side => (bits >> Int(side)) % 2 == 1)
+    said = whereabouts(named).replace(",", "").split(' ').list().filter(word => word != "and")
+    expect said.join(" ") == "to the {named.map(side => side.name).join(" ")}"
+  }
+}
+
 // Whether a hex is within half a point of the compass of this side, seen from the wish's middle.
 fn lies_on(side: Compass, cell: Cell, wish: Wish) -> Bool {
   centers = wish.cells.map(it => layout.center(it))

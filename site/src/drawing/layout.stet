@@ -77,10 +77,45 @@ pub fn cells_between(from: Cell, to: Cell) -> List<Cell> {
   })
 }
 
+// Whether `to` is that way from `from` in the ordinary sense: north is more up than sideways, and
+// northeast is both up and to the right.
+pub spec fn lies_toward(side: Compass, from: Point, to: Point) -> Bool {
+  (right, up) = (to.x - from.x, from.y - to.y)
+  match side {
+    :north => up > right.abs()
+    :northeast => up > 0 and right > 0
+    :east => right > up.abs()
+    :southeast => up < 0 and right > 0
+    :south => -up > right.abs()
+    :southwest => up < 0 and right < 0
+    :west => -right > up.abs()
+    :northwest => up > 0 and right < 0
+  }
+}
+
 // The nearest point of the compass.
 pub fn bearing(from: Point, to: Point) -> Compass {
-  eighths = F64(to.x - from.x).atan2(F64(from.y - to.y)).to_degrees() / 45.0
-  Compass.all[eighths.round().to_int_clamped(-4, 4).floor_mod(8)]
+  claim from == to or lies_toward(result, from, to)
+
+  (right, up) = (to.x - from.x, from.y - to.y)
+  if is_near_axis(up.abs(), right.abs()) {
+    return if up < 0 { :south } else { :north }
+  }
+
+  if is_near_axis(right.abs(), up.abs()) {
+    return if right < 0 { :west } else { :east }
+  }
+
+  if up > 0 {
+    return if right > 0 { :northeast } else { :northwest }
+  }
+
+  if right > 0 { :southeast } else { :southwest }
+}
+
+// Whether a line is within 22.5° of an axis. The tangent of that is √2 − 1.
+fn is_near_axis(along: Int, across: Int) -> Bool {
+  (along + across) * (along + across) <= 2 * along * along
 }
 
 // The middle of a town's name, on its baseline. It's above the town, and moved to stay on the map.

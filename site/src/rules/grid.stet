@@ -26,6 +26,8 @@ pub Compass is Json
 pub const sides: List<Compass> = [:northeast, :east, :southeast, :southwest, :west, :northwest]
 
 pub fn Compass.opposite(self) -> Compass {
+  claim Int(result) == (Int(self) + 4) % 8
+
   match self {
     :north => :south
     :northeast => :southwest
@@ -156,6 +158,12 @@ pub fn flood(starts: [Cell], is_open: fn(Cell) -> Bool) -> List<Cell> {
 
 // These cells, in groups that touch.
 pub fn patches(cells: [Cell]) -> List<List<Cell>> {
+  claim every patch in result {
+    every cell in patch { cells.has(cell) }
+  }
+
+  claim every cell in cells { result.any(patch => patch.has(cell)) }
+
   var found = List<List<Cell>>(), left = Set.of(cells)
   for first in cells {
     if not left.has(first) { continue }
