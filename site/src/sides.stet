@@ -53,7 +53,8 @@ pub fn named_for(cells: [Cell], middle: Middle) -> List<Compass> {
   chosen = main_sides(cells, places, middle)
   named = all_sides(cells, middle).filter(side => chosen.has(side) or chosen.has(side.opposite()))
   prove every place in places { is_covered(place, named, middle) } by {
-    if place.first_where(cell => side_of(cell, middle) is some(side) and chosen.has(side)) is some(cell) {
+    if place.first_where(cell => side_of(cell, middle) is some(side) and chosen.has(side))
+        is some(cell) {
       prove cells.has(cell)
       prove side_of(cell, middle) is some(side) and named.has(side)
     }

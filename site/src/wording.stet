@@ -2,9 +2,9 @@
 import ./rules/advice { Advice, Hint }
 import ./rules/geography { Season, Winds }
 import ./rules/grid { Compass }
+import ./rules/outcome
 import ./rules/proposal { Earthwork, Kind }
 import ./rules/wish { Wish }
-import ./rules/world { World }
 import ./sides
 import ./words
 
@@ -51,27 +51,20 @@ fn turn(before: Winds, after: Winds) -> Text {
 }
 
 pub fn gain(hint: Hint, advice: Advice) -> Text {
-  (size, granted, gap) =
-    (advice.wish.cells.size, advice.wish.granted(advice.world), advice.wish.gap(advice.world))
-  if hint.granted == size { return "Grants the whole wish." }
-  if hint.granted > granted { return "Grants {hint.granted} of {words.hexes(size)}." }
-  "Comes {(gap - hint.gap) * 100 / gap}% closer, but grants no more hexes."
+  match outcome.gain(hint, advice) {
+    :whole_wish => "Grants the whole wish."
+    :more_hexes(granted) => "Grants {granted} of {words.hexes(advice.wish.cells.size)}."
+    :closer(percent) => "Comes {percent}% closer, but grants no more hexes."
+  }
 }
 
 // What else it does, apart from granting the wish.
 pub fn cost(hint: Hint, advice: Advice) -> Text {
-  (before, after) = (advice.world, World.of(hint.after.land))
-  changed = grid.cells_where(cell => {
-    before.landscape(cell) != after.landscape(cell) and not advice.wish.cells.has(cell)
-  })
+  changed = outcome.cost(hint, advice)
+  if changed.hexes.is_empty() { return "No other landscape changes." }
 
-  if changed.is_empty() { return "No other landscape changes." }
-
-  towns = changed.filter(cell => advice.painting.towns.has(cell)).filter_map(cell => {
-    "{advice.painting.town_name(cell)} to {(try after.landscape(cell)).name}"
-  })
-
-  others = "Changes {changed.size.with_noun("other hex", "other hexes")}"
+  towns = changed.towns.map(town => "{advice.painting.town_name(town.cell)} to {town.becomes.name}")
+  others = "Changes {changed.hexes.size.with_noun("other hex", "other hexes")}"
   match towns {
     [] => "{others}."
     [_] | [_, _] => "{others}, turning {towns.join(" and ")}."

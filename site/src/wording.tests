@@ -1,9 +1,11 @@
 import ./drawing/layout
+import ./rules/continent
 import ./rules/fixtures { Longing, Radius, Sketch, at, island, west_coast }
-import ./rules/geography { Latitudes }
+import ./rules/geography { Geography, Latitudes }
 import ./rules/grid { Cell }
 import ./rules/painting { Painting }
 import ./rules/proposal { Change, Proposal }
+import ./rules/world { World }
 
 // The title, gain and cost of one change, for a desert that's wished for in these columns.
 fn worded(columns: [Int], kind: Kind, change: Change) -> List<Text> {
@@ -176,6 +178,102 @@ test "for a wish of any length on any map, a title names the sides that change" 
   line = grid.ray(longing.center, heading)
   for cell in line[..min(length, line.size)] { painting.wish(cell, longing.landscape) }
   expect_true_titles(painting)
+}
+
+// A continent with these winds and towns, and a wish around one of its hexes of land.
+fn continent_with(seed: u32, winds: Winds, longing: Longing, towns: [Cell]) -> Painting {
+  var painting = Painting("", continent.invent(seed))
+  painting.set_winds(winds)
+  dry = grid.cells_where(cell => not painting.land.is_sea(cell))
+  for cell in grid.disc(dry[longing.center % dry.size], 1) {
+    painting.wish(cell, longing.landscape)
+  }
+
+  for number, town in towns { painting.name_town(dry[town % dry.size], "Town {number}") }
+  painting
+}
+
+// The rest of these work out a card's words from the two paintings alone.
+fn plain_gap(wish: Wish, world: World) -> Int {
+  niche = wish.landscape
+  wish.cells.sum(cell => {
+    (warmth, rain) = (Int(world.climate(cell).warmth), Int(world.climate(cell).rain))
+    too_cold_or_warm = max(niche.coldest - warmth, 0) + max(warmth - niche.warmest, 0)
+    too_cold_or_warm * 10 + max(niche.driest - rain, 0) + max(rain - niche.wettest, 0)
+  })
+}
+
+fn plain_gain(wish: Wish, was: World, now: World) -> Text {
+  had = wish.cells.count(cell => was.landscape(cell) == wish.landscape)
+  has = wish.cells.count(cell => now.landscape(cell) == wish.landscape)
+  if has == wish.cells.size { return "Grants the whole wish." }
+  if has != had { return "Grants {has} of {wish.cells.size} hexes." }
+  percent = 100 - (100 * plain_gap(wish, now)).ceil_div(plain_gap(wish, was))
+  "Comes {percent}% closer, but grants no more hexes."
+}
+
+fn plain_cost(wish: Wish, painting: Painting, was: World, now: World) -> Text {
+  var count = 0, turned = List<Text>()
+  for cell in 0..grid.cell_count {
+    if wish.cells.has(cell) or was.landscape(cell) == now.landscape(cell) { continue }
+    count += 1
+    if painting.towns.get(cell) is some(name) {
+      turned.push("{name} to {now.landscape(cell)?.name else "sea"}")
+    }
+  }
+
+  if count == 0 { return "No other landscape changes." }
+  opening = if count == 1 { "Changes 1 other hex" } else { "Changes {count} other hexes" }
+  if turned.size > 2 { return "{opening}, including those of {turned.size} towns." }
+  if turned.is_empty() { "{opening}." } else { "{opening}, turning {turned.join(" and ")}." }
+}
+
+// Sides are read back above, so this leaves them off.
+fn plain_titles(wish: Wish, was: Geography, now: Geography) -> List<Text> {
+  moved = now.latitudes.north - was.latitudes.north
+  if moved > 0 { return ["Move the whole map {moved}° north"] }
+  if moved < 0 { return ["Move the whole map {-moved}° south"] }
+
+  (summer, winter) = (now.winds.summer, now.winds.winter)
+  match (summer != was.winds.summer, winter != was.winds.winter) {
+    (true, true) => return ["Bring both winds from the {winter.name}"]
+    (true, false) => return ["Bring the summer wind from the {summer.name}"]
+    (false, true) => return ["Bring the winter wind from the {winter.name}"]
+    (false, false) => {}
+  }
+
+  changed = grid.cells_where(cell => now.ground[cell] != was.ground[cell])
+  top = changed.map(cell => now.ground[cell]).max_by(it => it.meters) else return []
+  is_raised = changed.all(cell => now.ground[cell].meters > was.ground[cell].meters)
+  if changed.all(cell => wish.cells.has(cell)) {
+    return ["{if is_raised { "Raise" } else { "Lower" }} the ground here to {top.name}"]
+  }
+
+  if is_raised {
+    return ["Raise a ridge of {top.name} ", "Raise ridges of {top.name} "]
+  }
+
+  if top == :sea { ["Let the sea in "] } else { ["Cut a pass ", "Cut passes "] }
+}
+
+test "on any continent, a hint's words tell the difference between her painting and its own" (
+  seed: u32,
+  winds: Winds,
+  longing: Longing,
+  towns: List<Cell>,
+) {
+  set_time_limit(2m)
+  painting = continent_with(seed, winds, longing, towns)
+  wish = wish.all_in(painting)[0]
+  var advice = Advice(painting, wish)
+  for proposal in proposal.all_for(painting, wish) { advice.consider(proposal) }
+  for hint in advice.hints {
+    (was, now) = (World.of(painting.land), World.of(hint.after.land))
+    expect gain(hint, advice) == plain_gain(wish, was, now)
+    expect cost(hint, advice) == plain_cost(wish, painting, was, now)
+    said = title(hint, advice)
+    expect plain_titles(wish, was.land, now.land).any(it => said.starts_with(it))
+  }
 }
 
 test "a move says which way" {

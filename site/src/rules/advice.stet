@@ -60,6 +60,7 @@ pub type Advice {
   pub readonly reruns: Int = 0,
 }
   claim @world == World.of(@painting.land)
+  claim @wish.is_painted_in(@painting)
   claim every hint in @hints { is_sound(hint, @wish, @painting) }
   // The page knows a hint by its kind.
   claim every later in 0..@hints.size {
@@ -73,7 +74,23 @@ pub proof fn outlines_just_what_changes(advice: Advice, hint: Hint, cell: Cell) 
     == (hint.after.land.ground[cell] != advice.painting.land.ground[cell])
 }
 
+// However a hint's gap is measured, the wish is left on land, and with every hex that it had.
+pub proof fn never_sets_its_wish_back(advice: Advice, hint: Hint) {
+  require advice.hints.has(hint)
+
+  spec wish = advice.wish
+  spec now = World.of(hint.after.land)
+  claim every cell in wish.cells { now.land.ground[cell] != :sea }
+  claim every cell in wish.cells {
+    if wish.is_met_at(cell, advice.world) { wish.is_met_at(cell, now) }
+  }
+
+  claim wish.hexes_met(now) >= wish.hexes_met(advice.world)
+  claim if wish.distance_from(now) <= 0 { wish.hexes_met(now) == wish.cells.size }
+}
+
 pub fn Advice.new(painting: Painting, wish: Wish) -> Advice {
+  proved require wish.is_painted_in(painting)
   claim identical(result.painting, painting) and result.wish == wish and result.reruns == 0
 
   Advice { painting, wish, world: World.of(painting.land) }

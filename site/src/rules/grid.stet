@@ -109,10 +109,13 @@ pub fn distance(a: Cell, b: Cell) -> Int {
 }
 
 pub fn cells_where(is_wanted: fn(Cell) -> Bool) -> List<Cell> {
-  claim every cell in result { is_wanted(cell) }
+  claim every cell in 0..cell_count { result.has(cell) == is_wanted(cell) }
+  claim has_no_repeats(result)
 
   var cells = List<Cell>()
   for cell in 0..cell_count {
+    invariant has_no_repeats(cells) and every found in cells { found < cell }
+
     if is_wanted(cell) { cells.push(cell) }
   }
 

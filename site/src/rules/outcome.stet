@@ -1,0 +1,62 @@
+// What a hint gains and what it costs, as figures. wording.stet puts them into words.
+import ./advice { Advice, Hint, never_sets_its_wish_back }
+import ./grid { Cell }
+import ./landscape { Landscape }
+import ./world { World }
+
+pub type Gain = whole_wish | more_hexes(granted: Int) | closer(percent: Int)
+
+pub fn gain(hint: Hint, advice: Advice) -> Gain {
+  claim if advice.hints.has(hint) { is_true(result, hint, advice) }
+
+  proof if advice.hints.has(hint) { never_sets_its_wish_back(advice, hint) }
+  (wish, world) = (advice.wish, advice.world)
+  if hint.granted == wish.cells.size { return :whole_wish }
+  if hint.granted > wish.granted(world) { return :more_hexes(hint.granted) }
+  gap = wish.gap(world)
+  :closer((gap - hint.gap) * 100 / gap)
+}
+
+// This goes by fresh runs of the two paintings, and not by the figures that the hint holds.
+spec fn is_true(gain: Gain, hint: Hint, advice: Advice) -> Bool {
+  (wish, was, now) = (advice.wish, World.of(advice.painting.land), World.of(hint.after.land))
+  (gap, closed) = (wish.distance_from(was), wish.distance_from(was) - wish.distance_from(now))
+  match gain {
+    :whole_wish => every cell in wish.cells { wish.is_met_at(cell, now) }
+    :more_hexes(granted) =>
+      granted == wish.hexes_met(now) and wish.hexes_met(was) < granted < wish.cells.size
+    :closer(percent) => wish.hexes_met(now) == wish.hexes_met(was)
+      and 25 <= percent < 100
+      and percent * gap <= closed * 100 < (percent + 1) * gap
+  }
+}
+
+pub data TurnedTown { cell: Cell, becomes: Landscape }
+
+// The hexes outside the wish whose landscape changes, and the towns on those.
+pub data Cost { hexes: List<Cell>, towns: List<TurnedTown> }
+
+pub fn cost(hint: Hint, advice: Advice) -> Cost {
+  spec was = World.of(advice.painting.land)
+  spec now = World.of(hint.after.land)
+  claim grid.has_no_repeats(result.hexes)
+  claim every cell in 0..grid.cell_count {
+    result.hexes.has(cell)
+      == (was.landscape(cell) != now.landscape(cell) and not advice.wish.cells.has(cell))
+  }
+
+  claim every town in result.towns { now.landscape(town.cell) == town.becomes }
+  claim result.towns.map(town => town.cell)
+    == result.hexes.filter(cell => advice.painting.towns.has(cell))
+
+  (before, after) = (advice.world, World.of(hint.after.land))
+  hexes = grid.cells_where(cell => {
+    before.landscape(cell) != after.landscape(cell) and not advice.wish.cells.has(cell)
+  })
+
+  towns = hexes.filter(cell => advice.painting.towns.has(cell)).map(cell => {
+    TurnedTown { cell, becomes: after.landscape(cell) else panic("no hint floods a town") }
+  })
+
+  Cost { hexes, towns }
+}
