@@ -1,7 +1,8 @@
 // Names a wish, and says what stands in its way.
 import ./drawing/layout { Point }
 import ./rules/grid
-import ./rules/landscape { Climate, Landscape }
+import ./rules/judgment { Fault, Judgment }
+import ./rules/landscape { Climate }
 import ./rules/painting { Painting }
 import ./rules/wish { Wish }
 import ./rules/world { World }
@@ -30,40 +31,42 @@ fn whereabouts(wish: Wish, painting: Painting) -> Text {
 }
 
 pub fn of_wish(wish: Wish, world: World) -> Text {
-  climate = world.climate(wish.witness(world))
-  if wish.is_granted(world) {
+  Judgment { climate, faults } = judgment.of(wish, world)
+  if faults.is_empty() {
     return "The climate agrees. The marked hex averages {words.celsius(climate.warmth)}"
       + " and gets {words.millimeters(climate.rain)} of rain a year."
   }
 
-  faults = [warmth_fault(wish.landscape, climate), rain_fault(wish.landscape, climate)].filter_map(
-    fault => fault
-  )
-  "It's {faults.map(it => it.word).join(" and ")}."
-    + " {wish.landscape.label} needs {faults.map(it => it.needs).join(" and ")},"
-    + " but the marked hex has {faults.map(it => it.has).join(" and ")}."
+  told = faults.map(fault => tell(fault, climate))
+  "It's {told.map(it => it.word).join(" and ")}."
+    + " {wish.landscape.label} needs {told.map(it => it.needs).join(" and ")},"
+    + " but the marked hex has {told.map(it => it.has).join(" and ")}."
 }
 
-data Fault { word: Text, needs: Text, has: Text }
+data Complaint { word: Text, needs: Text, has: Text }
 
-fn warmth_fault(wanted: Landscape, climate: Climate) -> Fault? {
-  (miss, has) = (wanted.miss(climate).warmth, words.celsius(climate.warmth))
-  if miss > 0 {
-    Fault { word: "too warm", needs: "under {words.celsius(wanted.warmest + 1)}", has }
-  } else if miss < 0 {
-    Fault { word: "too cold", needs: "at least {words.celsius(wanted.coldest)}", has }
-  } else {
-    none
-  }
-}
-
-fn rain_fault(wanted: Landscape, climate: Climate) -> Fault? {
-  (miss, has) = (wanted.miss(climate).rain, words.millimeters(climate.rain))
-  if miss > 0 {
-    Fault { word: "too wet", needs: "under {words.millimeters(wanted.wettest + 1)} a year", has }
-  } else if miss < 0 {
-    Fault { word: "too dry", needs: "at least {words.millimeters(wanted.driest)} a year", has }
-  } else {
-    none
+fn tell(fault: Fault, climate: Climate) -> Complaint {
+  (warmth, rain) = (words.celsius(climate.warmth), words.millimeters(climate.rain))
+  match fault {
+    :too_warm(limit) => Complaint {
+      word: "too warm",
+      needs: "under {words.celsius(limit)}",
+      has: warmth,
+    }
+    :too_cold(least) => Complaint {
+      word: "too cold",
+      needs: "at least {words.celsius(least)}",
+      has: warmth,
+    }
+    :too_wet(limit) => Complaint {
+      word: "too wet",
+      needs: "under {words.millimeters(limit)} a year",
+      has: rain,
+    }
+    :too_dry(least) => Complaint {
+      word: "too dry",
+      needs: "at least {words.millimeters(least)} a year",
+      has: rain,
+    }
   }
 }

@@ -74,6 +74,8 @@ pub fn Wish.gap(self, world: World) -> Int {
 
 // The cell that's nearest to all the others.
 pub fn Wish.heart(self) -> Cell {
+  claim @cells.has(result)
+
   middle = grid.Hex {
     column: @cells.sum(cell => cell % grid.columns) / @cells.size,
     row: @cells.sum(cell => cell / grid.columns) / @cells.size,
@@ -84,6 +86,11 @@ pub fn Wish.heart(self) -> Cell {
 
 // The cell to explain the wish by. That's the one that misses by most, or the heart if none does.
 pub fn Wish.witness(self, world: World) -> Cell {
+  claim @cells.has(result)
+  claim every cell in @cells {
+    @landscape.distance_from(world.climate(cell)) <= @landscape.distance_from(world.climate(result))
+  }
+
   if @is_granted(world) { return @heart() }
   @cells.max_by(cell => @landscape.gap(world.climate(cell))) else panic("a wish has a cell")
 }
