@@ -72,16 +72,23 @@ pub action open_map(file: File) {
 }
 
 pub fn save_map() {
+  claim before json.encode<Painting>(painting) { painting == old atlas.painting }
+
   Files.download(File([json.encode(atlas.painting)], file_name("json")))
   @unworked = atlas.painting
 }
 
 pub fn save_notes() {
+  claim before gazetteer.of(painting) { painting == old atlas.painting }
+
   Files.download(File([gazetteer.of(atlas.painting)], file_name("md")))
 }
 
 pub action save_picture() {
   skip if running
+
+  // What's saved is her own map, even during a preview.
+  claim before poster.of(painting, lens) { painting == old atlas.painting and lens == old desk.lens }
 
   name = file_name("png")
   canvas = poster.of(atlas.painting, desk.lens) else return tell_of_no_picture()

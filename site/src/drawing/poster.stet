@@ -13,6 +13,8 @@ const border = 90
 const title_height = 190
 
 pub fn of(painting: Painting, lens: Lens) -> OffscreenCanvas? {
+  claim before picture.layers(world, drawn) { world.land == painting.land and drawn == lens }
+
   (width, height) = (layout.width + 2 * border, layout.height + 2 * border + title_height)
   canvas = OffscreenCanvas(width, height)
   pen = try canvas.get_context("2d")
