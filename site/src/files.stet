@@ -88,7 +88,9 @@ pub action save_picture() {
   skip if running
 
   // What's saved is her own map, even during a preview.
-  claim before poster.of(painting, lens) { painting == old atlas.painting and lens == old desk.lens }
+  claim before poster.of(painting, lens) {
+    painting == old atlas.painting and lens == old desk.lens
+  }
 
   name = file_name("png")
   canvas = poster.of(atlas.painting, desk.lens) else return tell_of_no_picture()

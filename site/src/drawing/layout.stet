@@ -93,6 +93,13 @@ pub spec fn lies_toward(side: Compass, from: Point, to: Point) -> Bool {
   }
 }
 
+// So a wind that's called west does come from the left of the map.
+pub proof fn steps_go_their_way(cell: Cell, direction: Compass) {
+  claim if grid.step(cell, direction) is some(next) {
+    lies_toward(direction, center(cell), center(next))
+  }
+}
+
 // The nearest point of the compass.
 pub fn bearing(from: Point, to: Point) -> Compass {
   claim from == to or lies_toward(result, from, to)

@@ -39,7 +39,11 @@ fn unfilter(edit rows: List<u8>, stride: Int) {
         1 => left
         2 => above
         3 => (left + above) / 2
-        else => paeth(left, above, if has_left and start > 0 { rows[at - stride - pixel_size] } else { 0 })
+        else => paeth(
+          left,
+          above,
+          if has_left and start > 0 { rows[at - stride - pixel_size] } else { 0 },
+        )
       }
 
       rows[at] = u8.wrap(guess + rows[at])

@@ -82,7 +82,7 @@ pub type Crossings = List<Crossing> where it.size == cell_count
 // The air at a cell has just what it left the last one with, and only the sea adds to that.
 pub spec fn is_accounted_for(land: Geography, wind: Compass, air: [Crossing], cell: Cell) -> Bool {
   handed_on = if grid.step(cell, wind) is some(upwind) { air[upwind].left_with() } else { 0 }
-  air[cell].arrived_with == handed_on and (land.is_sea(cell) or air[cell].picked_up == 0)
+  air[cell].arrived_with == handed_on and (land.ground[cell] == :sea or air[cell].picked_up == 0)
 }
 
 // Taking the cells in this order, each comes after the one that's upwind of it. The order is its

@@ -80,6 +80,13 @@ pub proof fn steps_are_to_neighbors(cell: Cell, direction: Compass) {
   claim if step(cell, direction) is some(next) { distance(cell, next) == 1 }
 }
 
+// A step is refused only at the edge of the map, so no air is lost or begins in the middle of it.
+pub proof fn steps_end_only_at_the_edge(cell: Cell, direction: Compass) {
+  claim if 0 < cell % columns < columns - 1 and 0 < cell / columns < rows - 1 {
+    step(cell, direction) is not none
+  }
+}
+
 // Two lines that go the same way never meet.
 pub proof fn lines_never_merge(a: Cell, b: Cell, direction: Compass) {
   claim if a != b and step(a, direction) is some(next) { step(b, direction) != next }

@@ -158,7 +158,7 @@ pub table Cause | label: Str {
 pub fn Journey.cause(self) -> Cause {
   // The air isn't far from the sea if it crossed any within ten hexes.
   claim if result == :far_inland {
-    every at, stop in @stops { stop.ground != :sea or @hexes_back(at) > 10 }
+    every at, stop in @stops { stop.ground != :sea or at + 10 < @stops.size - 1 }
   }
 
   (end, last_sea) = (@end(), @last_sea() else return :no_sea)

@@ -28,7 +28,9 @@ pub fn of(wish: Wish, world: World) -> Judgment {
     result.faults.is_empty() == every cell in wish.cells { wish.is_met_at(cell, world) }
   }
 
-  claim every fault: Fault { result.faults.has(fault) == fault.is_true_of(result.climate, wish.landscape) }
+  claim every fault: Fault {
+    result.faults.has(fault) == fault.is_true_of(result.climate, wish.landscape)
+  }
 
   climate = world.climate(wish.witness(world))
   Judgment { climate, faults: faults_of(climate, wish.landscape) }

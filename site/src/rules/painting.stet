@@ -32,6 +32,8 @@ pub fn Painting.set_winds(edit self, winds: Winds) { @land.winds = winds }
 pub fn Painting.shape(edit self, cell: Cell, ground: Ground) {
   claim @towns == old @towns
   claim @land.ground[cell] == ground or (ground == :sea and @towns.has(cell))
+  claim @wishes.get(cell) == if @land.ground[cell] == :sea { none } else { (old @wishes).get(cell) }
+  claim if ground == :sea and @towns.has(cell) { @land == old @land }
   claim @title == old @title
   claim @land.winds == old @land.winds and @land.latitudes == old @land.latitudes
   claim every other in 0..grid.cell_count {
