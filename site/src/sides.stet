@@ -30,6 +30,15 @@ spec fn is_covered(place: [Cell], sides: [Compass], middle: Middle) -> Bool {
     or place.any(cell => side_of(cell, middle) is some(side) and sides.has(side))
 }
 
+proof fn stays_covered(place: [Cell], chosen: [Compass], named: [Compass], middle: Middle) {
+  require is_covered(place, chosen, middle)
+  require every cell in place {
+    if side_of(cell, middle) is some(side) and chosen.has(side) { named.has(side) }
+  }
+
+  claim is_covered(place, named, middle)
+}
+
 // The sides to name for a change to these cells, clockwise from the north. It's all eight if the
 // change rings the wish.
 pub fn named_for(cells: [Cell], middle: Middle) -> List<Compass> {
@@ -53,11 +62,7 @@ pub fn named_for(cells: [Cell], middle: Middle) -> List<Compass> {
   chosen = main_sides(cells, places, middle)
   named = all_sides(cells, middle).filter(side => chosen.has(side) or chosen.has(side.opposite()))
   prove every place in places { is_covered(place, named, middle) } by {
-    if place.first_where(cell => side_of(cell, middle) is some(side) and chosen.has(side))
-        is some(cell) {
-      prove cells.has(cell)
-      prove side_of(cell, middle) is some(side) and named.has(side)
-    }
+    stays_covered(place, chosen, named, middle)
   }
 
   prove every cell in cells { layout.center(cell) == middle or not named.is_empty() }
@@ -83,13 +88,6 @@ fn main_sides(cells: [Cell], places: [List<Cell>], middle: Middle) -> List<Compa
   claim every place in places { is_covered(place, result, middle) }
 
   all = all_sides(cells, middle)
-  prove every place in places { is_covered(place, all, middle) } by {
-    if place.first_where(cell => layout.center(cell) != middle) is some(cell) {
-      prove cells.has(cell)
-      prove side_of(cell, middle) is some(side) and all.has(side)
-    }
-  }
-
   if places.any(place => all_sides(place, middle).size == Compass.all.size) { return all }
 
   mains = places.filter_map(place => main_side(place, middle))

@@ -116,7 +116,11 @@ pub fn distance(a: Cell, b: Cell) -> Int {
 }
 
 pub fn cells_where(is_wanted: fn(Cell) -> Bool) -> List<Cell> {
-  claim every cell in 0..cell_count { result.has(cell) == is_wanted(cell) }
+  claim every cell in result { is_wanted(cell) }
+  claim every cell in 0..cell_count {
+    if is_wanted(cell) { result.has(cell) }
+  }
+
   claim has_no_repeats(result)
 
   var cells = List<Cell>()

@@ -96,8 +96,6 @@ pub fn all_for(painting: Painting, wish: Wish) -> List<Proposal> {
     + site.turns()
     + site.moves()
 
-  prove every proposal in all { proposal.is_true_to_kind(painting, wish) }
-
   var distinct = List<Proposal>()
   for proposal in all {
     if proposal.change != :reshape([]) and not distinct.has(proposal) { distinct.push(proposal) }
@@ -223,6 +221,7 @@ fn Site.passes(self) -> List<Proposal> {
     for distance in [6, 12, grid.columns] {
       cells =
         grid.cells_where(cell => lanes.has(cell) and @reach[cell] <= distance and @is_free(cell))
+      prove every cell in cells { not @painting.towns.has(cell) }
       passes.push(Proposal { kind: :pass, change: :reshape(@lowered(cells, :hills)) })
     }
   }

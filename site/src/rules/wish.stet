@@ -22,9 +22,6 @@ pub fn all_in(painting: Painting) -> List<Wish> {
   var wishes = List<Wish>(), gathered = Set<Cell>()
   for first in 0..grid.cell_count {
     invariant every cell in gathered { wishes.any(wish => wish.cells.has(cell)) }
-    invariant every cell in 0..first {
-      if painting.wishes.has(cell) { gathered.has(cell) }
-    }
 
     landscape = painting.wishes.get(first) else continue
     if gathered.has(first) { continue }
