@@ -5,6 +5,7 @@ import ./page { open_with, saved, stroke }
 import ./rules/fixtures { at }
 import ./rules/geography { Geography }
 import ./rules/grid
+import ./rules/landscape { Landscape }
 import ./rules/painting { Painting }
 import ./rules/sample
 import ./rules/wish
@@ -78,6 +79,19 @@ test "when nothing helps, the page says so" {
   tab = open_with(painting)
   expect becomes_true(5s, () => tab.has_text(css(".tally"), "None of the"))
   expect tab.count(css(".hints li")) == 0
+}
+
+test "a desert that's too wet in the middle of the ocean isn't told to try more sea" {
+  var painting = Painting("Isles", Geography.all_of(:sea))
+  for (column, wanted) in [(20, Landscape.desert), (30, :forest)] {
+    painting.shape(at(column, 14), :plains)
+    painting.wish(at(column, 14), wanted)
+  }
+
+  tab = open_with(painting)
+  expect becomes_true(5s, () => tab.has_text(css(".tally"), "None of the"))
+  expect tab.has_text(css(".verdict"), "It's too wet.")
+  expect not tab.has_text(css(".hints"), "more sea")
 }
 
 test "a hint that grants part of a wish grants just what it said, and more hints follow" {
