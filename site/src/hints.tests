@@ -2,13 +2,14 @@ import test_tabs { BrowserTab, becomes_true, css, open_tab, wait }
 import ./drawing/colors
 import ./drawing/outline
 import ./page { open_with, saved, stroke }
-import ./rules/fixtures { at }
+import ./rules/fixtures { Longing, Sketch, at }
 import ./rules/geography { Geography }
 import ./rules/grid
 import ./rules/landscape { Landscape }
 import ./rules/painting { Painting }
 import ./rules/sample
 import ./rules/wish
+import ./wording
 
 with test_tabs
 
@@ -92,6 +93,34 @@ test "a desert that's too wet in the middle of the ocean isn't told to try more 
   expect becomes_true(5s, () => tab.has_text(css(".tally"), "None of the"))
   expect tab.has_text(css(".verdict"), "It's too wet.")
   expect not tab.has_text(css(".hints"), "more sea")
+}
+
+test "on any map, all that's said of what might help is what the reruns showed" (
+  sketch: Sketch,
+  longing: Longing,
+) {
+  set_time_limit(3m)
+  painting = sketch.painting([longing])
+  wished = wish.all_in(painting).first() else return
+  var found = Advice(painting, wished)
+  if wished.is_granted(found.world) { return }
+  for tried in proposal.all_for(painting, wished) { found.consider(tried) }
+
+  cards = found.hints.flat_map(hint => {
+    [wording.title(hint, found), wording.gain(hint, found), wording.cost(hint, found), "Apply"]
+  })
+
+  tally = if cards.is_empty() {
+    "None of the {found.reruns} changes that were tried helped enough without spoiling a wish"
+      + " that's already granted."
+  } else {
+    "The world was rerun with {found.reruns} changes, and these are the best of each kind that"
+      + " helped."
+  }
+
+  tab = open_with(painting)
+  wait(1s)
+  expect tab.texts(css(".hints")) == [(["What might help"] + cards + [tally]).join(" ")]
 }
 
 test "a hint that grants part of a wish grants just what it said, and more hints follow" {
