@@ -13,7 +13,7 @@ pub view HintList() {
       if advice.hints.is_empty() {
         <p class="tally">
           "None of the {advice.reruns} changes that were tried helped enough without spoiling a"
-          " wish that's already granted. Try more sea upwind, a smaller wish or another place for it."
+          " wish that's already granted."
         </p>
       } else {
         <ul>
