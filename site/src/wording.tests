@@ -289,3 +289,14 @@ test "more than two towns are counted and not named" {
   advice.consider(Proposal { kind: :wind, change: :turn(Winds { summer: :east, winter: :east }) })
   expect cost(advice.hints[0], advice) == "Changes 727 other hexes, including those of 3 towns."
 }
+
+test "a town inside the wish is told of when it turns into something that she didn't wish for" {
+  var painting = Painting("", Geography.all_of(:sea))
+  painting.shape(at(20, 14), :plains)
+  painting.wish(at(20, 14), :ice)
+  painting.name_town(at(20, 14), "Ys")
+  var advice = Advice(painting, wish.all_in(painting)[0])
+  advice.consider(Proposal { kind: :latitude, change: :move(Latitudes { south: 55, north: 85 }) })
+  expect advice.world.landscape(at(20, 14)) == :forest
+  expect cost(advice.hints[0], advice) == "Changes 1 other hex, turning Ys to tundra."
+}
