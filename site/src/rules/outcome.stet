@@ -49,6 +49,13 @@ pub fn cost(hint: Hint, advice: Advice) -> Cost {
   claim result.towns.map(town => town.cell)
     == result.hexes.filter(cell => advice.painting.towns.has(cell))
 
+  // Nothing changes unannounced, unless it becomes what she wished for there.
+  claim every cell in 0..grid.cell_count {
+    result.hexes.has(cell)
+      or now.landscape(cell) == was.landscape(cell)
+      or (now.landscape(cell) is some(grown) and advice.painting.wishes.get(cell) == grown)
+  }
+
   (before, after) = (advice.world, World.of(hint.after.land))
   hexes = grid.cells_where(cell => {
     before.landscape(cell) != after.landscape(cell) and not advice.wish.cells.has(cell)
