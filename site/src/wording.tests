@@ -215,7 +215,8 @@ fn plain_gain(wish: Wish, was: World, now: World) -> Text {
 fn plain_cost(wish: Wish, painting: Painting, was: World, now: World) -> Text {
   var count = 0, turned = List<Text>()
   for cell in 0..grid.cell_count {
-    if wish.cells.has(cell) or was.landscape(cell) == now.landscape(cell) { continue }
+    if was.landscape(cell) == now.landscape(cell) { continue }
+    if wish.cells.has(cell) and now.landscape(cell) == wish.landscape { continue }
     count += 1
     if painting.towns.get(cell) is some(name) {
       turned.push("{name} to {now.landscape(cell)?.name else "sea"}")

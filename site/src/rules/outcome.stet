@@ -33,7 +33,7 @@ spec fn is_true(gain: Gain, hint: Hint, advice: Advice) -> Bool {
 
 pub data TurnedTown { cell: Cell, becomes: Landscape }
 
-// The hexes outside the wish whose landscape changes, and the towns on those.
+// The hexes whose landscape changes, apart from those that the wish gains, and the towns on them.
 pub data Cost { hexes: List<Cell>, towns: List<TurnedTown> }
 
 pub fn cost(hint: Hint, advice: Advice) -> Cost {
@@ -42,7 +42,8 @@ pub fn cost(hint: Hint, advice: Advice) -> Cost {
   claim grid.has_no_repeats(result.hexes)
   claim every cell in 0..grid.cell_count {
     result.hexes.has(cell)
-      == (was.landscape(cell) != now.landscape(cell) and not advice.wish.cells.has(cell))
+      == (was.landscape(cell) != now.landscape(cell)
+        and not (advice.wish.cells.has(cell) and advice.wish.is_met_at(cell, now)))
   }
 
   claim every town in result.towns { now.landscape(town.cell) == town.becomes }
@@ -58,7 +59,8 @@ pub fn cost(hint: Hint, advice: Advice) -> Cost {
 
   (before, after) = (advice.world, World.of(hint.after.land))
   hexes = grid.cells_where(cell => {
-    before.landscape(cell) != after.landscape(cell) and not advice.wish.cells.has(cell)
+    is_granted = after.landscape(cell) == advice.wish.landscape and advice.wish.cells.has(cell)
+    before.landscape(cell) != after.landscape(cell) and not is_granted
   })
 
   towns = hexes.filter(cell => advice.painting.towns.has(cell)).map(cell => {
