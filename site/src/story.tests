@@ -126,6 +126,20 @@ test "air that has cooled too much to take up water isn't said to" {
       + " Then, too full to take up more water, it comes straight off the sea. It drops 162 mm here."
 }
 
+test "a valley between two ranges is in a rain shadow, right up to the foot of the second" {
+  var land = west_coast()
+  for column in [8, 11] { fill_column(edit land, column, :mountains) }
+
+  // Without the mountains, it would get 309 mm.
+  expect told(land, 10)
+    == (
+      "Rain shadow",
+      "The summer wind comes from the west, and leaves the sea 6 hexes away."
+        + " By the top of the mountains 2 hexes upwind, it has lost 29% of its water."
+        + " Here it's sinking and its clouds are clearing, so it drops 84 mm.",
+    )
+}
+
 // The number that comes just before these words, if the sentence has them.
 fn number_before(phrase: Str, sentence: Str) -> Int? {
   (before, some(_)) = sentence.cut_text(phrase) else return none
