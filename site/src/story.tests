@@ -190,18 +190,14 @@ fn expect_true_story(journey: Journey) {
 
 data Stretch { ground: Ground, length: Radius, sea_after: Radius }
 
-test "every story is true of the map, however seas and ranges take turns" (
-  sketch: Sketch,
-  goal: Cell,
-  stretches: List<Stretch>,
-) {
+// The sketch, with a sea and then these stretches laid along the summer wind's way to the goal.
+fn laid_out(sketch: Sketch, goal: Cell, stretches: [Stretch]) -> World {
   var land = sketch.geography()
-  route = air.route(goal, land.winds.summer)
   grounds = stretches.flat_map(it => {
     List.filled(it.length, it.ground) + List.filled(it.sea_after / 3, Ground.sea)
   })
 
-  for position, cell in route {
+  for position, cell in air.route(goal, land.winds.summer) {
     land.ground[cell] = if position == 0 {
       :sea
     } else {
@@ -209,6 +205,37 @@ test "every story is true of the map, however seas and ranges take turns" (
     }
   }
 
-  world = World.of(land)
-  for cell in route { expect_true_story(Journey.to(world, cell, :summer)) }
+  World.of(land)
+}
+
+test "every story is true of the map, however seas and ranges take turns" (
+  sketch: Sketch,
+  goal: Cell,
+  stretches: List<Stretch>,
+) {
+  world = laid_out(sketch, goal, stretches)
+  for cell in air.route(goal, sketch.winds.summer) {
+    expect_true_story(Journey.to(world, cell, :summer))
+  }
+}
+
+test "rising ground is the reason only for more rain than level ground gets, and a lee for less" (
+  sketch: Sketch,
+  goal: Cell,
+  stretches: List<Stretch>,
+) {
+  world = laid_out(sketch, goal, stretches)
+  for cell in air.route(goal, sketch.winds.summer) {
+    journey = Journey.to(world, cell, :summer)
+    (here, ground) = (journey.end().air, journey.end().ground)
+    fullness = F64(here.arrived_with) / F64(air.capacity(world.land.air_warmth(cell)))
+    share = F64(air.raininess(world.land.latitudes.at(cell))) / 10_000.0 * fullness
+
+    // The model rounds down three times, which costs it less than 5 mm.
+    extra = F64(here.dropped) - F64(here.arrived_with) * share
+    if journey.cause() == :rising_ground { expect extra > -5.0 }
+    if journey.cause() == :rain_shadow and here.altitude >= ground.meters + 300 {
+      expect extra <= 0.0
+    }
+  }
 }
