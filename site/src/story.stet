@@ -81,7 +81,7 @@ fn overland(journey: Journey, leg: Leg, is_first: Bool) -> Text {
 fn arrival(journey: Journey) -> Text {
   end = journey.end()
   match journey.cause() {
-    :rising_ground if journey.has_slope_ahead => {
+    :rising_ground if journey.is_lifted_ahead => {
       "Here it rises toward the higher ground ahead, cools, and drops {rain(journey)}."
     }
     :rising_ground => {

@@ -55,6 +55,12 @@ fn share_dropped(latitude: TenthsOfLatitude, humidity: Int, lift: Int, lee: Int)
   (eagerness * humidity / 1000 * 700 / (700 + lee)).clamp(0, all_of_it / 3)
 }
 
+// What air with this much water would drop on a cell if it were neither rising nor sinking.
+pub fn level_rain(land: Geography, cell: Cell, held: Water) -> Int {
+  humidity = held * 1000 / capacity(land.air_warmth(cell))
+  held * share_dropped(land.latitudes.at(cell), humidity, 0, 0) / all_of_it
+}
+
 // `before` is the crossing of the hex upwind, or none at the edge of the map. Air begins to rise a
 // hex before a slope, so the ground `ahead` matters too.
 fn cross(land: Geography, cell: Cell, before: Crossing?, ahead: Ground) -> Crossing {

@@ -12,7 +12,8 @@ pub type Journey {
   // From the edge of the map to the hex itself.
   pub readonly stops: List<Stop>,
   pub readonly is_in_dry_belt: Bool,
-  pub readonly has_slope_ahead: Bool,
+  // Whether the next hex is higher than the air, and that outweighs any range behind it.
+  pub readonly is_lifted_ahead: Bool,
 }
   claim @stops.size > 0
   claim @stops.sum(stop => Int(stop.air.dropped)) <= @stops.sum(stop => Int(stop.air.picked_up))
@@ -35,12 +36,14 @@ pub fn Journey.to(world: World, cell: Cell, season: Season) -> Journey {
     == air.route(cell, wind).sum(at => Int(blown[at].picked_up))
 
   ahead = land.ground[grid.step(cell, wind.opposite()) else cell]
+  here = world.crossing(cell, season)
   Journey {
     season,
     wind,
     stops,
     is_in_dry_belt: 200 <= land.latitudes.at(cell).abs() <= 320,
-    has_slope_ahead: ahead.meters - world.crossing(cell, season).altitude >= noticeable_height,
+    is_lifted_ahead: ahead.meters - here.altitude >= noticeable_height
+      and here.dropped >= air.level_rain(land, cell, here.arrived_with + here.picked_up),
   }
 }
 
@@ -163,7 +166,7 @@ pub fn Journey.cause(self) -> Cause {
 
   (end, last_sea) = (@end(), @last_sea() else return :no_sea)
   if end.ground == :sea { return :open_water }
-  if end.air.climb >= noticeable_height or @has_slope_ahead { return :rising_ground }
+  if end.air.climb >= noticeable_height or @is_lifted_ahead { return :rising_ground }
   if @is_sinking() or @is_wrung_out() { return :rain_shadow }
   if @is_in_dry_belt { return :dry_belt }
   if @hexes_back(last_sea) > 10 { :far_inland } else { :sea_air }
