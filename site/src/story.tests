@@ -140,6 +140,26 @@ test "a valley between two ranges is in a rain shadow, right up to the foot of t
     )
 }
 
+test "the ridge that casts the shadow is named, though the air crossed a higher one long ago" {
+  var land = west_coast()
+  fill_column(edit land, 6, :peaks)
+  fill_column(edit land, 25, :mountains)
+  expect told(land, 26).1
+    == "The summer wind comes from the west, and leaves the sea 22 hexes away."
+      + " By the top of the peaks 20 hexes upwind, it has lost 41% of its water."
+      + " Here it's sinking behind the mountains 1 hex upwind and its clouds are clearing,"
+      + " so it drops 22 mm."
+}
+
+test "a range that comes before any sea is named while the air sinks behind it" {
+  var land = west_coast()
+  fill_column(edit land, 0, :peaks)
+  expect told(land, 5).1
+    == "The summer wind comes from the west, straight off the sea."
+      + " Here it's sinking behind the peaks 5 hexes upwind and its clouds are clearing,"
+      + " so it drops 56 mm."
+}
+
 // The number that comes just before these words, if the sentence has them.
 fn number_before(phrase: Str, sentence: Str) -> Int? {
   (before, some(_)) = sentence.cut_text(phrase) else return none
