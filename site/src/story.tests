@@ -206,12 +206,20 @@ fn expect_true_story(journey: Journey) {
   if journey.cause() == :rain_shadow and stops[0].ground == :sea {
     expect said.contains("By the top of the")
   }
+
+  // Air comes down 250 m with each hex, so its height tells which ground it's sinking from.
+  if journey.cause() == :rain_shadow and stops[end].air.altitude > stops[end].ground.meters {
+    expect any at, stop in stops {
+      stop.ground.meters - 250 * (end - at) == stops[end].air.altitude
+        and said.contains("the {stop.ground.name} {words.hexes(end - at)} upwind")
+    }
+  }
 }
 
 data Stretch { ground: Ground, length: Radius, sea_after: Radius }
 
-// The sketch, with a sea and then these stretches laid along the summer wind's way to the goal.
-fn laid_out(sketch: Sketch, goal: Cell, stretches: [Stretch]) -> World {
+// The sketch, with `edge` and then these stretches laid along the summer wind's way to the goal.
+fn laid_out(sketch: Sketch, goal: Cell, stretches: [Stretch], edge: Ground = :sea) -> World {
   var land = sketch.geography()
   grounds = stretches.flat_map(it => {
     List.filled(it.length, it.ground) + List.filled(it.sea_after / 3, Ground.sea)
@@ -219,7 +227,7 @@ fn laid_out(sketch: Sketch, goal: Cell, stretches: [Stretch]) -> World {
 
   for position, cell in air.route(goal, land.winds.summer) {
     land.ground[cell] = if position == 0 {
-      :sea
+      edge
     } else {
       grounds.get(position - 1) else land.ground[cell]
     }
@@ -233,9 +241,11 @@ test "every story is true of the map, however seas and ranges take turns" (
   goal: Cell,
   stretches: List<Stretch>,
 ) {
-  world = laid_out(sketch, goal, stretches)
-  for cell in air.route(goal, sketch.winds.summer) {
-    expect_true_story(Journey.to(world, cell, :summer))
+  for edge in [Ground.sea, sketch.base] {
+    world = laid_out(sketch, goal, stretches, edge: edge)
+    for cell in air.route(goal, sketch.winds.summer) {
+      expect_true_story(Journey.to(world, cell, :summer))
+    }
   }
 }
 
