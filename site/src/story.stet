@@ -34,7 +34,7 @@ pub fn of_journey(journey: Journey) -> Text {
     sentences.push(overland(journey, legs[at], is_first: false))
   }
 
-  sentences.push(arrival(journey))
+  sentences.push(arrival(journey, legs))
   sentences.filter(sentence => not sentence.is_empty()).join(" ")
 }
 
@@ -67,10 +67,9 @@ fn later_landfall(journey: Journey, legs: [Leg], at: Int) -> Text {
 // A share is of the water that the air had at this leg's shore, and a later leg says so.
 fn overland(journey: Journey, leg: Leg, is_first: Bool) -> Text {
   if leg.summit is some(summit) {
-    (heights, back) = (journey.stops[summit].ground.name, words.hexes(journey.hexes_back(summit)))
     lost = journey.percent_lost(leg.shore, summit)
     since = if is_first { "" } else { " since that sea" }
-    return "By the top of the {heights} {back} upwind, it has lost {lost}% of its water{since}."
+    return "By the top of {heights(journey, summit)}, it has lost {lost}% of its water{since}."
   }
 
   if journey.hexes_back(leg.shore) == 1 { return "" }
@@ -78,7 +77,12 @@ fn overland(journey: Journey, leg: Leg, is_first: Bool) -> Text {
   "It loses {lost}% of its water on the way{if is_first { "" } else { " from there" }}."
 }
 
-fn arrival(journey: Journey) -> Text {
+// As in "the peaks 3 hexes upwind".
+fn heights(journey: Journey, position: Int) -> Text {
+  "the {journey.stops[position].ground.name} {words.hexes(journey.hexes_back(position))} upwind"
+}
+
+fn arrival(journey: Journey, legs: [Leg]) -> Text {
   end = journey.end()
   match journey.cause() {
     :rising_ground if journey.is_lifted_ahead => {
@@ -88,7 +92,10 @@ fn arrival(journey: Journey) -> Text {
       "Here it's forced up {Int(end.air.climb).with_commas()} m, cools, and drops {rain(journey)}."
     }
     :rain_shadow if end.air.altitude > end.ground.meters => {
-      "Here it's sinking and its clouds are clearing, so it drops {rain(journey)}."
+      crest = journey.crest()
+      is_told = legs.any(leg => leg.summit == crest)
+      behind = if is_told { "" } else { " behind {heights(journey, crest)}" }
+      "Here it's sinking{behind} and its clouds are clearing, so it drops {rain(journey)}."
     }
     :dry_belt => "Air tends to sink at this latitude, so it drops {rain(journey)}."
     else => "It drops {rain(journey)} here."

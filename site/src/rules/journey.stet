@@ -122,8 +122,7 @@ fn Journey.earlier_ranges(self) -> List<Leg> {
   claim every leg in result { @is_overland(leg) }
 
   source = @shore() else return []
-  aloft_since = @stops.find_last_where(stop => stop.air.altitude == stop.ground.meters)
-  since = if @is_sinking() and aloft_since is some(crest) { min(source, crest) } else { source }
+  since = if @is_sinking() { min(source, @crest()) } else { source }
 
   var legs = List<Leg>()
   for shore in 0..@stops.size {
@@ -135,6 +134,12 @@ fn Journey.earlier_ranges(self) -> List<Leg> {
   }
 
   legs
+}
+
+// The position where the air last touched the ground, which is what it's sinking from if it's aloft.
+pub fn Journey.crest(self) -> Int {
+  @stops.find_last_where(stop => stop.air.altitude == stop.ground.meters)
+    else panic("air sets out at the height of the ground")
 }
 
 fn Journey.is_sinking(self) -> Bool {
