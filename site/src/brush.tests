@@ -48,6 +48,17 @@ test "Escape takes back a stroke, and the rest of the drag paints nothing" {
   expect cells_of(tab, :mountains) == [] and tab.is_disabled("Undo")
 }
 
+test "Escape takes back all of a stroke that's begun straight after typing the title" {
+  tab = open_coast()
+  tab.type("Map's title", "Mine")
+  point(tab, 10, 4)
+  tab.pointer_down()
+  point(tab, 12, 4)
+  tab.press("escape")
+  tab.pointer_up()
+  expect cells_of(tab, :mountains) == [] and saved(tab).title == "Mine"
+}
+
 test "an interrupted touch paints nothing, and a second finger is ignored" {
   tab = open_coast()
   (surface, first, second) = (css(".surface"), layout.center(at(10, 4)), layout.center(at(20, 9)))
