@@ -1,6 +1,7 @@
 import test_tabs { BrowserTab, css, open_tab }
+import ./atlas { Field }
 import ./page { open_coast, point, saved, stroke }
-import ./rules/fixtures { at }
+import ./rules/fixtures { at, west_coast }
 
 with test_tabs
 
@@ -57,6 +58,43 @@ test "Escape takes back all of a stroke that's begun straight after typing the t
   tab.press("escape")
   tab.pointer_up()
   expect cells_of(tab, :mountains) == [] and saved(tab).title == "Mine"
+}
+
+// Changes a field, and leaves the focus in it.
+fn adjust(tab: BrowserTab, field: Field) {
+  match field {
+    :title => tab.type("Map's title", "Mine")
+    :town_name => {
+      tab.click("Towns")
+      stroke(tab, [(30, 20)])
+      tab.click("Paint land")
+      tab.type("Town's name", "Ys")
+    }
+    :latitudes => {
+      tab.click("Winds & latitudes")
+      tab.type("Southern edge", "10")
+    }
+  }
+}
+
+test "whichever field has the focus, a stroke is saved only as it ends, and is one step" {
+  set_time_limit(2m)
+  field = each(Field.all)
+  tab = open_coast()
+  adjust(tab, field)
+  adjusted = saved(tab)
+  point(tab, 10, 4)
+  tab.pointer_down()
+  point(tab, 12, 4)
+  expect cells_of(tab, :mountains) == []
+  tab.pointer_up()
+  expect cells_of(tab, :mountains) == [at(10, 4), at(11, 4), at(12, 4)]
+
+  tab.click("Undo")
+  expect saved(tab) == adjusted
+  tab.click("Undo")
+  expect saved(tab).title == "Coast" and saved(tab).land == west_coast()
+  expect not saved(tab).towns.values().has("Ys")
 }
 
 test "an interrupted touch paints nothing, and a second finger is ignored" {
