@@ -70,6 +70,10 @@ pub fn adjust(field: Field, make_change: fn(edit Painting)) {
   @saved.set(changed)
 }
 
+// A field reports its change as the focus leaves, by when a press on the map has begun a stroke. So
+// this ends the field's step, and leaves the stroke alone.
+pub fn stop_adjusting() { @adjusting = none }
+
 pub fn undo_step() {
   finish()
   var shown = copy @painting

@@ -16,7 +16,7 @@ pub view Header() {
         autocomplete="off"
         value={atlas.painting.title}
         on.input={atlas.adjust(:title, it => it.retitle(value))}
-        on.change={atlas.finish()}
+        on.change={atlas.stop_adjusting()}
       />
     </div>
     <Toolbox/>

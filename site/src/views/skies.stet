@@ -65,7 +65,7 @@ view LatitudeSlider() {
       "From {words.latitude(@latitudes.south * 10)} at the bottom"
       " to {words.latitude(@latitudes.north * 10)} at the top"
     </p>
-    <div on.input={slide()} on.change={atlas.finish()}>
+    <div on.input={slide()} on.change={atlas.stop_adjusting()}>
       <range_slider.Slider
         aria-label="Latitudes"
         low_label="Southern edge"

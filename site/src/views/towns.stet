@@ -26,7 +26,7 @@ pub view TownForm(cell: Cell, name: Text) {
         value={name}
         on.input={atlas.adjust(:town_name, it => it.name_town(cell, value))}
         on.focus={document.element("input#town-name").select()}
-        on.change={atlas.finish()}
+        on.change={atlas.stop_adjusting()}
       />
     </label>
     <button on.click={atlas.change(it => it.remove_town(cell))}>
