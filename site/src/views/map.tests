@@ -1,4 +1,5 @@
 import test_tabs { css, open_blank_tab, open_tab, wait }
+import ../page { saved }
 
 with test_tabs
 
@@ -36,4 +37,43 @@ test "a double tap on Preview doesn't paint the map that scrolls under the finge
   tab.finger_down(css(".surface"), x * scale, y * scale)
   tab.finger_up()
   expect tab.is_enabled("Undo")
+}
+
+// The way to each control that goes when it's pressed, and may leave the map in its place. None of
+// them changes the map.
+const vanishing: List<List<Text>> = [
+  ["Help", "Back to the map"],
+  ["See its logbook", "Close"],
+  ["New", "Empty ocean", "Cancel"],
+  ["Save", "Notes on towns and wishes"],
+  ["Save", "Map file, to open again"],
+  [preview],
+  [preview, "Back to my map"],
+]
+
+test "with any tool and in any window, a double click on a control never reaches the map" {
+  set_time_limit(3m)
+  (width, height) = each((390, 640), (844, 390), (1920, 1080))
+  tab = open_tab("/")
+  tab.resize(width, height)
+  tab.type("Map's title", "Mine")
+  mine = saved(tab)
+  for tool in ["Paint land", "Paint wishes", "Towns"] {
+    tab.click(tool)
+    for way in vanishing {
+      for control in way[..way.size - 1] {
+        wait(1s)
+        tab.click(control)
+      }
+
+      wait(1s)
+      tab.double_click(way[way.size - 1])
+      is_unchanged = saved(tab) == mine
+      expect is_unchanged
+      tab.press("escape")
+    }
+
+    // A map that has just been saved to a file is replaced without asking.
+    tab.reload()
+  }
 }
