@@ -5,6 +5,7 @@ import widgets/toasts
 import widgets/tooltips
 import ./commands
 import ./desk
+import ./double_press
 import ./views/header { Header }
 import ./views/help { Help }
 import ./views/legend { Legend }
@@ -17,6 +18,7 @@ view Page() {
 
   <div
     class="studio"
+    on.pointerup={double_press.note_release(event)}
     on.keydown={if @keys.press(event, commands.all) is some(deed) { commands.run(deed) }}
   >
     <Header/>

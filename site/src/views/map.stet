@@ -2,6 +2,7 @@
 import extra/zoomable { Zoomable }
 import ../brush
 import ../desk
+import ../double_press
 import ../drawing/layout { Point }
 import ../drawing/outline
 import ../drawing/picture
@@ -61,9 +62,17 @@ view Surface(children: view()) {
 
     // Otherwise the frame around the map would take this for the start of a pan.
     event.stop_propagation()
-    if brush.is_painting { return }
+    if brush.is_painting or double_press.is_second_half(event) { return }
     @holder = event.id
     brush.begin_stroke(cell_under(event))
+  }
+
+  fn lift(event: PointerEvent) {
+    if not is_holder(event) { return }
+
+    // Otherwise the next quick dab would be taken for the rest of a double click on a control.
+    event.stop_propagation()
+    brush.release()
   }
 
   fn is_holder(event: PointerEvent) -> Bool { brush.is_painting and @holder == event.id }
@@ -78,7 +87,7 @@ view Surface(children: view()) {
     on.pointermove={
       if is_holder(event) or not brush.is_painting { brush.move_to(cell_under(event)) }
     }
-    on.pointerup={if is_holder(event) { brush.release() }}
+    on.pointerup={lift(event)}
     on.pointercancel={if is_holder(event) { brush.cancel() }}
     on.pointerleave={brush.leave()}
     on.dblclick={event.stop_propagation()}

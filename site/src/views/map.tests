@@ -1,5 +1,5 @@
 import test_tabs { css, open_blank_tab, open_tab, wait }
-import ../page { saved }
+import ../page { open_coast, saved, stroke }
 
 with test_tabs
 
@@ -25,6 +25,8 @@ test "a double tap on Preview doesn't paint the map that scrolls under the finge
   tab.tap(preview)
   wait(200ms)
 
+  // A test's finger scrolls its target into view, so that's done before the map is measured.
+  tab.hover(css(".surface"))
   map = tab.bounding_box(css(".surface"))
   (x, y) = (button.x + button.width / 2.0 - map.x, button.y + button.height / 2.0 - map.y)
   scale = F64(layout.width) / map.width
@@ -76,4 +78,10 @@ test "with any tool and in any window, a double click on a control never reaches
     // A map that has just been saved to a file is replaced without asking.
     tab.reload()
   }
+}
+
+test "quick dabs side by side all paint" {
+  tab = open_coast()
+  for column in 10..13 { stroke(tab, [(column, 4)]) }
+  expect saved(tab).land.ground.count(it => it == :mountains) == 3
 }
