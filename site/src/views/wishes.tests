@@ -1,4 +1,4 @@
-import test_tabs { css }
+import test_tabs { css, open_tab }
 import ../page { open_coast, stroke }
 
 with test_tabs
@@ -37,6 +37,15 @@ test "the wish that was last painted or clicked is the one explained" {
   expect tab.has_text(css(".verdict"), "Ice needs")
   tab.click(css(".wishes button", showing: "Desert"))
   expect tab.has_text(css(".verdict"), "Desert needs")
+}
+
+test "a wish stays chosen when she rubs out its first hex" {
+  tab = open_tab("/")
+  tab.click(css(".wishes button", showing: "Forest"))
+  tab.click("Paint wishes")
+  tab.click("Erase")
+  stroke(tab, [(33, 11)])
+  expect tab.texts(css(".wishes [aria-pressed=true]")) == ["Forest northwest of Kessary 0 of 6"]
 }
 
 test "a wish on the sea is no wish" {
