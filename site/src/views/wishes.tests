@@ -1,5 +1,7 @@
-import test_tabs { css, open_tab }
+import test_tabs { BrowserTab, css, open_tab }
 import ../page { open_coast, stroke }
+import ../rules/grid { Cell, Hex }
+import ../rules/sample
 
 with test_tabs
 
@@ -46,6 +48,40 @@ test "a wish stays chosen when she rubs out its first hex" {
   tab.click("Erase")
   stroke(tab, [(33, 11)])
   expect tab.texts(css(".wishes [aria-pressed=true]")) == ["Forest northwest of Kessary 0 of 6"]
+}
+
+fn dab(tab: BrowserTab, cell: Cell) { stroke(tab, [(Hex.of(cell).column, Hex.of(cell).row)]) }
+
+test "however a wish is grown or cut back, it stays chosen for as long as any of it is left" {
+  set_time_limit(3m)
+  number = each(0..3)
+  (tool, paint) = each(("Paint wishes", "Erase"), ("Paint land", "Sea"))
+  chosen = wish.all_in(sample.painting())[number]
+  is_chosen = css(".wishes [aria-pressed=true]", showing: chosen.landscape.label)
+
+  // The first is chosen without a click.
+  tab = open_tab("/")
+  if number > 0 {
+    tab.click(css(".wishes button", showing: chosen.landscape.label))
+  }
+
+  tab.click(tool)
+  tab.click(paint)
+  for cell in chosen.cells.sorted()[..chosen.cells.size - 1] {
+    dab(tab, cell)
+    expect tab.count(is_chosen) == 1
+  }
+
+  while tab.is_enabled("Undo") {
+    tab.click("Undo")
+    expect tab.count(is_chosen) == 1
+  }
+
+  tab.click("Paint wishes")
+  tab.click(chosen.landscape.label)
+  dab(tab, chosen.cells[0] - grid.columns)
+  tab.click("Undo")
+  expect tab.count(is_chosen) == 1
 }
 
 test "a wish on the sea is no wish" {
