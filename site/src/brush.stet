@@ -80,6 +80,7 @@ fn found_town(cell: Cell) {
 pub fn begin_stroke(cell: Cell) {
   @cursor = cell
   @stroke_end = cell
+  desk.hold_wish()
   dab([cell])
 }
 

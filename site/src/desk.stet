@@ -19,11 +19,12 @@ pub var shows_help = false
 // The hex that was last asked about.
 pub var asked: Cell? = none
 
-// Wishes merge and split as they're painted, so the chosen one is known by a cell that's in it.
-var wish_cell: Cell = 0
+// Wishes merge and split as they're painted, so the chosen one is known by all the cells it has
+// had.
+var wish_cells = Set<Cell>()
 
-pub live wish: Wish? =
-  atlas.wishes.first_where(it => it.cells.has(@wish_cell)) else atlas.wishes.first()
+pub live wish: Wish? = atlas.wishes.first_where(it => it.cells.any(cell => @wish_cells.has(cell)))
+  else atlas.wishes.first()
 
 pub fn look_through(chosen: Lens) { @lens = chosen }
 
@@ -39,12 +40,19 @@ pub fn ask_about(cell: Cell) {
 }
 
 pub fn choose_wish(cell: Cell) {
-  @wish_cell = cell
+  @wish_cells = Set.of([cell])
+  hold_wish()
   @note = :wishes
+}
+
+// Keeps the wish that's shown as the chosen one, for as long as any of its cells is left.
+pub fn hold_wish() {
+  shown = @wish else return
+  for cell in shown.cells { @wish_cells.add(cell) }
 }
 
 // What was picked on one map means nothing on the next.
 pub fn forget_hexes() {
   @asked = none
-  @wish_cell = 0
+  @wish_cells.clear()
 }

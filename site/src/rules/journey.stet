@@ -136,7 +136,8 @@ fn Journey.earlier_ranges(self) -> List<Leg> {
   legs
 }
 
-// The position where the air last touched the ground, which is what it's sinking from if it's aloft.
+// The position where the air last touched the ground, which is what it's sinking from if it's
+// aloft.
 pub fn Journey.crest(self) -> Int {
   @stops.find_last_where(stop => stop.air.altitude == stop.ground.meters)
     else panic("air sets out at the height of the ground")
