@@ -1,5 +1,8 @@
-import test_tabs { css, open_blank_tab, open_tab, wait }
-import ../page { open_coast, saved, stroke }
+import test_tabs { BrowserTab, css, open_blank_tab, open_tab, wait }
+import ../page { open_coast, open_with, saved, stroke }
+import ../rules/fixtures { at }
+import ../rules/geography { Geography }
+import ../rules/painting { Painting }
 
 with test_tabs
 
@@ -84,4 +87,18 @@ test "quick dabs side by side all paint" {
   tab = open_coast()
   for column in 10..13 { stroke(tab, [(column, 4)]) }
   expect saved(tab).land.ground.count(it => it == :mountains) == 3
+}
+
+// Whether each of these texts lies between the map's left and right edges.
+fn are_whole(tab: BrowserTab, texts: Str) -> Bool {
+  map = tab.bounding_box(css(".surface"))
+  tab.bounding_boxes(css(texts)).all(it => map.x <= it.x and it.x + it.width <= map.x + map.width)
+}
+
+test "a town and a wish at the map's western edge keep their first letters" {
+  var painting = Painting("", Geography.all_of(:plains))
+  painting.name_town(at(0, 6), "WESTMARK")
+  painting.wish(at(0, 20), :rainforest)
+  tab = open_with(painting)
+  expect [are_whole(tab, ".town text"), are_whole(tab, ".wish text")] == [true, true]
 }
