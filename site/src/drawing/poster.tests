@@ -1,5 +1,7 @@
 import test_tabs { BrowserTab, becomes_true, css, open_tab, wait }
-import ../page { saved }
+import ../page { open_with, saved }
+import ../rules/fixtures { at }
+import ../rules/geography { Geography }
 import ../rules/grid { Cell }
 import ../rules/landscape { Landscape }
 import ../rules/sample
@@ -103,5 +105,23 @@ test "the saved picture is colored by rain or warmth when the map is" {
     })
 
     expect wrong == []
+  }
+}
+
+test "no name runs off the saved picture" {
+  set_time_limit(3m)
+  var painting = Painting("", Geography.all_of(:plains))
+  for number, name in ["Ys", "Wyndham Moor", "WESTMARK", "W".repeat(30)] {
+    for column in [0, grid.columns - 1] { painting.name_town(at(column, 4 + 5 * number), name) }
+  }
+
+  image = save_picture(open_with(painting))
+  for x in [0, layout.width - 1] {
+    expect every y in 0..layout.height { color_on_map(image, x, y) != "#2f2418" }
+  }
+
+  for cell, _ in painting.towns {
+    town = layout.center(cell)
+    expect lettering_around(image, border + town.x, border + title_height + town.y - 59, 50) > 10
   }
 }

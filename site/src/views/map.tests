@@ -102,3 +102,24 @@ test "a town and a wish at the map's western edge keep their first letters" {
   tab = open_with(painting)
   expect [are_whole(tab, ".town text"), are_whole(tab, ".wish text")] == [true, true]
 }
+
+test "no name or wish is cut off, in any column, however wide its letters or small the window" {
+  set_time_limit(2m)
+  (width, height) = each((1280, 800), (360, 740))
+  name = each("Ys", "Wyndham Moor", "W".repeat(8), "W".repeat(30), "i".repeat(30))
+  var painting = Painting("", Geography.all_of(:plains))
+  for column in 0..grid.columns {
+    for row in 4..=5 { painting.name_town(at(column, row), name) }
+    painting.wish(at(column, 10 + column % 2 * 3), :rainforest)
+  }
+
+  tab = open_with(painting)
+  tab.resize(width, height)
+  expect are_whole(tab, ".town text") and are_whole(tab, ".wish text")
+
+  // Each name is still over its own town.
+  dots = tab.bounding_boxes(css(".town circle"))
+  for number, label in tab.bounding_boxes(css(".town text")) {
+    expect label.x < dots[number].x + dots[number].width and dots[number].x < label.x + label.width
+  }
+}
