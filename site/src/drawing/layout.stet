@@ -125,11 +125,31 @@ fn is_near_axis(along: Int, across: Int) -> Bool {
   (along + across) * (along + across) <= 2 * along * along
 }
 
-// The middle of a town's name, on its baseline. It's above the town, and moved to stay on the map.
-pub fn town_label(cell: Cell, name: Str) -> Point {
-  (town, half_width) = (center(cell), min(name.char_count() * 18 + 10, width / 2))
-  Point {
-    x: town.x.clamp(half_width, width - half_width),
-    y: if cell < grid.columns { town.y + 78 } else { town.y - 44 },
+// Which part of some writing goes at a point. The cases have SVG's names.
+pub type Anchor = start | middle | end
+
+// `y` is the baseline.
+pub data Label { x: Int, y: Int, anchor: Anchor }
+
+// The lettering depends on the device, so these are only about how wide a character is.
+const usual_letter = 32
+const widest_letter = 110
+
+const label_margin = 16
+
+// Writing that's centered on a point. If it might then run off the map, it's held by its outer end.
+pub fn label(text: Str, x: Int, y: Int) -> Label {
+  (usual, most) = (text.char_count() * usual_letter / 2, text.char_count() * widest_letter / 2)
+  if min(x, width - x) >= most + label_margin { return Label { x, y, anchor: :middle } }
+  if x < width / 2 {
+    return Label { x: max(x - usual, label_margin), y, anchor: :start }
   }
+
+  Label { x: min(x + usual, width - label_margin), y, anchor: :end }
+}
+
+// A name goes above its town, except in the top row.
+pub fn town_label(cell: Cell, name: Str) -> Label {
+  town = center(cell)
+  label(name, town.x, if cell < grid.columns { town.y + 78 } else { town.y - 44 })
 }

@@ -19,8 +19,8 @@ test "a line joins its ends without a gap" (from: Cell, to: Cell) {
 }
 
 test "a name in a corner stays on the map" {
-  expect town_label(0, "Gullhaven") == Point { x: 172, y: 136 }
-  expect town_label(grid.cell_count - 1, "Gullhaven").x == width - 172
+  expect town_label(0, "Gullhaven") == Label { x: 16, y: 136, anchor: :start }
+  expect town_label(grid.cell_count - 1, "Gullhaven") == Label { x: 4034, y: 2363, anchor: :end }
 }
 
 fn bearing_by_angle(to: Point) -> Compass {

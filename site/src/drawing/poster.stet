@@ -3,7 +3,7 @@ import browser
 import ../rules/painting { Painting }
 import ../rules/world { World }
 import ./layer { Layer, ink, no_paint }
-import ./layout { Point }
+import ./layout { Label }
 import ./lens { Lens }
 import ./picture
 
@@ -22,7 +22,8 @@ pub fn of(painting: Painting, lens: Lens) -> OffscreenCanvas? {
   pen.fill_rect(0, 0, width, height)
   pen.line_cap = :round
   pen.line_join = :round
-  write(pen, painting.shown_title(), Point { x: width / 2, y: title_height }, "700 130px")
+  heading = Label { x: width / 2, y: title_height, anchor: :middle }
+  write(pen, painting.shown_title(), heading, "700 130px")
 
   pen.translate(border, border + title_height)
   draw(pen, Layer { path: layout.frame, stroke: ink, width: 24 })
@@ -51,9 +52,14 @@ fn draw(pen: OffscreenCanvasRenderingContext2D, layer: Layer) {
   }
 }
 
-fn write(pen: OffscreenCanvasRenderingContext2D, text: Str, at: Point, style: Str) {
+fn write(pen: OffscreenCanvasRenderingContext2D, text: Str, at: Label, style: Str) {
   pen.font = "{style} {typeface}"
-  pen.text_align = :center
+  pen.text_align = match at.anchor {
+    :start => :start
+    :middle => :center
+    :end => :end
+  }
+
   pen.stroke_style = paper
   pen.line_width = 14
   pen.stroke_text(text, at.x, at.y, max_width: layout.width)

@@ -6,7 +6,6 @@
   stroke-width: 14;
   stroke-linejoin: round;
   paint-order: stroke;
-  text-anchor: middle;
 }
 
 .town-form { display: flex; align-items: end; gap: 0.5rem; }

@@ -10,7 +10,7 @@ pub view TownMarks() {
     (at, label) = (layout.center(cell), layout.town_label(cell, name))
     <g class="town">
       <circle cx={at.x} cy={at.y} r="19"/>
-      <text x={label.x} y={label.y}>{name}</text>
+      <text x={label.x} y={label.y} text-anchor={label.anchor.name}>{name}</text>
     </g>
   }
 }

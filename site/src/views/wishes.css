@@ -34,5 +34,4 @@ p.headings { display: flex; justify-content: space-between; color: var(--muted-f
   stroke-width: 13;
   stroke-linejoin: round;
   paint-order: stroke;
-  text-anchor: middle;
 }

@@ -74,9 +74,9 @@ pub view WishMarks(world: World) {
       }
       if not is_granted {
         top = wish.cells.map(cell => layout.center(cell).y).min() else 0
-        <text x={layout.center(wish.heart()).x} y={max(top - 72, 52)}>
-          "{wish.landscape.label}?"
-        </text>
+        question = "{wish.landscape.label}?"
+        label = layout.label(question, layout.center(wish.heart()).x, max(top - 72, 52))
+        <text x={label.x} y={label.y} text-anchor={label.anchor.name}>{question}</text>
       }
     </g>
   }
