@@ -74,6 +74,14 @@ pub proof fn outlines_just_what_changes(advice: Advice, hint: Hint, cell: Cell) 
     == (hint.after.land.ground[cell] != advice.painting.land.ground[cell])
 }
 
+// Only the wish that a hint is for can have its ground changed.
+pub proof fn leaves_other_wishes_ground(advice: Advice, hint: Hint, cell: Cell) {
+  require advice.hints.has(hint)
+  claim if advice.painting.wishes.has(cell) and not advice.wish.cells.has(cell) {
+    hint.after.land.ground[cell] == advice.painting.land.ground[cell]
+  }
+}
+
 // However a hint's gap is measured, the wish is left on land, and with every hex that it had.
 pub proof fn never_sets_its_wish_back(advice: Advice, hint: Hint) {
   require advice.hints.has(hint)

@@ -71,10 +71,11 @@ pub spec fn Proposal.is_true_to_kind(self, painting: Painting, wish: Wish) -> Bo
 spec fn Kind.allows(self, work: Earthwork, named: Ground, painting: Painting, wish: Wish) -> Bool {
   (was, now) = (painting.land.ground[work.cell], work.ground)
   is_as_named = wish.cells.has(work.cell) and now == named
+  is_unwished = not painting.wishes.has(work.cell)
   not painting.towns.has(work.cell) and match self {
-    :ridge => was.meters < now.meters and (now == named or now == :hills)
-    :inlet => was != :sea and now == :sea
-    :pass => was.meters > now.meters and now != :sea
+    :ridge => is_unwished and was.meters < now.meters and (now == named or now == :hills)
+    :inlet => is_unwished and was != :sea and now == :sea
+    :pass => is_unwished and was.meters > now.meters and now != :sea
     :raising => was.meters < now.meters and is_as_named
     :lowering => was.meters > now.meters and is_as_named
     :wind | :latitude => false
@@ -105,6 +106,10 @@ pub fn all_for(painting: Painting, wish: Wish) -> List<Proposal> {
 }
 
 fn Site.ground(self, cell: Cell) -> Ground { @painting.land.ground[cell] }
+
+spec fn Site.is_unplanned(self, cell: Cell) -> Bool {
+  not @painting.towns.has(cell) and not @painting.wishes.has(cell)
+}
 
 // Whether a cell is land that the storyteller has no plans for.
 fn Site.is_free(self, cell: Cell) -> Bool {
@@ -189,7 +194,7 @@ fn Site.inlets(self) -> List<Proposal> {
 
 // A bay and the shortest channel that joins it to the sea, or nothing if there's no way through.
 fn Site.inlet(self, wind: Compass, distance: Int, radius: Int) -> List<Cell> {
-  claim every cell in result { not @painting.towns.has(cell) }
+  claim every cell in result { @is_unplanned(cell) }
 
   head = grid.ray(@wish.heart(), wind).first_where(cell => @reach[cell] >= distance) else return []
   channel = Compass.all.filter_map(direction => @channel(head, direction)).min_by(it => it.size)
@@ -199,7 +204,7 @@ fn Site.inlet(self, wind: Compass, distance: Int, radius: Int) -> List<Cell> {
 
 fn Site.channel(self, head: Cell, direction: Compass) -> List<Cell>? {
   claim if result is some(cells) {
-    not @painting.towns.has(head) and every cell in cells { not @painting.towns.has(cell) }
+    @is_unplanned(head) and every cell in cells { @is_unplanned(cell) }
   }
 
   line = grid.ray(head, direction)
@@ -221,7 +226,7 @@ fn Site.passes(self) -> List<Proposal> {
     for distance in [6, 12, grid.columns] {
       cells =
         grid.cells_where(cell => lanes.has(cell) and @reach[cell] <= distance and @is_free(cell))
-      prove every cell in cells { not @painting.towns.has(cell) }
+      prove every cell in cells { @is_unplanned(cell) }
       passes.push(Proposal { kind: :pass, change: :reshape(@lowered(cells, :hills)) })
     }
   }
