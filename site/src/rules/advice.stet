@@ -55,7 +55,7 @@ pub type Advice {
   pub readonly painting: Painting,
   pub readonly wish: Wish,
   pub readonly world: World,
-  // The best of each kind, with the best first.
+  // The best of each kind, with those that grant the most hexes first.
   pub readonly hints: List<Hint> = [],
   pub readonly reruns: Int = 0,
 }
