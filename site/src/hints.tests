@@ -1,7 +1,7 @@
 import test_tabs { BrowserTab, becomes_true, css, open_tab, wait }
 import ./drawing/colors
 import ./drawing/outline
-import ./page { open_with, saved, stroke }
+import ./page { card_text, open_with, saved, stroke }
 import ./rules/fixtures { Longing, Sketch, at }
 import ./rules/geography { Geography }
 import ./rules/grid
@@ -74,6 +74,47 @@ test "one wish's hints are never shown for another" {
   expect tab.texts(css(".hints h3")).first() == "Let the sea in to the south"
 }
 
+fn cards(tab: BrowserTab) -> List<Text> { tab.texts(css(".hints li p")) }
+
+test "the desert's move south warns that it sets back the forest, and its other hints don't" {
+  tab = open_sample()
+  expect cards(tab) == [
+    "Grants the whole wish. Changes 42 other hexes.",
+    "Comes 46% closer, but grants no more hexes. Changes 245 other hexes, turning Kessary to forest.",
+    "Comes 58% closer, but grants no more hexes. Changes 339 other hexes, including those of 3 towns."
+      + " Sets back Forest northwest of Kessary.",
+  ]
+
+  // It's marked by more than its color.
+  expect tab.count(css("strong.setback svg")) == 1
+}
+
+test "a hint that grants the whole wish warns too" {
+  tab = open_forest()
+  [wind] = tab.texts(css(".hints li", showing: "Sets back")) else panic("just one should warn")
+  expect wind.starts_with("Bring the winter wind from the southwest Grants the whole wish.")
+  expect wind.ends_with(" Sets back Desert east of Ambrath. Apply") and cards(tab).size == 5
+}
+
+fn warning_on_desert(tab: BrowserTab) -> List<Text> {
+  tab.click(css(".wishes button", showing: "Desert"))
+  wait(1s)
+  tab.texts(css(".hints li:last-child :is(h3, .setback)"))
+}
+
+test "two wishes that are set back are named in the list's order, and three are counted" {
+  (tab, south) = (open_sample(), "Move the whole map 15° south")
+  tab.click("Paint wishes")
+  tab.click("Ice")
+  stroke(tab, [(10, 6)])
+  expect warning_on_desert(tab)
+    == [south, "Sets back Ice at Gullhaven and Forest northwest of Kessary."]
+
+  tab.click("Tundra")
+  stroke(tab, [(14, 12)])
+  expect warning_on_desert(tab) == [south, "Sets back 3 other wishes."]
+}
+
 test "when nothing helps, the page says so" {
   var painting = Painting("Dry", Geography.all_of(:plains))
   painting.wish(at(20, 20), :savanna)
@@ -107,7 +148,7 @@ test "on any map, all that's said of what might help is what the reruns showed" 
   for tried in proposal.all_for(painting, wished) { found.consider(tried) }
 
   cards = found.hints.flat_map(hint => {
-    [wording.title(hint, found), wording.gain(hint, found), wording.cost(hint, found), "Apply"]
+    [wording.title(hint, found), card_text(hint, found), "Apply"]
   })
 
   tally = if cards.is_empty() {
@@ -238,20 +279,20 @@ test "every preview reads as its map does once it's kept, and leaves no trace un
 // Taking this hint leaves part of the wish ungranted, so other hints come to take its place.
 const hills = "Raise the ground here to hills"
 
-fn open_forest() -> BrowserTab {
-  tab = open_sample()
+fn open_forest(painting: Painting = sample.painting()) -> BrowserTab {
+  tab = open_with(painting)
   tab.click(css(".wishes button", showing: "Forest"))
   wait(1s)
   tab
 }
 
-fn expect_just_the_hills(tab: BrowserTab) {
+fn expect_just_the_hills(tab: BrowserTab, painting: Painting = sample.painting()) {
   wait(1s)
-  var raised = sample.painting()
-  for cell in wish.all_in(raised)[1].cells { raised.shape(cell, :hills) }
+  var raised = copy painting
+  for cell in wish.all_in(sample.painting())[1].cells { raised.shape(cell, :hills) }
   expect saved(tab) == raised
   tab.click("Undo")
-  expect saved(tab) == sample.painting() and tab.is_disabled("Undo")
+  expect saved(tab) == painting and tab.is_disabled("Undo")
 }
 
 test "a double click on Apply takes one hint" {
@@ -262,14 +303,17 @@ test "a double click on Apply takes one hint" {
 
 // A test's mouse can't wait between the halves of a double click, so this uses a finger.
 test "a slow double tap on Apply doesn't take the hint that has come to be under the finger" {
-  tab = open_forest()
+  // With no desert to set back, no card has a warning, so they're all as tall as each other.
+  var painting = sample.painting()
+  for cell in wish.all_in(sample.painting())[0].cells { painting.wish(cell, none) }
+  tab = open_forest(painting: painting)
   tab.resize(1280, 1200)  // It's tall enough that the list needn't scroll.
   (place, next) = (tab.bounding_box("Apply: {hills}"), "Apply: Cut a pass to the west")
   tab.tap("Apply: {hills}")
   wait(200ms)
   expect tab.bounding_box(next) == place
   tab.tap(next)
-  expect_just_the_hills(tab)
+  expect_just_the_hills(tab, painting: painting)
 }
 
 test "a double click on Keep it takes one hint, and doesn't reach the paints beneath" {

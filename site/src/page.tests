@@ -2,8 +2,10 @@
 import json
 import test_tabs { BrowserTab, css, open_blank_tab }
 import ./drawing/layout
+import ./rules/advice { Advice, Hint }
 import ./rules/fixtures { at, west_coast }
 import ./rules/painting { Painting }
+import ./wording
 
 pub fn open_with(painting: Painting) -> BrowserTab {
   tab = open_blank_tab()
@@ -39,4 +41,10 @@ pub fn open_coast() -> BrowserTab { open_with(Painting("Coast", west_coast())) }
 pub fn patches(tab: BrowserTab, color: Str) -> Int {
   path = tab.attribute(css(".picture path[fill='{color}']"), "d") else panic("it has no shape")
   path.bytes.count(it => it == 'M')
+}
+
+// What a hint's card should say below its title.
+pub fn card_text(hint: Hint, advice: Advice) -> Text {
+  figures = "{wording.gain(hint, advice)} {wording.cost(hint, advice)}"
+  if wording.warning(hint, advice) is some(warning) { "{figures} {warning}" } else { figures }
 }

@@ -1,7 +1,7 @@
 // Drawn sessions with the hints, in which the page is compared with a plain model after each step.
 import json
 import test_tabs { BrowserTab, css, open_tab, wait }
-import ./page { saved }
+import ./page { card_text, saved }
 import ./rules/advice { Advice, Hint }
 import ./rules/grid { Compass }
 import ./rules/painting { Painting }
@@ -122,10 +122,8 @@ fn play(moves: [Move]) {
     if advice.painting != model.painting or advice.wish != model.wish() { advice = model.advice() }
     cards = tab.texts(css(".hints h3, .hints li p"))
     if move.is_hurried and cards.is_empty() { continue }
-    expect cards == advice.hints.flat_map(hint => [
-      wording.title(hint, advice),
-      "{wording.gain(hint, advice)} {wording.cost(hint, advice)}",
-    ])
+    expect cards
+      == advice.hints.flat_map(hint => [wording.title(hint, advice), card_text(hint, advice)])
   }
 }
 

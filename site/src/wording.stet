@@ -6,6 +6,7 @@ import ./rules/outcome
 import ./rules/proposal { Earthwork, Kind }
 import ./rules/wish { Wish }
 import ./sides
+import ./verdict
 import ./words
 
 pub fn title(hint: Hint, advice: Advice) -> Text {
@@ -70,4 +71,12 @@ pub fn cost(hint: Hint, advice: Advice) -> Text {
     [_] | [_, _] => "{others}, turning {towns.join(" and ")}."
     else => "{others}, including those of {towns.size} towns."
   }
+}
+
+// None unless it sets back another wish.
+pub fn warning(hint: Hint, advice: Advice) -> Text? {
+  wishes = outcome.setbacks(hint, advice)
+  if wishes.is_empty() { return none }
+  if wishes.size > 2 { return "Sets back {wishes.size} other wishes." }
+  "Sets back {wishes.map(it => verdict.name_of(it, advice.painting)).join(" and ")}."
 }

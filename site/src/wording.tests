@@ -5,6 +5,7 @@ import ./rules/geography { Geography, Latitudes }
 import ./rules/grid { Cell }
 import ./rules/painting { Painting }
 import ./rules/proposal { Change, Proposal }
+import ./rules/sample
 import ./rules/world { World }
 
 // The title, gain and cost of one change, for a desert that's wished for in these columns.
@@ -229,6 +230,24 @@ fn plain_cost(wish: Wish, painting: Painting, was: World, now: World) -> Text {
   if turned.is_empty() { "{opening}." } else { "{opening}, turning {turned.join(" and ")}." }
 }
 
+fn plain_warning(helped: Wish, painting: Painting, was: World, now: World) -> Text? {
+  var names = List<Text>()
+  for other in wish.all_in(painting) {
+    (from, to) = (plain_gap(other, was), plain_gap(other, now))
+    had = other.cells.count(cell => was.landscape(cell) == other.landscape)
+    has = other.cells.count(cell => now.landscape(cell) == other.landscape)
+    if other == helped or has > had or to == from or F64(to) < F64(from) * 1.25 { continue }
+    names.push(verdict.name_of(other, painting))
+  }
+
+  match names {
+    [] => none
+    [only] => "Sets back {only}."
+    [first, second] => "Sets back {first} and {second}."
+    else => "Sets back {names.size} other wishes."
+  }
+}
+
 // Sides are read back above, so this leaves them off.
 fn plain_titles(wish: Wish, was: Geography, now: Geography) -> List<Text> {
   moved = now.latitudes.north - was.latitudes.north
@@ -275,6 +294,45 @@ test "on any continent, a hint's words tell the difference between her painting 
     said = title(hint, advice)
     expect plain_titles(wish, was.land, now.land).any(it => said.starts_with(it))
   }
+}
+
+test "on any continent, a hint warns of just the wishes that it sets back" (
+  seed: u32,
+  winds: Winds,
+  longing: Longing,
+  others: List<Longing>,
+) {
+  set_time_limit(2m)
+  var painting = continent_with(seed, winds, longing, [longing.center])
+  dry = grid.cells_where(cell => not painting.land.is_sea(cell))
+  for other in others {
+    for cell in grid.disc(dry[other.center % dry.size], 1) { painting.wish(cell, other.landscape) }
+  }
+
+  wishes = wish.all_in(painting)
+  var advice = Advice(painting, wishes[longing.center % wishes.size])
+  for proposal in proposal.all_for(painting, advice.wish) { advice.consider(proposal) }
+  for hint in advice.hints {
+    (was, now) = (World.of(painting.land), World.of(hint.after.land))
+    expect warning(hint, advice) == plain_warning(advice.wish, painting, was, now)
+  }
+}
+
+// For each hint for one of the sample's wishes: another wish's gap after it, and whether it warns.
+fn sample_gaps(helped: Int, other: Int) -> List<(Int, Bool)> {
+  (painting, wishes) = (sample.painting(), wish.all_in(sample.painting()))
+  var advice = Advice(painting, wishes[helped])
+  for proposal in proposal.all_for(painting, advice.wish) { advice.consider(proposal) }
+  advice.hints.map(hint => {
+    (wishes[other].gap(World.of(hint.after.land)), warning(hint, advice) is not none)
+  })
+}
+
+test "on the sample, a gap that grows only a little brings no warning" {
+  world = World.of(sample.painting().land)
+  expect wish.all_in(sample.painting()).map(it => it.gap(world)) == [4655, 646, 0]
+  expect sample_gaps(0, 1) == [(681, false), (4, false), (5038, true)]
+  expect sample_gaps(1, 0).filter(it => it.1) == [(7168, true)]
 }
 
 test "a move says which way" {

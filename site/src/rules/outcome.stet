@@ -2,6 +2,7 @@
 import ./advice { Advice, Hint, never_sets_its_wish_back }
 import ./grid { Cell }
 import ./landscape { Landscape }
+import ./wish { Wish }
 import ./world { World }
 
 pub type Gain = whole_wish | more_hexes(granted: Int) | closer(percent: Int)
@@ -68,4 +69,42 @@ pub fn cost(hint: Hint, advice: Advice) -> Cost {
   })
 
   Cost { hexes, towns }
+}
+
+// The wishes that a hint sets back, in the order of the list of wishes.
+pub fn setbacks(hint: Hint, advice: Advice) -> List<Wish> {
+  spec was = World.of(advice.painting.land)
+  spec now = World.of(hint.after.land)
+  claim result == wish.all_in(advice.painting).filter(other => is_set_back(other, was, now))
+
+  (before, after) = (advice.world, World.of(hint.after.land))
+  wish.all_in(advice.painting).filter(other => {
+    (old_gap, gap) = (other.gap(before), other.gap(after))
+    gap > old_gap and gap * 4 >= old_gap * 5 and other.granted(after) <= other.granted(before)
+  })
+}
+
+// Its gap grows by a quarter or more, and it gains no hex.
+spec fn is_set_back(wish: Wish, was: World, now: World) -> Bool {
+  growth = wish.distance_from(now) - wish.distance_from(was)
+  growth > 0
+    and growth * 4 >= wish.distance_from(was)
+    and wish.hexes_met(now) <= wish.hexes_met(was)
+}
+
+// She's never warned of the wish that a hint helps, or of one that's already granted.
+pub proof fn warns_only_of_other_open_wishes(advice: Advice, hint: Hint, other: Wish) {
+  require advice.hints.has(hint) and other.is_painted_in(advice.painting)
+
+  spec was = World.of(advice.painting.land)
+  spec now = World.of(hint.after.land)
+  claim if other == advice.wish { not is_set_back(other, was, now) }
+  spec is_granted = every cell in other.cells { other.is_met_at(cell, was) }
+  claim if is_granted { not is_set_back(other, was, now) }
+
+  if is_granted {
+    prove every cell in other.cells { was.landscape(cell) == other.landscape }
+    prove every cell in other.cells { now.landscape(cell) == other.landscape }
+    prove other.gap(now) == 0 and other.gap(was) == 0
+  }
 }

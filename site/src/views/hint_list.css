@@ -18,6 +18,8 @@
 .hints h3 { grid-column: 1 / -1; margin: 0; font: 700 0.98rem/1.25 var(--font-heading); letter-spacing: 0; }
 .hints li p { color: var(--muted-foreground); font-size: 0.78rem; line-height: 1.35; }
 .hints b { font-weight: 600; }
+.setback { display: flex; gap: 0.3rem; margin-top: 0.15rem; font-weight: 700; overflow-wrap: anywhere; }
+.setback :global(svg) { flex: none; width: 1.35em; height: 1.35em; }
 .hints .tally.muted { font-size: 0.78rem; }
 
 .preview {

@@ -41,6 +41,9 @@ view HintCard(hint: Hint, advice: Advice) {
     <p>
       <b class.success={hint.granted == advice.wish.cells.size}>"{wording.gain(hint, advice)} "</b>
       {wording.cost(hint, advice)}
+      if wording.warning(hint, advice) is some(warning) {
+        <strong class="setback warning"><Icon name={icons.triangle_alert}/>" {warning}"</strong>
+      }
     </p>
     <button
       class="small icon"
