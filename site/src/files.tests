@@ -91,3 +91,32 @@ test "the notes and the picture are saved under the map's title" {
   expect picture.body.be32(16) == 4230 and picture.body.be32(20) == 2835
   expect picture.body.size > 1_000_000
 }
+
+test "the notes escape names that look like markup, and the page and the map file don't" {
+  tab = open_tab("/")
+  tab.type("Map's title", "<Working title>")
+  tab.click("Towns")
+  for (hex, name) in [((14, 12), "<Capital>"), ((35, 14), "*Star* Fort"), ((12, 23), "Camp #")] {
+    stroke(tab, [hex])
+    tab.type("Town's name", name)
+  }
+
+  pick(tab, "Save", "Notes on towns and wishes")
+  pick(tab, "Save", "Map file, to open again")
+  [notes, map] = tab.downloads() else panic("there should be two downloads")
+  expect notes.text().lines().filter(line => line.starts_with("#")) == [
+    `# \<Working title\>`,
+    `## \<Capital\>`,
+    `## \*Star\* Fort`,
+    `## Gullhaven`,
+    `## Camp \#`,
+    `## A wish: Desert east of \<Capital\>`,
+    `## A wish: Forest northwest of \*Star\* Fort`,
+    `## A wish: Jungle southeast of Camp \#`,
+  ]
+
+  names: List<Text> = ["<Capital>", "*Star* Fort", "Gullhaven", "Camp #"]
+  filed = json.decode<Painting>(map.text())
+  expect filed.title == "<Working title>" and filed.towns.values() == names
+  expect tab.value("Map's title") == "<Working title>" and tab.texts(css(".town")) == names
+}
