@@ -1,4 +1,5 @@
 // The open map: its painting, which is kept in the browser, its history and its world.
+import router
 import storage
 import extra/undo
 import widgets/toasts
@@ -98,4 +99,11 @@ task warn_of_lost_map {
     news = "The map that was saved here couldn't be read, so this is the sample."
     toasts.show(news, kind: :warning, duration: 0s)
   }
+}
+
+// A stroke isn't stored until it ends.
+task guard_unstored_work {
+  run while @saved.has_failed or @painting != @saved.value
+
+  await router.ask_before_leaving("Leave, and lose your latest changes to the map?")
 }

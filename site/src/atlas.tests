@@ -35,6 +35,15 @@ test "it asks in the middle of a stroke too, which isn't stored until it ends" {
   expect tab.browser_messages() == ["Leave site?"]
 }
 
+test "it doesn't ask once Undo has brought back the map that's stored" {
+  tab = open_coast()
+  tab.set_storage_full(true)
+  stroke(tab, [(10, 4)])
+  tab.click("Undo")
+  tab.reload()
+  expect tab.browser_messages() == []
+}
+
 type Step =
   | fill_storage
   | make_room
@@ -84,8 +93,11 @@ test "whatever she has done, the browser asks just when a reload would lose some
   tab = open_coast()
   tab.set_storage_full(begins_full)
   for number, step in steps { take_step(tab, step, number) }
-  before = open_map(tab)
+
+  // The other tab may have asked as it closed. Saving a file isn't leaving, so that never asks.
   earlier = tab.browser_messages().size
+  before = open_map(tab)
+  expect tab.browser_messages().size == earlier
   tab.reload()
   is_asked = tab.browser_messages().size > earlier
   is_lost = open_map(tab) != before
