@@ -1,4 +1,4 @@
-import test_tabs { BrowserTab, css, open_blank_tab, open_tab, wait }
+import test_tabs { BoundingBox, BrowserTab, css, open_blank_tab, open_tab, wait }
 import ../page { open_coast, open_with, saved, stroke }
 import ../rules/fixtures { at }
 import ../rules/geography { Geography }
@@ -122,4 +122,67 @@ test "no name or wish is cut off, in any column, however wide its letters or sma
   for number, label in tab.bounding_boxes(css(".town text")) {
     expect label.x < dots[number].x + dots[number].width and dots[number].x < label.x + label.width
   }
+}
+
+// The test's own map of the screen: where a hex is drawn, whether or not that can be seen.
+fn box_of(tab: BrowserTab, cell: Cell) -> BoundingBox {
+  map = tab.bounding_box(css(".surface"))
+  (unit, center) = (map.width / F64(layout.width), layout.center(cell))
+  BoundingBox {
+    x: map.x + F64(center.x - 50) * unit,
+    y: map.y + F64(center.y - 58) * unit,
+    width: 100.0 * unit,
+    height: 116.0 * unit,
+  }
+}
+
+// To the nearest pixel.
+fn is_within(inner: BoundingBox, outer: BoundingBox) -> Bool {
+  inner.x >= outer.x - 0.5
+    and inner.y >= outer.y - 0.5
+    and inner.x + inner.width <= outer.x + outer.width + 0.5
+    and inner.y + inner.height <= outer.y + outer.height + 0.5
+}
+
+fn is_in_frame(tab: BrowserTab, cell: Cell) -> Bool {
+  is_within(box_of(tab, cell), tab.bounding_box(css(".zoomable-frame")))
+}
+
+fn open_zoomed() -> BrowserTab {
+  tab = open_tab("/")
+  for _ in 0..2 {
+    tab.click("Zoom in")
+    wait(1s)
+  }
+
+  tab.focus(css(".surface"))
+  tab
+}
+
+test "a zoomed map follows the cursor, and doesn't move when it needn't" {
+  tab = open_zoomed()
+
+  // The first press puts the cursor in the middle.
+  for column in 20..33 {
+    tab.press("right")
+    expect is_in_frame(tab, at(column, 14))
+  }
+
+  tab.press("enter")
+  expect saved(tab).land.ground[at(32, 14)] == :mountains and is_in_frame(tab, at(32, 14))
+  map = tab.bounding_box(css(".surface"))
+  tab.press("left")
+  expect tab.bounding_box(css(".surface")) == map
+}
+
+test "Enter brings back a cursor that she has panned away from" {
+  tab = open_zoomed()
+  tab.press("right")
+  tab.press("shift+tab")
+  for _ in 0..12 { tab.press("left") }
+  wait(1s)
+  expect not is_in_frame(tab, at(20, 14))
+  tab.press("tab")
+  tab.press("enter")
+  expect saved(tab).land.ground[at(20, 14)] == :mountains and is_in_frame(tab, at(20, 14))
 }
