@@ -1,3 +1,4 @@
+import random
 import test_tabs { BoundingBox, BrowserTab, css, open_blank_tab, open_tab, wait }
 import ../page { open_coast, open_with, saved, stroke }
 import ../rules/fixtures { at }
@@ -124,7 +125,7 @@ test "no name or wish is cut off, in any column, however wide its letters or sma
   }
 }
 
-// The test's own map of the screen: where a hex is drawn, whether or not that can be seen.
+// Where a hex is drawn, whether or not that can be seen.
 fn box_of(tab: BrowserTab, cell: Cell) -> BoundingBox {
   map = tab.bounding_box(css(".surface"))
   (unit, center) = (map.width / F64(layout.width), layout.center(cell))
@@ -136,16 +137,17 @@ fn box_of(tab: BrowserTab, cell: Cell) -> BoundingBox {
   }
 }
 
-// To the nearest pixel.
-fn is_within(inner: BoundingBox, outer: BoundingBox) -> Bool {
-  inner.x >= outer.x - 0.5
-    and inner.y >= outer.y - 0.5
-    and inner.x + inner.width <= outer.x + outer.width + 0.5
-    and inner.y + inner.height <= outer.y + outer.height + 0.5
+// How many pixels it sticks out by, which is negative if it's inside with room to spare.
+fn overhang(inner: BoundingBox, outer: BoundingBox) -> F64 {
+  across = max(outer.x - inner.x, inner.x + inner.width - outer.x - outer.width)
+  max(across, max(outer.y - inner.y, inner.y + inner.height - outer.y - outer.height))
 }
 
+fn frame(tab: BrowserTab) -> BoundingBox { tab.bounding_box(css(".zoomable-frame")) }
+
+// To the nearest pixel.
 fn is_in_frame(tab: BrowserTab, cell: Cell) -> Bool {
-  is_within(box_of(tab, cell), tab.bounding_box(css(".zoomable-frame")))
+  overhang(box_of(tab, cell), frame(tab)) <= 0.5
 }
 
 fn open_zoomed() -> BrowserTab {
@@ -185,4 +187,75 @@ test "Enter brings back a cursor that she has panned away from" {
   tab.press("tab")
   tab.press("enter")
   expect saved(tab).land.ground[at(20, 14)] == :mountains and is_in_frame(tab, at(20, 14))
+}
+
+// The part of the map that's in the frame: how far across and down it begins, and its scale.
+fn view_of(tab: BrowserTab) -> List<F64> {
+  (map, around) = (tab.bounding_box(css(".surface")), frame(tab))
+  [around.x - map.x, around.y - map.y, map.width].map(it => it.round())
+}
+
+// Presses a key on the map, and checks all that should hold of the hex that it comes to.
+fn expect_shown_after(tab: BrowserTab, key: Str, edit cursor: Cell) {
+  match key {
+    "up" => cursor = grid.step(cursor, :north) else cursor
+    "down" => cursor = grid.step(cursor, :south) else cursor
+    "left" => cursor = grid.step(cursor, :west) else cursor
+    "right" => cursor = grid.step(cursor, :east) else cursor
+    else => {}
+  }
+
+  (before, was_in_frame) = (view_of(tab), overhang(box_of(tab, cursor), frame(tab)) < -0.5)
+  tab.press(key)
+  after = view_of(tab)
+  expect tab.attribute(css(".cursor"), "d") == outline.around_cells([cursor])
+  expect is_in_frame(tab, cursor) and after[2] == before[2]
+  if was_in_frame { expect after == before }
+
+  // The frame itself may be taller than the window.
+  expect overhang(box_of(tab, cursor), tab.bounding_box(css(".easel"))) <= 1.0
+  expect box_of(tab, cursor).y >= -1.0
+}
+
+test "the cursor's hex is in the frame all the way to each corner" {
+  set_time_limit(3m)
+  tab = open_zoomed()
+  tab.press("right")
+  var cursor: Cell = at(20, 14)
+  for (key, count) in [("left", 21), ("up", 15), ("right", 40), ("down", 28), ("left", 40)] {
+    for _ in 0..count { expect_shown_after(tab, key, edit cursor) }
+  }
+
+  expect cursor == at(0, 27)
+}
+
+test "however she has zoomed, panned or scrolled, each key shows her its hex" {
+  set_time_limit(3m)
+  (width, height) = each((1280, 800), (1280, 400), (844, 390))
+  tab = open_tab("/")
+  tab.resize(width, height)
+  tab.press_in(css(".surface"), "right")
+  var cursor: Cell = at(20, 14), dice = random.new(height)
+  for _ in 0..12 {
+    tab.press(["+", "+", "+", "-", "0"][dice.below(5)])
+    tab.press("shift+tab")
+    way = ["up", "down", "left", "right"][dice.below(4)]
+    for _ in 0..dice.below(8) { tab.press(way) }
+    tab.press("tab")
+    wait(1s)
+
+    key = ["up", "down", "up", "down", "left", "right", "enter", "space"][dice.below(8)]
+    for _ in 0..=dice.below(12) {
+      expect_shown_after(tab, key, edit cursor)
+      expect box_of(tab, cursor).y + box_of(tab, cursor).height <= F64(height) + 1.0
+    }
+  }
+}
+
+test "the pointer doesn't pan the map, even on a hex that's half out of the frame" {
+  tab = open_zoomed()
+  before = view_of(tab)
+  expect not is_in_frame(tab, at(20, 17))
+  stroke(tab, [(20, 14), (20, 17)])
+  expect saved(tab).land.ground[at(20, 17)] == :mountains and view_of(tab) == before
 }
