@@ -3,7 +3,7 @@ import ../rules/grid { Cell, Compass, Hex }
 
 pub const hex_width = 100
 const row_height = 87
-const hex_radius = 58
+pub const hex_radius = 58
 
 pub const width = grid.columns * hex_width + hex_width / 2
 pub const height = (grid.rows - 1) * row_height + 2 * hex_radius

@@ -1,10 +1,11 @@
 // The map itself, which takes the pointer and the arrow keys.
-import extra/zoomable { Zoomable }
+import extra/zoomable { Zoom, Zoomable }
 import ../brush
 import ../desk
 import ../double_press
 import ../drawing/layout { Point }
 import ../drawing/outline
+import ../drawing/panning
 import ../drawing/picture
 import ../hints
 import ../rules/grid { Cell, Compass, Hex }
@@ -14,6 +15,8 @@ import ./layers { Layers }
 import ./margins { Margins }
 import ./towns { TownMarks }
 import ./wishes { WishMarks }
+
+var zoom = Zoom.new()
 
 pub view MapView() {
   live layers = picture.layers(hints.shown_world, desk.lens)
@@ -25,7 +28,13 @@ pub view MapView() {
     :skies => none
   }
 
-  <Zoomable label="Zoom and pan" class="map" most={4.0}>
+  <Zoomable
+    label="Zoom and pan"
+    class="map"
+    class.has-cursor={brush.cursor is not none}
+    zoom={edit @zoom}
+    most={panning.most_zoom}
+  >
     // A tool that doesn't paint waits for a click, which leaves dragging free to pan the map.
     <div
       class="sheet"
@@ -48,6 +57,9 @@ pub view MapView() {
         if @traced is some(cell) { <Trails key={cell} cell={cell}/> }
         <TownMarks/>
         <path class="cursor" d={outline.around_cells(brush.covered)}/>
+        if brush.cursor is some(cell) {
+          <path id="cursor-hex" d={layout.hexagon(cell)} fill="none"/>
+        }
       </Surface>
     </div>
   </Zoomable>
@@ -119,6 +131,14 @@ fn use_key(event: KeyEvent) {
 
   event.prevent_default()
   event.stop_propagation()
+  show_cursor()
+}
+
+// In a short window, the part of the frame that it's in may have to be scrolled to as well.
+fn show_cursor() {
+  cell = brush.cursor else return
+  @zoom = panning.to_show(cell, @zoom)
+  Window.scroll_into_view("cursor-hex")
 }
 
 fn move_cursor(direction: Compass) {
