@@ -324,3 +324,15 @@ test "a double click on Keep it takes one hint, and doesn't reach the paints ben
   expect tab.attribute("Fine brush", "aria-pressed") == "true"
   expect_just_the_hills(tab)
 }
+
+test "Preview stays under the pointer, so a second press in the same place ends the preview" {
+  tab = open_sample()
+  tab.resize(1440, 900)
+  place = tab.bounding_box("Preview: {ridge}")
+  tab.click("Preview: {ridge}")
+  wait(2s)
+  expect tab.bounding_box("Preview: {ridge}") == place and tab.is_visible("Keep it")
+  tab.pointer_down()
+  tab.pointer_up()
+  expect tab.bounding_box("Preview: {ridge}") == place and not tab.is_visible("Keep it")
+}
