@@ -2,8 +2,8 @@ import test_tabs { BrowserTab, becomes_true, css, open_tab, wait }
 import ./drawing/colors
 import ./drawing/outline
 import ./page { card_text, open_with, saved, stroke }
-import ./rules/fixtures { Longing, Sketch, at }
-import ./rules/geography { Geography }
+import ./rules/fixtures { Longing, Sketch, at, west_coast }
+import ./rules/geography { Geography, Latitudes }
 import ./rules/grid
 import ./rules/landscape { Landscape }
 import ./rules/painting { Painting }
@@ -335,4 +335,50 @@ test "Preview stays under the pointer, so a second press in the same place ends 
   tab.pointer_down()
   tab.pointer_up()
   expect tab.bounding_box("Preview: {ridge}") == place and not tab.is_visible("Keep it")
+}
+
+// Goes from each preview to the next, and then ends the last. No card's buttons may move.
+fn expect_steady_previews(tab: BrowserTab) {
+  (titles, buttons) = (tab.texts(css(".hints h3")), css(".hints li button"))
+  expect not titles.is_empty()
+  for title in titles + [titles[titles.size - 1]] {
+    tab.hover("Preview: {title}")  // This may scroll the panel.
+    places = tab.bounding_boxes(buttons)
+    tab.click("Preview: {title}")
+    wait(1s)
+    expect tab.bounding_boxes(buttons) == places
+  }
+
+  expect not tab.is_visible("Keep it")
+}
+
+test "beside the map, no preview moves the buttons, whether or not the panel scrolls" {
+  set_time_limit(3m)
+  (width, height) = each((896, 600), (1280, 1400), (1920, 900))
+  tab = open_sample()
+  tab.resize(width, height)
+  for wished in ["Desert", "Forest"] {
+    tab.click(css(".wishes button", showing: wished))
+    for season in ["summer", "winter"] {
+      tab.click(css(".summary.{season}"))
+      wait(1s)
+      expect_steady_previews(tab)
+    }
+  }
+}
+
+test "nor does a longer count or a shorter verdict, at any width" {
+  set_time_limit(3m)
+
+  // The wish's name is about a line long, and it's both too warm and too wet.
+  var painting = Painting("", west_coast())
+  painting.set_latitudes(Latitudes { south: 25, north: 25 })
+  painting.name_town(at(7, 10), "Ambrath-by-the-Sea")
+  for cell in grid.disc(at(11, 10), 2) { painting.wish(cell, :steppe) }
+  tab = open_with(painting)
+  for width in 1160..=1560 by 80 {
+    tab.resize(width, 1400)
+    wait(1s)
+    expect_steady_previews(tab)
+  }
 }
