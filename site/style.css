@@ -48,6 +48,12 @@
 .panel h2 { margin: 0; font-size: 1.2rem; }
 .panel p { margin: 0; font-size: 0.875rem; line-height: 1.45; }
 
+/* Words that a preview changes lie over hidden spares of all that they may become, and the browser
+   doesn't scroll to follow them. So the hints below stay put. */
+.steady { display: grid; align-items: start; overflow-anchor: none; }
+.steady > * { grid-area: 1 / 1; }
+.spare { visibility: hidden; }
+
 .titled { display: flex; align-items: center; gap: 0.45rem; }
 .titled .swatch { flex: none; width: 1.9rem; height: 1.9rem; }
 
@@ -66,4 +72,5 @@ dialog.logbook { width: 42rem; }
   .easel { padding-inline: 0.5rem; }
   .notes { border-inline-start: 0; border-top: 1px solid var(--border); }
   .panel { width: 100%; max-width: 36rem; margin-inline: auto; }
+  .spare { display: none; }
 }

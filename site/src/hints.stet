@@ -18,6 +18,13 @@ pub live previewed: Hint? = previewed_hint()
 // The world that the map shows, and that the words beside it describe.
 pub live shown_world = world_to_show()
 
+// While there are hints, each world that may be shown: her own, and every hint's.
+pub live possible_worlds: List<World> = if @advice is some(found) {
+  [found.world] + found.hints.map(hint => World.of(hint.after.land))
+} else {
+  []
+}
+
 fn current_advice() -> Advice? {
   // Advice that was worked out for some other painting or wish is never shown.
   claim if result is some(found) { found.painting == atlas.painting and desk.wish == found.wish }

@@ -370,15 +370,28 @@ test "beside the map, no preview moves the buttons, whether or not the panel scr
 test "nor does a longer count or a shorter verdict, at any width" {
   set_time_limit(3m)
 
-  // The wish's name is about a line long, and it's both too warm and too wet.
+  // The wish's name is about a line long. A hint grants all of the desert, and the verdict on the
+  // jungle is long, since it's both too cold and too dry.
+  wanted = each(Landscape.desert, :jungle)
   var painting = Painting("", west_coast())
-  painting.set_latitudes(Latitudes { south: 25, north: 25 })
+  painting.set_latitudes(Latitudes { south: 50, north: 50 })
   painting.name_town(at(7, 10), "Ambrath-by-the-Sea")
-  for cell in grid.disc(at(11, 10), 2) { painting.wish(cell, :steppe) }
+  for cell in grid.disc(at(11, 10), 2) { painting.wish(cell, wanted) }
   tab = open_with(painting)
   for width in 1160..=1560 by 80 {
     tab.resize(width, 1400)
     wait(1s)
     expect_steady_previews(tab)
   }
+}
+
+// A browser scrolls to hold still whatever is at the top of a box, and this link moves.
+test "nor does the logbook's link, when the rest of the story is scrolled away" {
+  tab = open_sample()
+  tab.resize(1280, 400)
+  tab.hover("See its logbook")
+  (words, panel) = (tab.bounding_box(css(".story span")), tab.bounding_box(css(".panel")))
+  tab.scroll_by("See its logbook", 0.0, (words.y + words.height - panel.y).ceil())
+  wait(1s)
+  expect_steady_previews(tab)
 }

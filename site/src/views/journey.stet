@@ -11,7 +11,9 @@ import ../story
 import ../words
 import ./logbook { Logbook }
 
-pub view Journeys(cell: Cell) {
+// It keeps room for the story of each `possible` journey, which a preview may put in this one's
+// place.
+pub view Journeys(cell: Cell, possible: [Journey] = []) {
   live journey = Journey.to(hints.shown_world, cell, desk.season)
   var shows_logbook = false
 
@@ -30,15 +32,20 @@ pub view Journeys(cell: Cell) {
     </tabs.Tabs>
     <tabs.Panel id="seasons" class="telling stack">
       <CrossSection key={(cell, desk.season)} journey={@journey}/>
-      <p class="story">
-        <span>"{story.of_journey(@journey)} "</span>
-        <button class="link" on.click={@shows_logbook = true}>"See its logbook"</button>
-      </p>
+      <div class="steady">
+        <p class="story"><Story journey={@journey} on.open_logbook={@shows_logbook = true}/></p>
+        for at, other in possible key at { <p class="spare"><Story journey={other}/></p> }
+      </div>
     </tabs.Panel>
     if @shows_logbook {
       <Logbook journey={@journey} on.close={@shows_logbook = false}/>
     }
   </div>
+}
+
+view Story(journey: Journey, on.open_logbook) {
+  <span>"{story.of_journey(journey)} "</span>
+  <button class="link" on.click={on.open_logbook()}>"See its logbook"</button>
 }
 
 view Summary(journey: Journey) {

@@ -18,6 +18,7 @@ p.headings { display: flex; justify-content: space-between; color: var(--muted-f
 .wishes button[aria-pressed="true"] { background: var(--muted); box-shadow: inset 0 0 0 1.5px var(--primary); }
 .wishes :global(.swatch) { flex: none; width: 1.6rem; height: 1.6rem; }
 .name { flex: 1; font-weight: 600; overflow-wrap: anywhere; }
+.count { flex: none; display: flex; justify-content: end; box-sizing: content-box; padding-inline-start: 1.25rem; font-size: 0.75rem; }
 .badge { flex: none; }
 
 .wish path { fill: none; stroke-linecap: round; }

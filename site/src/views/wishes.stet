@@ -7,6 +7,7 @@ import ../drawing/colors
 import ../drawing/layout
 import ../drawing/outline
 import ../hints
+import ../rules/journey as journey_rules { Journey }
 import ../rules/wish { Wish }
 import ../rules/world { World }
 import ../verdict
@@ -25,8 +26,20 @@ pub view WishesPanel() {
       </ul>
     </div>
     <section class="stack">
-      <p id="verdict" class="verdict" tabindex="-1">{verdict.of_wish(chosen, hints.shown_world)}</p>
-      <Journeys cell={chosen.witness(hints.shown_world)}/>
+      <div class="steady">
+        <p id="verdict" class="verdict" tabindex="-1">
+          {verdict.of_wish(chosen, hints.shown_world)}
+        </p>
+        for at, world in hints.possible_worlds key at {
+          <p class="spare">{verdict.of_wish(chosen, world)}</p>
+        }
+      </div>
+      <Journeys
+        cell={chosen.witness(hints.shown_world)}
+        possible={hints.possible_worlds.map(
+          world => Journey.to(world, chosen.witness(world), desk.season)
+        )}
+      />
     </section>
     // The hints are for her own map, so they stay even if a preview grants the wish.
     if not chosen.is_granted(atlas.world) { <HintList/> }
@@ -50,9 +63,12 @@ view WishRow(wish: Wish, is_chosen: Bool) {
     <button class="plain" aria-pressed={is_chosen} on.click={desk.choose_wish(wish.cells[0])}>
       <LandscapeSwatch landscape={wish.landscape}/>
       <span class="name">"{verdict.name_of(wish, atlas.painting)} "</span>
-      <span class="badge" class.success={@is_granted} class.warning={not @is_granted}>
-        if @is_granted { <Icon name={icons.check}/> }
-        "{wish.granted(hints.shown_world)} of {wish.cells.size}"
+      // It has room for the full count, so that a preview doesn't make the name wrap.
+      <span class="count" style.width="{"{wish.cells.size} of {wish.cells.size}".size}ch">
+        <span class="badge" class.success={@is_granted} class.warning={not @is_granted}>
+          if @is_granted { <Icon name={icons.check}/> }
+          "{wish.granted(hints.shown_world)} of {wish.cells.size}"
+        </span>
       </span>
     </button>
   </li>
