@@ -29,6 +29,21 @@ spec fn does_no_harm(before: Painting, after: Painting) -> Bool {
   keeps_wishes and keeps_towns
 }
 
+// All that's locked is just as it was, and so are the locks.
+spec fn keeps_locks(before: Painting, after: Painting) -> Bool {
+  (locks, was, now) = (before.locks, before.land, after.land)
+  keeps_ground = every cell in 0..grid.cell_count {
+    after.locks.ground.has(cell) == locks.ground.has(cell)
+      and (not locks.ground.has(cell) or now.ground[cell] == was.ground[cell])
+  }
+
+  keeps_ground
+    and after.locks.winds == locks.winds
+    and after.locks.latitudes == locks.latitudes
+    and (not locks.winds or now.winds == was.winds)
+    and (not locks.latitudes or now.latitudes == was.latitudes)
+}
+
 pub data Hint {
   proposal: Proposal,
   // The very painting that was rerun, which is the one that she gets if she takes the hint.
@@ -72,6 +87,11 @@ pub proof fn outlines_just_what_changes(advice: Advice, hint: Hint, cell: Cell) 
   require advice.hints.has(hint)
   claim hint.proposal.change.cells().has(cell)
     == (hint.after.land.ground[cell] != advice.painting.land.ground[cell])
+}
+
+pub proof fn never_changes_what_is_locked(advice: Advice, hint: Hint) {
+  require advice.hints.has(hint)
+  claim keeps_locks(advice.painting, hint.after)
 }
 
 // Only the wish that a hint is for can have its ground changed.

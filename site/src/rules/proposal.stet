@@ -37,6 +37,13 @@ pub fn Change.applied_to(self, painting: Painting) -> Painting {
     if @touches(cell) and not painting.towns.has(cell) { @leaves(cell, result.land.ground[cell]) }
   }
 
+  claim result.locks.winds == painting.locks.winds
+  claim result.locks.latitudes == painting.locks.latitudes
+  claim every cell in 0..grid.cell_count {
+    result.locks.ground.has(cell) == painting.locks.ground.has(cell)
+      or (@touches(cell) and painting.locks.ground.has(cell))
+  }
+
   var changed = copy painting
   match self {
     :reshape(works) => for work in works { changed.shape(work.cell, work.ground) }
@@ -53,16 +60,19 @@ pub fn Change.cells(self) -> List<Cell> {
   if self is :reshape(works) { works.map(work => work.cell) } else { [] }
 }
 
-// Whether a proposal does what a title for its kind says. A title names the first work's ground.
+// Whether a proposal does what a title for its kind says, and keeps off what's locked. A title
+// names the first work's ground.
 pub spec fn Proposal.is_true_to_kind(self, painting: Painting, wish: Wish) -> Bool {
   (winds, latitudes) = (painting.land.winds, painting.land.latitudes)
   match @change {
     :reshape(works) => @kind is not :wind | :latitude
       and every work in works { @kind.allows(work, works[0].ground, painting, wish) }
     :turn(to) => @kind == :wind
+      and not painting.locks.winds
       and to != winds
       and (to.summer == winds.summer or to.winter == winds.winter or to.summer == to.winter)
     :move(to) => @kind == :latitude
+      and not painting.locks.latitudes
       and to != latitudes
       and to.south - latitudes.south == to.north - latitudes.north
   }
@@ -72,7 +82,7 @@ spec fn Kind.allows(self, work: Earthwork, named: Ground, painting: Painting, wi
   (was, now) = (painting.land.ground[work.cell], work.ground)
   is_as_named = wish.cells.has(work.cell) and now == named
   is_unwished = not painting.wishes.has(work.cell)
-  not painting.towns.has(work.cell) and match self {
+  not painting.towns.has(work.cell) and not painting.locks.ground.has(work.cell) and match self {
     :ridge => is_unwished and was.meters < now.meters and (now == named or now == :hills)
     :inlet => is_unwished and was != :sea and now == :sea
     :pass => is_unwished and was.meters > now.meters and now != :sea
@@ -108,12 +118,19 @@ pub fn all_for(painting: Painting, wish: Wish) -> List<Proposal> {
 fn Site.ground(self, cell: Cell) -> Ground { @painting.land.ground[cell] }
 
 spec fn Site.is_unplanned(self, cell: Cell) -> Bool {
-  not @painting.towns.has(cell) and not @painting.wishes.has(cell)
+  not @painting.towns.has(cell)
+    and not @painting.locks.ground.has(cell)
+    and not @painting.wishes.has(cell)
+}
+
+// Whether a cell's ground has to stay as it is.
+fn Site.is_settled(self, cell: Cell) -> Bool {
+  @painting.towns.has(cell) or @painting.locks.ground.has(cell)
 }
 
 // Whether a cell is land that the storyteller has no plans for.
 fn Site.is_free(self, cell: Cell) -> Bool {
-  @ground(cell) != :sea and not @painting.wishes.has(cell) and not @painting.towns.has(cell)
+  @ground(cell) != :sea and not @painting.wishes.has(cell) and not @is_settled(cell)
 }
 
 // A change can be aimed at either season's wind, or at both.
@@ -238,7 +255,7 @@ fn Site.passes(self) -> List<Proposal> {
 fn Site.levelings(self) -> List<Proposal> {
   claim every proposal in result { proposal.is_true_to_kind(@painting, @wish) }
 
-  cells = @wish.cells.filter(cell => not @painting.towns.has(cell))
+  cells = @wish.cells.filter(cell => not @is_settled(cell))
   Ground.all.filter(ground => ground != :sea).flat_map(ground => [
     Proposal { kind: :raising, change: :reshape(@raised(cells, ground)) },
     Proposal { kind: :lowering, change: :reshape(@lowered(cells, ground)) },
@@ -248,6 +265,7 @@ fn Site.levelings(self) -> List<Proposal> {
 fn Site.turns(self) -> List<Proposal> {
   claim every proposal in result { proposal.is_true_to_kind(@painting, @wish) }
 
+  if @painting.locks.winds { return [] }
   winds = @painting.land.winds
   one_season = Season.all.flat_map(season => Compass.all.map(from => winds.turned(season, from)))
   (one_season + Compass.all.map(from => Winds { summer: from, winter: from }))
@@ -258,6 +276,7 @@ fn Site.turns(self) -> List<Proposal> {
 fn Site.moves(self) -> List<Proposal> {
   claim every proposal in result { proposal.is_true_to_kind(@painting, @wish) }
 
+  if @painting.locks.latitudes { return [] }
   latitudes = @painting.land.latitudes
   List.filled_by(10, at => 5 * (at + 1)).flat_map(size => [size, -size]).filter_map(degrees => {
     south = try geography.Latitude.of(latitudes.south + degrees)

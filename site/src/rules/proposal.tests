@@ -40,3 +40,32 @@ test "an inlet is always joined to the sea" (sketch: Sketch, longing: Longing) {
     expect inlet.cells().all(cell => joined.has(cell))
   }
 }
+
+test "locked ground is gone around just as a town is" (
+  sketch: Sketch,
+  longing: Longing,
+  offsets: List<i8>,
+) {
+  var locked = sketch.painting([longing]), settled = sketch.painting([longing])
+  wished = wish.all_in(locked).first() else return
+  near = grid.disc(longing.center, 4)
+  for offset in offsets {
+    cell = near[Int(offset).floor_mod(near.size)]
+    locked.lock_ground(cell, true)
+    settled.name_town(cell, "Ys")
+  }
+
+  expect all_for(locked, wished) == all_for(settled, wished)
+}
+
+test "a lock on the winds or the latitudes rules out just that kind of change" {
+  (winds, latitudes) = (each(false, true), each(false, true))
+  var painting = wishing_at(20)
+  wished = wish.all_in(painting)[0]
+  unlocked = all_for(painting, wished)
+  painting.lock_winds(winds)
+  painting.lock_latitudes(latitudes)
+  expect all_for(painting, wished) == unlocked.filter(it => {
+    not (winds and it.kind == :wind) and not (latitudes and it.kind == :latitude)
+  })
+}
