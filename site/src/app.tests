@@ -26,7 +26,7 @@ test "everything fits a phone, and nothing covers the map" {
   tab.add_touch_screen()
   tab.resize(360, 740)
   tab.visit("/")
-  for control in ["Paint wishes", "Why here?", "Winds & latitudes", "Wishes"] {
+  for control in ["Paint wishes", "Locks", "Why here?", "Winds & latitudes", "Wishes"] {
     tab.click(control)
     expect not tab.overflows_horizontally(css("html"))
   }

@@ -11,6 +11,7 @@ import ./rules/names
 pub table Tool | label: Str     | paints: Bool {
   land         | "Paint land"   | true
   wish         | "Paint wishes" | true
+  lock         | "Locks"        | true
   town         | "Towns"        | false
   ask          | "Ask why"      | false
 }
@@ -27,6 +28,9 @@ pub var size = BrushSize.fine
 
 // The landscape to wish for, or none to rub wishes out.
 pub var wanted: Landscape? = :desert
+
+// Whether the brush for locks sets them, or takes them off.
+pub var is_locking = true
 
 // The hex that the pointer or the keyboard is on.
 pub var cursor: Cell? = none
@@ -51,13 +55,15 @@ pub fn choose_ground(chosen: Ground) { @ground = chosen }
 
 pub fn choose_wanted(chosen: Landscape?) { @wanted = chosen }
 
+pub fn choose_locking(chosen: Bool) { @is_locking = chosen }
+
 pub fn choose_size(chosen: BrushSize) { @size = chosen }
 
 // Uses the tool on one hex.
 pub fn tap(cell: Cell) {
   @cursor = cell
   match @tool {
-    :land | :wish => {
+    :land | :wish | :lock => {
       begin_stroke(cell)
       release()
     }
@@ -106,8 +112,11 @@ pub fn leave() { @cursor = none }
 
 fn dab(centers: [Cell]) {
   cells = centers.flat_map(center => grid.disc(center, @size.radius))
-  if @tool == :wish { return wish_on(cells) }
-  atlas.sketch(painting => for cell in cells { painting.shape(cell, @ground) })
+  match @tool {
+    :wish => wish_on(cells)
+    :lock => atlas.sketch(painting => for cell in cells { painting.lock_ground(cell, @is_locking) })
+    else => atlas.sketch(painting => for cell in cells { painting.shape(cell, @ground) })
+  }
 }
 
 fn wish_on(cells: [Cell]) {

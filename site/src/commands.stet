@@ -11,6 +11,7 @@ pub type Deed = pick(Tool) | smaller | larger | next_lens | undo | redo | back_o
 pub const all: List<Command<Deed>> = [
   Command { id: :pick(:land), label: "Paint land", keys: "l" },
   Command { id: :pick(:wish), label: "Paint wishes", keys: "w" },
+  Command { id: :pick(:lock), label: "Lock or unlock ground", keys: "k" },
   Command { id: :pick(:town), label: "Found a town", keys: "t" },
   Command { id: :pick(:ask), label: "Ask why", keys: "a" },
   Command { id: :smaller, label: "Smaller brush", keys: "[" },

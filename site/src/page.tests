@@ -48,3 +48,17 @@ pub fn card_text(hint: Hint, advice: Advice) -> Text {
   figures = "{wording.gain(hint, advice)} {wording.cost(hint, advice)}"
   if wording.warning(hint, advice) is some(warning) { "{figures} {warning}" } else { figures }
 }
+
+// One press of the broad brush, on the sample map.
+pub fn lock_around_kessary(tab: BrowserTab) {
+  tab.click("Locks")
+  tab.click("Broad brush")
+  stroke(tab, [(35, 14)])
+}
+
+// Locks "winds", "latitudes" or both, and goes back to the wishes.
+pub fn lock_skies(tab: BrowserTab, parts: [Str]) {
+  tab.click("Winds & latitudes")
+  for part in parts { tab.click("Lock the {part}") }
+  tab.click("Wishes")
+}

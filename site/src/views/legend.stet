@@ -1,5 +1,6 @@
 // What's below the map: the hex under the pointer, the choice of coloring, and what the colors
 // mean.
+import ../atlas
 import ../brush
 import ../desk
 import ../drawing/lens { Lens }
@@ -18,6 +19,7 @@ pub view Legend() {
     <p class="readout" aria-live="polite">
       if brush.cursor is some(cell) {
         {readout(hints.shown_world, cell)}
+        if atlas.painting.locks.ground.has(cell) { " · Locked" }
       } else {
         <span class="muted">"Paint on the map, and the climate follows."</span>
       }

@@ -12,6 +12,7 @@ import ../rules/grid { Cell, Compass, Hex }
 import ./hint_list { Footprint }
 import ./journey { Trails }
 import ./layers { Layers }
+import ./locks { Fences, Padlocks }
 import ./margins { Margins }
 import ./towns { TownMarks }
 import ./wishes { WishMarks }
@@ -52,7 +53,9 @@ pub view MapView() {
       // What moves is in a picture of its own, so that the browser needn't redraw every tree.
       <Surface>
         <Margins land={hints.shown_world.land}/>
+        <Fences/>
         <WishMarks world={hints.shown_world}/>
+        <Padlocks/>
         if hints.previewed is some(hint) { <Footprint hint={hint}/> }
         if @traced is some(cell) { <Trails key={cell} cell={cell}/> }
         <TownMarks/>

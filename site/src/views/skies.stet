@@ -12,12 +12,24 @@ pub view SkiesPanel() {
     <div class="dials">
       for season in Season.all { <WindDial season={season}/> }
     </div>
+    <LockBox
+      label="Lock the winds"
+      is_locked={atlas.painting.locks.winds}
+      on.lock={atlas.change(it => it.lock_winds(value))}
+    />
     <p class="muted">
       "Each wind blows for half the year. On Earth they come mostly from the east in the tropics"
       " and near the poles, and from the west in between. Opposite winds make a monsoon."
     </p>
   </section>
   <LatitudeSlider/>
+}
+
+view LockBox(label: Str, is_locked: Bool, on.lock: Bool) {
+  <label>
+    <input type="checkbox" checked={is_locked} on.change={on.lock(checked)}/>
+    {label}
+  </label>
 }
 
 view WindDial(season: Season) {
@@ -78,6 +90,11 @@ view LatitudeSlider() {
         <span>"South Pole"</span><span>"Equator"</span><span>"North Pole"</span>
       </div>
     </div>
+    <LockBox
+      label="Lock the latitudes"
+      is_locked={atlas.painting.locks.latitudes}
+      on.lock={atlas.change(it => it.lock_latitudes(value))}
+    />
     <p class="muted">
       "It's warmest at the equator. Rain comes easily there and at 50° to 60°, and least"
       " between 20° and 30°, where the air sinks."

@@ -25,7 +25,13 @@
 .pot :global(.swatch) { width: 2rem; height: 2rem; }
 
 .paints p { margin: 0; color: var(--muted-foreground); }
-.eraser { padding: 0.3rem; stroke-width: 1.5; }
+.paints .aside { flex: 1 1 0; font-size: 0.85rem; line-height: 1.2; }
+.glyph { padding: 0.3rem; stroke-width: 1.5; }
+
+/* Here the tools share a row with the title, which needs the room. */
+@media (56rem <= width < 64rem) {
+  .toolbox :global(svg) { display: none; }
+}
 
 @media (width < 56rem) {
   .toolbox { order: 1; display: flex; flex-basis: 100%; }
@@ -35,6 +41,8 @@
 
 @media (width < 32rem) {
   .toolbox :global(svg) { display: none; }
+  .toolbox button { padding-inline: 0.15rem; font-size: 0.8rem; }
   .paints { flex-wrap: wrap; }
+  .paints .aside { display: none; }
   .pot { min-width: 3.3rem; padding-inline: 0.15rem; }
 }

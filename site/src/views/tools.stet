@@ -22,6 +22,7 @@ pub view Toolbox() {
 table icon_of(tool: Tool) -> icons.Drawing {
   :land => icons.mountain
   :wish => icons.sparkles
+  :lock => icons.lock
   :town => icons.castle
   :ask  => icons.wind
 }
@@ -33,6 +34,7 @@ pub view Paints() {
       match brush.tool {
         :land => <Grounds/>
         :wish => <Landscapes/>
+        :lock => <Locking/>
         :town => <p>"Click dry land to found a town, or click a town to rename or remove it."</p>
         :ask => <p>
           "Click a hex to trace the air that reaches it. When you've zoomed in, drag to pan."
@@ -75,10 +77,24 @@ view Landscapes() {
       </button>
     }
     <button class="pot" aria-pressed={brush.wanted is none} on.click={brush.choose_wanted(none)}>
-      <Icon name={icons.eraser} class="swatch eraser"/>
+      <Icon name={icons.eraser} class="swatch glyph"/>
       "Erase"
     </button>
   </div>
+}
+
+view Locking() {
+  <div class="pots" role="group" aria-label="Lock or unlock">
+    <button class="pot" aria-pressed={brush.is_locking} on.click={brush.choose_locking(true)}>
+      <Icon name={icons.lock} class="swatch glyph"/>
+      "Lock"
+    </button>
+    <button class="pot" aria-pressed={not brush.is_locking} on.click={brush.choose_locking(false)}>
+      <Icon name={icons.lock_open} class="swatch glyph"/>
+      "Unlock"
+    </button>
+  </div>
+  <p class="aside">"No hint or plan changes locked ground."</p>
 }
 
 view Sizes() {

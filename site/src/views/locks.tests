@@ -1,0 +1,117 @@
+import json
+import test_tabs { BrowserTab, becomes_true, css, open_tab, wait }
+import ../page { lock_around_kessary, lock_skies, open_coast, point, saved, stroke }
+import ../rules/fixtures { at }
+import ../rules/grid
+import ../rules/painting { Locks }
+import ../rules/sample
+
+with test_tabs
+
+fn padlocks(tab: BrowserTab) -> Int {
+  (tab.attribute(css(".padlocks"), "d") else "").bytes.count(it => it == 'M')
+}
+
+fn save(tab: BrowserTab, item: Str) -> List<u8> {
+  earlier = tab.downloads().size
+  tab.click("Save")
+  tab.click(item)
+  expect becomes_true(30s, () => tab.downloads().size > earlier)
+  tab.downloads()[earlier].body
+}
+
+fn open_file(tab: BrowserTab, body: [u8]) {
+  tab.add_file("map.json", "application/json", body)
+  tab.type(css("input[type=file]"), "map.json")
+}
+
+test "the broad brush on Kessary locks 14 hexes of land, and changes no landscape" {
+  tab = open_tab("/")
+  legend = tab.texts(css(".legend li"))
+  lock_around_kessary(tab)
+  (painting, locked) = (saved(tab), saved(tab).locks.ground.keys().sorted())
+  expect locked == grid.disc(at(35, 14), 2).filter(cell => not painting.land.is_sea(cell))
+  expect locked.size == 14 and locked.count(cell => painting.wishes.has(cell)) == 4
+  expect painting.land == sample.painting().land and tab.texts(css(".legend li")) == legend
+  expect padlocks(tab) == 14 and tab.attribute(css(".fence"), "d") == outline.around_cells(locked)
+
+  tab.click("Unlock")
+  tab.click("Medium brush")
+  stroke(tab, [(35, 14)])
+  expect padlocks(tab) == 9  // Two of the seven hexes under the brush are sea.
+  tab.click("Undo")
+  expect padlocks(tab) == 14
+  tab.click("Undo")
+  expect padlocks(tab) == 0 and saved(tab) == sample.painting()
+}
+
+test "the keyboard locks a hex, and the readout says which are locked" {
+  tab = open_coast()
+  tab.press("k")
+  for key in ["left", "enter"] { tab.press_in(css(".surface"), key) }
+  expect saved(tab).locks.ground.keys() == [at(20, 14)]
+  expect tab.has_text(css(".readout"), "a year · Locked")
+  tab.press("left")
+  expect not tab.has_text(css(".readout"), "Locked")
+}
+
+test "the winds and the latitudes are locked separately, and she can still change them" {
+  tab = open_coast()
+  tab.click("Winds & latitudes")
+  tab.click("Lock the winds")
+  tab.click("Summer wind from the north")
+  expect saved(tab).land.winds.summer == :north and saved(tab).locks == Locks { winds: true }
+
+  tab.click("Lock the latitudes")
+  tab.click("Lock the winds")
+  tab.type("Southern edge", "10")
+  expect saved(tab).land.latitudes.south == 10 and saved(tab).locks == Locks { latitudes: true }
+
+  for _ in 0..3 { tab.click("Undo") }
+  expect tab.is_checked("Lock the winds") and not tab.is_checked("Lock the latitudes")
+}
+
+test "her own brush paints locked ground, and only the sea takes its lock" {
+  tab = open_tab("/")
+  lock_around_kessary(tab)
+  for control in ["Paint land", "Fine brush", "Hills"] { tab.click(control) }
+  stroke(tab, [(34, 14)])
+  expect saved(tab).land.ground[at(34, 14)] == :hills and padlocks(tab) == 14
+  tab.click("Sea")
+  stroke(tab, [(34, 14)])
+  expect padlocks(tab) == 13 and not saved(tab).locks.ground.has(at(34, 14))
+  tab.click("Undo")
+  expect padlocks(tab) == 14
+}
+
+test "locks outlast a reload and a map file, and aren't in the saved picture" {
+  set_time_limit(2m)
+  tab = open_tab("/")
+  unlocked_picture = save(tab, "Picture of the map")
+  lock_around_kessary(tab)
+  lock_skies(tab, ["winds"])
+  is_same_picture = save(tab, "Picture of the map") == unlocked_picture
+  expect is_same_picture
+
+  tab.reload()
+  other = open_tab("/", browser: "laptop")
+  open_file(other, save(tab, "Map file, to open again"))
+  for opened in [tab, other] {
+    opened.click("Winds & latitudes")
+    expect padlocks(opened) == 14
+    expect opened.is_checked("Lock the winds") and not opened.is_checked("Lock the latitudes")
+  }
+}
+
+test "a new map has no locks, and nor does a file from before there were any" {
+  (before_locks, _) = json.encode(sample.painting()).cut_text(`,"locks":`)
+  tab = open_tab("/")
+  lock_skies(tab, ["winds", "latitudes"])
+  open_file(tab, (before_locks + "}").bytes)
+  tab.click("Replace")
+  expect saved(tab) == sample.painting() and saved(tab).locks == Locks {}
+
+  tab.click("Undo")
+  for control in ["New", "Random continent", "Replace"] { tab.click(control) }
+  expect saved(tab).locks == Locks {}
+}
