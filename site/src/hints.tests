@@ -1,8 +1,8 @@
 import test_tabs { BrowserTab, becomes_true, css, open_tab, wait }
 import ./drawing/colors
 import ./drawing/outline
-import ./page { card_text, open_with, saved, stroke }
-import ./rules/fixtures { Longing, Sketch, at, west_coast }
+import ./page { card_text, lock_around_kessary, lock_skies, open_with, saved, stroke }
+import ./rules/fixtures { Longing, Sketch, all_locked, at, west_coast }
 import ./rules/geography { Geography, Latitudes }
 import ./rules/grid
 import ./rules/landscape { Landscape }
@@ -121,6 +121,49 @@ test "when nothing helps, the page says so" {
   tab = open_with(painting)
   expect becomes_true(5s, () => tab.has_text(css(".tally"), "None of the"))
   expect tab.count(css(".hints li")) == 0
+}
+
+fn titles_for(tab: BrowserTab, wished: Str) -> List<Text> {
+  tab.click(css(".wishes button", showing: wished))
+  wait(1s)
+  tab.texts(css(".hints h3"))
+}
+
+test "with the winds and latitudes locked, only ground is changed, or else unlocking may help" {
+  tab = open_sample()
+  tab.click("Paint wishes")
+  tab.click("Jungle")
+  stroke(tab, [(10, 6)])
+  expect titles_for(tab, "Jungle at Gullhaven").size > 0
+  lock_skies(tab, ["winds", "latitudes"])
+  expect titles_for(tab, "Jungle at Gullhaven") == []
+  expect tab.has_text(css(".tally"), "already granted. Unlocking may help.")
+  expect titles_for(tab, "Desert") == [ridge] and not tab.has_text(css(".tally"), "Unlocking")
+  expect titles_for(tab, "Forest").size == 4
+}
+
+test "an inlet and higher ground go around the locked ground at Kessary" {
+  tab = open_sample()
+  lock_around_kessary(tab)
+  _ = titles_for(tab, "Forest")
+  expect tab.texts(css(".hints li", showing: "Let the sea in")) == [
+    "Let the sea in to the southwest Grants the whole wish."
+      + " Changes 66 other hexes, turning Kessary to forest. Apply",
+  ]
+  expect tab.texts(css(".hints li", showing: hills))
+    == ["{hills} Grants 3 of 7 hexes. Changes 1 other hex. Apply"]
+
+  tab.click("Apply: {hills}")
+  (was, now) = (sample.painting().land.ground, saved(tab).land.ground)
+  expect grid.cells_where(cell => was[cell] != now[cell]) == [at(33, 11), at(34, 11), at(33, 12)]
+}
+
+test "with everything locked, no wish has a hint" {
+  tab = open_with(all_locked(sample.painting()))
+  for wished in ["Desert", "Forest"] {
+    expect titles_for(tab, wished) == []
+    expect tab.texts(css(".tally")) == ["There's no change left to try. Unlocking may help."]
+  }
 }
 
 test "a desert that's too wet in the middle of the ocean isn't told to try more sea" {

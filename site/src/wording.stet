@@ -3,6 +3,7 @@ import ./rules/advice { Advice, Hint }
 import ./rules/geography { Season, Winds }
 import ./rules/grid { Compass }
 import ./rules/outcome
+import ./rules/painting { Painting }
 import ./rules/proposal { Earthwork, Kind }
 import ./rules/wish { Wish }
 import ./sides
@@ -79,4 +80,20 @@ pub fn warning(hint: Hint, advice: Advice) -> Text? {
   if wishes.is_empty() { return none }
   if wishes.size > 2 { return "Sets back {wishes.size} other wishes." }
   "Sets back {wishes.map(it => verdict.name_of(it, advice.painting)).join(" and ")}."
+}
+
+pub fn no_hint(advice: Advice) -> Text {
+  finding = match advice.reruns {
+    0 => "There's no change left to try."
+    1 => "The one change that was tried didn't help enough without {spoiling}."
+    else => "None of the {advice.reruns} changes that were tried helped enough without {spoiling}."
+  }
+
+  finding + way_out(advice.painting)
+}
+
+const spoiling = "spoiling a wish that's already granted"
+
+fn way_out(painting: Painting) -> Str {
+  if painting.locks.is_empty() { "" } else { " Unlocking may help." }
 }

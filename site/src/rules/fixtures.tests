@@ -57,3 +57,10 @@ pub fn Sketch.painting(self, longings: [Longing]) -> Painting {
 
   painting
 }
+
+pub fn all_locked(take painting: Painting) -> Painting {
+  painting.lock_winds(true)
+  painting.lock_latitudes(true)
+  for cell in 0..grid.cell_count { painting.lock_ground(cell, true) }
+  painting
+}

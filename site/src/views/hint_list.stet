@@ -11,10 +11,7 @@ pub view HintList() {
     <h2>"What might help"</h2>
     if hints.advice is some(advice) {
       if advice.hints.is_empty() {
-        <p class="tally">
-          "None of the {advice.reruns} changes that were tried helped enough without spoiling a"
-          " wish that's already granted."
-        </p>
+        <p class="tally">{wording.no_hint(advice)}</p>
       } else {
         <ul>
           for hint in advice.hints key hint.proposal.kind {
