@@ -15,7 +15,7 @@ spec fn helps(wish: Wish, before: Painting, after: Painting) -> Bool {
 
 // Nothing that the storyteller cares about is lost. Every wish is still there, every hex of one
 // that was granted still is, and every town stands on the ground that it did.
-spec fn does_no_harm(before: Painting, after: Painting) -> Bool {
+pub spec fn does_no_harm(before: Painting, after: Painting) -> Bool {
   (was, now) = (World.of(before.land), World.of(after.land))
   keeps_wishes = every cell, wanted in before.wishes {
     after.wishes.get(cell) == wanted
@@ -30,7 +30,7 @@ spec fn does_no_harm(before: Painting, after: Painting) -> Bool {
 }
 
 // All that's locked is just as it was, and so are the locks.
-spec fn keeps_locks(before: Painting, after: Painting) -> Bool {
+pub spec fn keeps_locks(before: Painting, after: Painting) -> Bool {
   (locks, was, now) = (before.locks, before.land, after.land)
   keeps_ground = every cell in 0..grid.cell_count {
     after.locks.ground.has(cell) == locks.ground.has(cell)
@@ -55,7 +55,7 @@ pub data Hint {
 
 // The title and the outline are drawn from the proposal, and the preview and Apply use the
 // painting, so those two have to be the same change.
-spec fn is_sound(hint: Hint, wish: Wish, before: Painting) -> Bool {
+pub spec fn is_sound(hint: Hint, wish: Wish, before: Painting) -> Bool {
   now = World.of(hint.after.land)
   identical(hint.after, hint.proposal.change.applied_to(before))
     and hint.proposal.is_true_to_kind(before, wish)
@@ -122,6 +122,16 @@ pub fn Advice.new(painting: Painting, wish: Wish) -> Advice {
   claim identical(result.painting, painting) and result.wish == wish and result.reruns == 0
 
   Advice { painting, wish, world: World.of(painting.land) }
+}
+
+// What the page's search ends with, worked out with no pause.
+pub fn in_full(painting: Painting, wish: Wish) -> Advice {
+  proved require wish.is_painted_in(painting)
+  claim identical(result.painting, painting) and result.wish == wish
+
+  var found = Advice(painting, wish)
+  for tried in proposal.all_for(painting, wish) { found.consider(tried) }
+  found
 }
 
 // Whether a hint of this kind grants more hexes than this, or as many with no larger a gap.

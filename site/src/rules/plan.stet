@@ -1,0 +1,100 @@
+// Hints that are taken one after another. planner.stet decides which to try.
+import ./advice { Hint, does_no_harm, is_sound, keeps_locks }
+import ./grid { Cell }
+import ./painting { Painting }
+import ./wish { Wish }
+import ./world { World }
+
+pub const most_steps = 6
+
+pub data Step { wish: Wish, hint: Hint }
+
+// The map that the first `count` steps leave.
+spec fn map_after(count: Int, steps: [Step], painting: Painting) -> Painting {
+  if count == 0 { painting } else { steps[count - 1].hint.after }
+}
+
+// How many wished hexes have their landscape, in a fresh run of the painting.
+pub spec fn hexes_met(painting: Painting) -> Int {
+  world = World.of(painting.land)
+  painting.wishes.count((cell, wanted) => {
+    painting.land.ground[cell] != :sea and wanted.suits(world.climate(cell))
+  })
+}
+
+// Only `extended` can make one longer, so each step was a hint on the map before it.
+pub type Chain {
+  // Her own map.
+  pub readonly painting: Painting,
+  pub readonly steps: List<Step>,
+  // How many wished hexes are granted on her map, and after all the steps.
+  pub readonly granted_at_first: Int,
+  pub readonly granted: Int,
+}
+  claim @steps.size <= most_steps
+  claim every at in 0..@steps.size {
+    is_sound(@steps[at].hint, @steps[at].wish, map_after(at, @steps, @painting))
+  }
+  // She may stop after any step.
+  claim every step in @steps { does_no_harm(@painting, step.hint.after) }
+  claim every step in @steps { keeps_locks(@painting, step.hint.after) }
+  claim @granted_at_first == hexes_met(@painting)
+  claim @granted == hexes_met(map_after(@steps.size, @steps, @painting))
+
+pub type Plan = Chain where it.granted > it.granted_at_first
+
+pub fn Chain.new(painting: Painting) -> Chain {
+  claim identical(result.painting, painting) and result.steps.is_empty()
+
+  granted = count_granted(painting)
+  Chain { painting, steps: [], granted_at_first: granted, granted }
+}
+
+fn count_granted(painting: Painting) -> Int {
+  claim result == hexes_met(painting)
+
+  world = World.of(painting.land)
+  painting.wishes.count((cell, wanted) => world.landscape(cell) == wanted)
+}
+
+// The map that the first `count` steps leave.
+pub fn Chain.after(self, count: Int) -> read Painting {
+  require 0 <= count <= @steps.size
+  claim identical(result, map_after(count, @steps, @painting))
+
+  if count == 0 { @painting } else { @steps[count - 1].hint.after }
+}
+
+pub fn Chain.end(self) -> read Painting { @after(@steps.size) }
+
+// The wishes that aren't wholly granted after all the steps, in the order of the list of wishes.
+pub fn Chain.unmet(self) -> List<Wish> {
+  spec now = World.of(@end().land)
+  claim result
+    == wish.all_in(@end()).filter(it => not it.cells.all(cell => it.is_met_at(cell, now)))
+
+  world = World.of(@end().land)
+  wish.all_in(@end()).filter(it => not it.is_granted(world))
+}
+
+// This chain with one more step, for each hint that the wish has at its end, in the hints' order.
+pub fn Chain.extended(self, wish: Wish) -> List<Chain> {
+  proved require wish.is_painted_in(@end())
+  claim every longer in result { identical(longer.painting, @painting) }
+
+  if @steps.size == most_steps { return [] }
+  advice.in_full(@end(), wish).hints.map(hint => {
+    Chain { ..self, steps: @steps + [Step { wish, hint }], granted: count_granted(hint.after) }
+  })
+}
+
+// The hexes whose ground differs from hers after the first `count` steps.
+pub fn Chain.reshaped(self, count: Int) -> List<Cell> {
+  require 0 <= count <= @steps.size
+  claim every cell in 0..grid.cell_count {
+    result.has(cell) == (@after(count).land.ground[cell] != @painting.land.ground[cell])
+  }
+
+  (was, now) = (@painting.land, @after(count).land)
+  grid.cells_where(cell => now.ground[cell] != was.ground[cell])
+}
