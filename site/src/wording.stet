@@ -1,19 +1,28 @@
-// Says what a hint would change, and what its rerun showed.
+// Says what a hint or a plan would change, and what its rerun showed.
 import ./rules/advice { Advice, Hint }
-import ./rules/geography { Season, Winds }
+import ./rules/geography { Geography, Season, Winds }
 import ./rules/grid { Compass }
-import ./rules/outcome
+import ./rules/outcome { Cost }
 import ./rules/painting { Painting }
-import ./rules/proposal { Earthwork, Kind }
+import ./rules/plan { Plan }
+import ./rules/proposal { Earthwork, Kind, Proposal }
 import ./rules/wish { Wish }
 import ./sides
 import ./verdict
 import ./words
 
 pub fn title(hint: Hint, advice: Advice) -> Text {
-  land = advice.painting.land
-  match hint.proposal.change {
-    :reshape(works) => earthworks(hint.proposal.kind, works, advice.wish)
+  title_on(advice.painting.land, hint.proposal, advice.wish)
+}
+
+// The title that a step's hint has on the map that the earlier steps leave.
+pub fn step_title(plan: Plan, at: Int) -> Text {
+  title_on(plan.after(at).land, plan.steps[at].hint.proposal, plan.steps[at].wish)
+}
+
+fn title_on(land: Geography, proposal: Proposal, wish: Wish) -> Text {
+  match proposal.change {
+    :reshape(works) => earthworks(proposal.kind, works, wish)
     :turn(winds) => turn(land.winds, winds)
     :move(latitudes) => {
       degrees = latitudes.south - land.latitudes.south
@@ -40,9 +49,13 @@ fn earthworks(kind: Kind, works: [Earthwork], wish: Wish) -> Text {
 // As in "to the north, east and south".
 fn whereabouts(named: [Compass]) -> Text {
   if named.size == Compass.all.size { return "around the wish" }
-  last = named.last() else return "in the middle of the wish"
-  others = named[..named.size - 1].map(side => side.name).join(", ")
-  if others.is_empty() { "to the {last.name}" } else { "to the {others} and {last.name}" }
+  if named.is_empty() { return "in the middle of the wish" }
+  "to the {listed(named.map(side => "{side.name}"))}"
+}
+
+fn listed(items: [Text]) -> Text {
+  if items.size <= 1 { return items.join("") }
+  "{items[..items.size - 1].join(", ")} and {items[items.size - 1]}"
 }
 
 fn turn(before: Winds, after: Winds) -> Text {
@@ -62,10 +75,13 @@ pub fn gain(hint: Hint, advice: Advice) -> Text {
 
 // What else it does, apart from granting the wish.
 pub fn cost(hint: Hint, advice: Advice) -> Text {
-  changed = outcome.cost(hint, advice)
+  tell_cost(outcome.cost(hint, advice), advice.painting)
+}
+
+fn tell_cost(changed: Cost, painting: Painting) -> Text {
   if changed.hexes.is_empty() { return "No other landscape changes." }
 
-  towns = changed.towns.map(town => "{advice.painting.town_name(town.cell)} to {town.becomes.name}")
+  towns = changed.towns.map(town => "{painting.town_name(town.cell)} to {town.becomes.name}")
   others = "Changes {changed.hexes.size.with_noun("other hex", "other hexes")}"
   match towns {
     [] => "{others}."
@@ -76,10 +92,30 @@ pub fn cost(hint: Hint, advice: Advice) -> Text {
 
 // None unless it sets back another wish.
 pub fn warning(hint: Hint, advice: Advice) -> Text? {
-  wishes = outcome.setbacks(hint, advice)
+  tell_setbacks(outcome.setbacks(hint, advice), advice.painting)
+}
+
+fn tell_setbacks(wishes: [Wish], painting: Painting) -> Text? {
   if wishes.is_empty() { return none }
   if wishes.size > 2 { return "Sets back {wishes.size} other wishes." }
-  "Sets back {wishes.map(it => verdict.name_of(it, advice.painting)).join(" and ")}."
+  "Sets back {wishes.map(it => verdict.name_of(it, painting)).join(" and ")}."
+}
+
+pub fn plan_gain(plan: Plan) -> Text {
+  wished = plan.painting.wishes.size.with_noun("wished hex", "wished hexes")
+  "Grants {plan.granted.with_commas()} of {wished}, up from {plan.granted_at_first.with_commas()}."
+}
+
+pub fn plan_cost(plan: Plan) -> Text { tell_cost(outcome.cost_of_all(plan), plan.painting) }
+
+pub fn plan_warning(plan: Plan) -> Text? {
+  tell_setbacks(outcome.setbacks_of_all(plan), plan.painting)
+}
+
+// None if the plan grants every wish.
+pub fn still_unmet(plan: Plan) -> Text? {
+  names = plan.unmet().map(it => verdict.name_of(it, plan.painting))
+  if names.is_empty() { none } else { "Still unmet: {listed(names)}." }
 }
 
 pub fn no_hint(advice: Advice) -> Text {

@@ -4,6 +4,7 @@ import ./rules/fixtures { Longing, Radius, Sketch, at, island, west_coast }
 import ./rules/geography { Geography, Latitudes }
 import ./rules/grid { Cell }
 import ./rules/painting { Painting }
+import ./rules/plan { Chain, then }
 import ./rules/proposal { Change, Proposal }
 import ./rules/sample
 import ./rules/world { World }
@@ -213,11 +214,11 @@ fn plain_gain(wish: Wish, was: World, now: World) -> Text {
   "Comes {percent}% closer, but grants no more hexes."
 }
 
-fn plain_cost(wish: Wish, painting: Painting, was: World, now: World) -> Text {
+fn plain_cost(helped: [Wish], painting: Painting, was: World, now: World) -> Text {
   var count = 0, turned = List<Text>()
   for cell in 0..grid.cell_count {
     if was.landscape(cell) == now.landscape(cell) { continue }
-    if wish.cells.has(cell) and now.landscape(cell) == wish.landscape { continue }
+    if helped.any(it => it.cells.has(cell) and now.landscape(cell) == it.landscape) { continue }
     count += 1
     if painting.towns.get(cell) is some(name) {
       turned.push("{name} to {now.landscape(cell)?.name else "sea"}")
@@ -230,13 +231,13 @@ fn plain_cost(wish: Wish, painting: Painting, was: World, now: World) -> Text {
   if turned.is_empty() { "{opening}." } else { "{opening}, turning {turned.join(" and ")}." }
 }
 
-fn plain_warning(helped: Wish, painting: Painting, was: World, now: World) -> Text? {
+fn plain_warning(helped: Wish?, painting: Painting, was: World, now: World) -> Text? {
   var names = List<Text>()
   for other in wish.all_in(painting) {
     (from, to) = (plain_gap(other, was), plain_gap(other, now))
     had = other.cells.count(cell => was.landscape(cell) == other.landscape)
     has = other.cells.count(cell => now.landscape(cell) == other.landscape)
-    if other == helped or has > had or to == from or F64(to) < F64(from) * 1.25 { continue }
+    if helped == other or has > had or to == from or F64(to) < F64(from) * 1.25 { continue }
     names.push(verdict.name_of(other, painting))
   }
 
@@ -290,7 +291,7 @@ test "on any continent, a hint's words tell the difference between her painting 
   for hint in advice.hints {
     (was, now) = (World.of(painting.land), World.of(hint.after.land))
     expect gain(hint, advice) == plain_gain(wish, was, now)
-    expect cost(hint, advice) == plain_cost(wish, painting, was, now)
+    expect cost(hint, advice) == plain_cost([wish], painting, was, now)
     said = title(hint, advice)
     expect plain_titles(wish, was.land, now.land).any(it => said.starts_with(it))
   }
@@ -358,4 +359,67 @@ test "a town inside the wish is told of when it turns into something that she di
   advice.consider(Proposal { kind: :latitude, change: :move(Latitudes { south: 55, north: 85 }) })
   expect advice.world.landscape(at(20, 14)) == :forest
   expect cost(advice.hints[0], advice) == "Changes 1 other hex, turning Ys to tundra."
+}
+
+// What's said of a plan below its steps.
+fn summary(chain: Chain) -> List<Text?> {
+  whole = Plan.of(chain) else panic("it should grant more")
+  [plan_gain(whole), plan_cost(whole), plan_warning(whole), still_unmet(whole)]
+}
+
+test "a plan's cost compares her map with its last, and isn't the sum of its steps' cards" {
+  ridge = then(Chain(sample.painting()), 0, :ridge)
+  all = "Grants 24 of 24 wished hexes, up from 5."
+  expect summary(then(ridge, 1, :inlet))
+    == [all, "Changes 75 other hexes, turning Kessary to forest.", none, none]
+  expect summary(then(then(ridge, 1, :raising), 1, :inlet))
+    == [all, "Changes 56 other hexes.", none, none]
+}
+
+test "a plan warns of a wish that it leaves further off, and names all that are unmet" {
+  expect summary(then(Chain(sample.painting()), 1, :wind))[2..]
+    == ["Sets back Desert east of Ambrath.", "Still unmet: Desert east of Ambrath."]
+  expect summary(then(Chain(sample.painting()), 1, :raising))[2..]
+    == [none, "Still unmet: Desert east of Ambrath and Forest northwest of Kessary."]
+}
+
+type Picks = List<u8> where it.size <= 4
+
+test "on any continent, a plan's words tell the difference between her painting and its last" (
+  seed: u32,
+  winds: Winds,
+  longings: [Longing; 3],
+  towns: List<Cell>,
+  picks: Picks,
+) {
+  set_time_limit(2m)
+  var painting = continent_with(seed, winds, longings[0], towns)
+  dry = grid.cells_where(cell => not painting.land.is_sea(cell))
+  for other in longings[1..] {
+    for cell in grid.disc(dry[other.center % dry.size], 1) { painting.wish(cell, other.landscape) }
+  }
+
+  wishes = wish.all_in(painting)
+  var chain = Chain(painting), titles = List<Text>()
+  for pick in picks {
+    found = advice.in_full(chain.end(), wishes[pick % wishes.size])
+    if found.hints.is_empty() { continue }
+    titles.push(title(found.hints[pick % found.hints.size], found))
+    chain = chain.extended(found.wish)[pick % found.hints.size]
+  }
+
+  (was, now) = (World.of(painting.land), World.of(chain.end().land))
+  [had, has] = [was, now].map(world => wishes.sum(it => it.granted(world))) else panic("two worlds")
+  expect (Plan.of(chain) is not none) == (has > had)
+  whole = Plan.of(chain) else return
+  expect List.filled_by(titles.size, number => step_title(whole, number)) == titles
+
+  wished = painting.wishes.size
+  expect plan_gain(whole)
+    == "Grants {has} of {wished} wished hex{if wished == 1 { "" } else { "es" }}, up from {had}."
+  expect plan_cost(whole) == plain_cost(wishes, painting, was, now)
+  expect plan_warning(whole) == plain_warning(none, painting, was, now)
+  names = wishes.filter(it => not it.is_granted(now)).map(it => verdict.name_of(it, painting))
+  expect still_unmet(whole).map(it => it.replace(" and ", ", "))
+    == if names.is_empty() { none } else { "Still unmet: {names.join(", ")}." }
 }

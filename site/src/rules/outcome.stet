@@ -1,7 +1,9 @@
-// What a hint gains and what it costs, as figures. wording.stet puts them into words.
+// What a hint or a plan gains and what it costs, as figures. wording.stet puts them into words.
 import ./advice { Advice, Hint, never_sets_its_wish_back }
 import ./grid { Cell }
 import ./landscape { Landscape }
+import ./painting { Painting }
+import ./plan { Chain }
 import ./wish { Wish }
 import ./world { World }
 
@@ -64,11 +66,37 @@ pub fn cost(hint: Hint, advice: Advice) -> Cost {
     before.landscape(cell) != after.landscape(cell) and not is_granted
   })
 
-  towns = hexes.filter(cell => advice.painting.towns.has(cell)).map(cell => {
-    TurnedTown { cell, becomes: after.landscape(cell) else panic("no hint floods a town") }
+  Cost { hexes, towns: towns_on(hexes, advice.painting, after) }
+}
+
+// This compares her map with the last one, and leaves out the hexes that any wish gains.
+pub fn cost_of_all(chain: Chain) -> Cost {
+  spec was = World.of(chain.painting.land)
+  spec now = World.of(chain.end().land)
+  claim grid.has_no_repeats(result.hexes)
+  claim every cell in 0..grid.cell_count {
+    result.hexes.has(cell)
+      == (was.landscape(cell) != now.landscape(cell)
+        and not (now.landscape(cell) is some(grown) and chain.painting.wishes.get(cell) == grown))
+  }
+
+  claim every town in result.towns { now.landscape(town.cell) == town.becomes }
+  claim result.towns.map(town => town.cell)
+    == result.hexes.filter(cell => chain.painting.towns.has(cell))
+
+  (before, after) = (World.of(chain.painting.land), World.of(chain.end().land))
+  hexes = grid.cells_where(cell => {
+    is_granted = chain.painting.wishes.get(cell) is some(wanted) and after.landscape(cell) == wanted
+    before.landscape(cell) != after.landscape(cell) and not is_granted
   })
 
-  Cost { hexes, towns }
+  Cost { hexes, towns: towns_on(hexes, chain.painting, after) }
+}
+
+fn towns_on(hexes: [Cell], painting: Painting, after: World) -> List<TurnedTown> {
+  hexes.filter(cell => painting.towns.has(cell)).map(cell => {
+    TurnedTown { cell, becomes: after.landscape(cell) else panic("no hint floods a town") }
+  })
 }
 
 // The wishes that a hint sets back, in the order of the list of wishes.
@@ -77,8 +105,20 @@ pub fn setbacks(hint: Hint, advice: Advice) -> List<Wish> {
   spec now = World.of(hint.after.land)
   claim result == wish.all_in(advice.painting).filter(other => is_set_back(other, was, now))
 
-  (before, after) = (advice.world, World.of(hint.after.land))
-  wish.all_in(advice.painting).filter(other => {
+  set_back(advice.painting, advice.world, World.of(hint.after.land))
+}
+
+// The same, from her map to the last one.
+pub fn setbacks_of_all(chain: Chain) -> List<Wish> {
+  spec was = World.of(chain.painting.land)
+  spec now = World.of(chain.end().land)
+  claim result == wish.all_in(chain.painting).filter(other => is_set_back(other, was, now))
+
+  set_back(chain.painting, World.of(chain.painting.land), World.of(chain.end().land))
+}
+
+fn set_back(painting: Painting, before: World, after: World) -> List<Wish> {
+  wish.all_in(painting).filter(other => {
     (old_gap, gap) = (other.gap(before), other.gap(after))
     gap > old_gap and gap * 4 >= old_gap * 5 and other.granted(after) <= other.granted(before)
   })
