@@ -1,4 +1,3 @@
-import ./fixtures { at }
 import ./proposal { Kind }
 import ./sample
 
