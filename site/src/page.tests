@@ -1,6 +1,6 @@
 // Steps and questions that the page's tests share.
 import json
-import test_tabs { BrowserTab, css, open_blank_tab }
+import test_tabs { BrowserTab, css, open_blank_tab, role, wait }
 import ./drawing/layout
 import ./rules/advice { Advice, Hint }
 import ./rules/fixtures { at, west_coast }
@@ -62,3 +62,11 @@ pub fn lock_skies(tab: BrowserTab, parts: [Str]) {
   for part in parts { tab.click("Lock the {part}") }
   tab.click("Wishes")
 }
+
+pub fn ask_for_plan(tab: BrowserTab) {
+  tab.click(role(:button, "Plan for all wishes"))
+  wait(1s)
+}
+
+// The lines below a plan's steps, or what's said in their place.
+pub fn findings(tab: BrowserTab) -> List<Text> { tab.texts(css(".findings p")) }

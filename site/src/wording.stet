@@ -118,6 +118,10 @@ pub fn still_unmet(plan: Plan) -> Text? {
   if names.is_empty() { none } else { "Still unmet: {listed(names)}." }
 }
 
+pub fn no_plan(painting: Painting) -> Text {
+  "No plan was found that grants another wished hex.{way_out(painting)}"
+}
+
 pub fn no_hint(advice: Advice) -> Text {
   finding = match advice.reruns {
     0 => "There's no change left to try."

@@ -38,9 +38,7 @@ view HintCard(hint: Hint, advice: Advice) {
     <p>
       <b class.success={hint.granted == advice.wish.cells.size}>"{wording.gain(hint, advice)} "</b>
       {wording.cost(hint, advice)}
-      if wording.warning(hint, advice) is some(warning) {
-        <strong class="setback warning"><Icon name={icons.triangle_alert}/>" {warning}"</strong>
-      }
+      if wording.warning(hint, advice) is some(warning) { <Setback warning={warning}/> }
     </p>
     <button
       class="small icon"
@@ -60,6 +58,10 @@ view HintCard(hint: Hint, advice: Advice) {
       "Apply"
     </button>
   </li>
+}
+
+pub view Setback(warning: Str) {
+  <strong class="setback warning"><Icon name={icons.triangle_alert}/>" {warning}"</strong>
 }
 
 // On a phone, the map may have been scrolled out of sight.

@@ -14,6 +14,7 @@ import ../verdict
 import ./hint_list { HintList }
 import ./journey { Journeys }
 import ./layers { LandscapeSwatch }
+import ./plan_card { Planning }
 
 pub view WishesPanel() {
   if desk.wish is some(chosen) {
@@ -25,6 +26,7 @@ pub view WishesPanel() {
         }
       </ul>
     </div>
+    if atlas.wishes.any(wish => not wish.is_granted(atlas.world)) { <Planning/> }
     <section class="stack">
       <div class="steady">
         <p id="verdict" class="verdict" tabindex="-1">

@@ -1,0 +1,164 @@
+import test_tabs { BrowserTab, css, open_tab, role, wait }
+import ./page { ask_for_plan, findings, lock_around_kessary, lock_skies, open_with, saved, stroke }
+import ./rules/fixtures { all_locked, at }
+import ./rules/geography { Geography }
+import ./rules/landscape { Landscape }
+import ./rules/painting { Painting }
+import ./rules/sample
+
+with test_tabs
+
+fn steps(tab: BrowserTab) -> List<Text> { tab.texts(css(".planning li :is(h3, p)")) }
+
+fn counts(tab: BrowserTab) -> List<Text> { tab.texts(css(".wishes .badge")) }
+
+fn can_ask(tab: BrowserTab) -> Bool { tab.count(role(:button, "Plan for all wishes")) == 1 }
+
+fn sample_with(cell: Int, wanted: Landscape) -> Painting {
+  var painting = sample.painting()
+  painting.wish(cell, wanted)
+  painting
+}
+
+test "the sample's plan grants every wish, and one Undo takes it all back" {
+  tab = open_tab("/")
+  ask_for_plan(tab)
+  expect steps(tab) == [
+    "Raise a ridge of mountains to the southwest",
+    "For Desert east of Ambrath",
+    "Raise the ground here to hills",
+    "For Forest northwest of Kessary",
+    "Let the sea in to the northwest",
+    "For Forest northwest of Kessary",
+  ]
+  expect findings(tab) == ["Grants 24 of 24 wished hexes, up from 5. Changes 56 other hexes."]
+  expect tab.is_disabled("Undo") and tab.stored(:local, "painting") is none
+
+  tab.click("Apply plan")
+  expect counts(tab) == ["12 of 12", "7 of 7", "5 of 5"]
+  expect tab.count(css(".planning")) == 0 and tab.is_focused(css(".verdict"))
+  tab.click("Undo")
+  expect saved(tab) == sample.painting() and tab.is_disabled("Undo")
+  expect steps(tab) == [] and can_ask(tab)
+}
+
+test "with a desert at Kessary the plan beats the first hints, and is the same after a reload" {
+  set_time_limit(2m)
+  tab = open_with(sample_with(at(35, 14), :desert))
+  for wished in ["Desert east", "Forest", "Desert at Kessary"] {
+    tab.click(css(".wishes button", showing: wished))
+    wait(1s)
+    tab.click(css(".hints li:first-child button:last-child"))
+  }
+
+  wait(1s)
+  expect counts(tab) == ["12 of 12", "7 of 7", "0 of 1", "5 of 5"]
+  expect tab.count(css(".hints li")) == 0
+  for _ in 0..3 { tab.click("Undo") }
+
+  ask_for_plan(tab)
+  expect findings(tab) == ["Grants 25 of 25 wished hexes, up from 5. Changes 65 other hexes."]
+  listed = steps(tab)
+  tab.reload()
+  ask_for_plan(tab)
+  expect steps(tab) == listed and listed.size == 8
+}
+
+test "with the winds and latitudes locked, the plan leaves them and names the wish that's unmet" {
+  set_time_limit(2m)
+  tab = open_with(sample_with(at(10, 6), :jungle))
+  lock_skies(tab, ["winds", "latitudes"])
+  ask_for_plan(tab)
+  expect findings(tab) == [
+    "Grants 24 of 25 wished hexes, up from 5. Changes 56 other hexes.",
+    "Still unmet: Jungle at Gullhaven.",
+  ]
+
+  tab.click("Apply plan")
+  (was, now) = (sample.painting().land, saved(tab).land)
+  expect now.winds == was.winds and now.latitudes == was.latitudes
+  expect counts(tab) == ["0 of 1", "12 of 12", "7 of 7", "5 of 5"] and can_ask(tab)
+}
+
+test "the plan goes around the locked ground at Kessary" {
+  set_time_limit(2m)
+  tab = open_tab("/")
+  lock_around_kessary(tab)
+  hers = saved(tab)
+  ask_for_plan(tab)
+  expect findings(tab)[0].starts_with("Grants 24 of 24 wished hexes, up from 5.")
+  tab.click("Apply plan")
+  now = saved(tab)
+  expect counts(tab) == ["12 of 12", "7 of 7", "5 of 5"] and now.locks == hers.locks
+  expect hers.locks.ground.count(cell => now.land.ground[cell] == hers.land.ground[cell]) == 14
+}
+
+const no_plan = "No plan was found that grants another wished hex."
+
+test "if there's no plan the page says so, and that unlocking may help until she does unlock" {
+  tab = open_with(all_locked(sample.painting()))
+  ask_for_plan(tab)
+  expect findings(tab) == ["{no_plan} Unlocking may help."] and can_ask(tab)
+  tab.click("Winds & latitudes")
+  tab.click("Lock the winds")
+  tab.click("Wishes")
+  expect findings(tab) == []
+}
+
+test "with nothing locked, it doesn't speak of unlocking" {
+  var painting = Painting("Dry", Geography.all_of(:plains))
+  painting.wish(at(20, 20), :savanna)
+  tab = open_with(painting)
+  ask_for_plan(tab)
+  expect findings(tab) == [no_plan]
+}
+
+fn begin_search(tab: BrowserTab) {
+  tab.click(role(:button, "Plan for all wishes"))
+  wait(45ms)
+  expect tab.has_text(css(".findings"), "Looking for a plan") and tab.is_visible("Stop")
+}
+
+fn expect_no_plan_ever(tab: BrowserTab) {
+  always(() => steps(tab) == [] and findings(tab) == [] and can_ask(tab), () => wait(2s))
+}
+
+test "the search can be stopped, and asked for again" {
+  tab = open_tab("/")
+  begin_search(tab)
+  tab.click("Stop")
+  expect_no_plan_ever(tab)
+  ask_for_plan(tab)
+  expect steps(tab).size == 6
+}
+
+test "painting a mountain in the open sea ends the search, and Undo doesn't start it again" {
+  tab = open_tab("/")
+  begin_search(tab)
+  stroke(tab, [(2, 2)])
+  expect_no_plan_ever(tab)
+  tab.click("Undo")
+  expect_no_plan_ever(tab)
+}
+
+test "so does a change in another tab, even to the title" {
+  (tab, other) = (open_tab("/"), open_tab("/"))
+  begin_search(tab)
+  other.type("Map's title", "Elsewhere")
+  wait(1ms)
+  expect_no_plan_ever(tab)
+}
+
+test "another wish, another panel or a stroke that changes nothing leaves the search and the plan" {
+  tab = open_tab("/")
+  tab.click("Sea")
+  begin_search(tab)
+  for _ in 0..2 {
+    tab.click(css(".wishes button", showing: "Jungle"))
+    stroke(tab, [(2, 2)])
+    tab.click("Why here?")
+    wait(1s)
+    tab.click("Wishes")
+    expect steps(tab).size == 6
+  }
+}

@@ -1,0 +1,16 @@
+.planning { display: grid; gap: 0.4rem; outline-offset: 0.25rem; }
+.planning:has(ol) { padding: 0.55rem 0.5rem 0.55rem 0.65rem; border: 1px solid var(--border); border-radius: 8px; background: var(--background); }
+
+.planning ol { display: grid; gap: 0.3rem; margin: 0; padding: 0; list-style: none; counter-reset: step; }
+.planning li { display: grid; grid-template-columns: 1.1rem minmax(0, 1fr) auto; column-gap: 0.35rem; margin: 0; }
+.planning li::before { grid-row: span 2; counter-increment: step; content: counter(step) "."; }
+.planning li::before, .planning h3 { margin: 0; font: 700 0.98rem/1.25 var(--font-heading); letter-spacing: 0; }
+.planning li p { grid-column: 2; color: var(--muted-foreground); font-size: 0.78rem; line-height: 1.35; }
+.planning p { overflow-wrap: anywhere; }
+.planning b { font-weight: 600; }
+
+.findings:empty { position: absolute; }
+.searching { display: flex; align-items: center; gap: 0.5rem; }
+
+/* There may be a hundred names. */
+.unmet { max-height: 6.5rem; overflow-y: auto; }
