@@ -1,7 +1,8 @@
-// The search for hints for the chosen wish, and the one that's being previewed.
+// The search for hints for the chosen wish, and the hint or plan's step that's being previewed.
 import ./atlas
 import ./brush
 import ./desk
+import ./plans
 import ./rules/advice { Advice, Hint }
 import ./rules/proposal { Kind }
 import ./rules/world { World }
@@ -10,17 +11,24 @@ import ./rules/world { World }
 const reruns_at_once = 6
 
 var finished: Advice? = none
-var previewed_kind: Kind? = none
+
+// The hint of this kind, or the plan up to the step with this number, which counts from 1.
+pub type Pick = hint(Kind) | step(Int)
+
+var picked: Pick? = none
 
 pub live advice: Advice? = current_advice()
 pub live previewed: Hint? = previewed_hint()
+pub live previewed_step: Int? = previewed_number()
+pub live is_previewing = @previewed is not none or @previewed_step is not none
 
 // The world that the map shows, and that the words beside it describe.
 pub live shown_world = world_to_show()
 
-// While there are hints, each world that may be shown: her own, and every hint's.
+// While there are hints, each world that may be shown: her own, every hint's and every step's.
 pub live possible_worlds: List<World> = if @advice is some(found) {
-  [found.world] + found.hints.map(hint => World.of(hint.after.land))
+  hints = found.hints + (plans.offered?.steps.map(step => step.hint) else [])
+  [found.world] + hints.map(hint => World.of(hint.after.land))
 } else {
   []
 }
@@ -41,14 +49,33 @@ fn is_current(found: Advice) -> Bool {
 
 fn previewed_hint() -> Hint? {
   claim if result is some(hint) {
-    @advice is some(found) and found.hints.has(hint) and hint.proposal.kind == @previewed_kind
+    @advice is some(found) and found.hints.has(hint) and @picked == Pick.hint(hint.proposal.kind)
   }
 
-  @advice?.hints.first_where(hint => hint.proposal.kind == @previewed_kind)
+  @advice?.hints.first_where(hint => @picked == Pick.hint(hint.proposal.kind))
+}
+
+fn previewed_number() -> Int? {
+  claim if result is some(number) {
+    plans.offered is some(plan) and 1 <= number <= plan.steps.size and @previewed is none
+  }
+
+  some(:step(number)) = @picked else return none
+  plan = try plans.offered
+  if desk.note == :wishes and 1 <= number <= plan.steps.size { number } else { none }
 }
 
 fn world_to_show() -> World {
-  claim result.land == (@previewed?.after.land else atlas.painting.land)
+  claim result.land
+    == if @previewed_step is some(number) and plans.offered is some(plan) {
+      plan.steps[number - 1].hint.after.land
+    } else {
+      @previewed?.after.land else atlas.painting.land
+    }
+
+  if @previewed_step is some(number) and plans.offered is some(plan) {
+    return World.of(plan.after(number).land)
+  }
 
   if @previewed is some(hint) { World.of(hint.after.land) } else { atlas.world }
 }
@@ -60,7 +87,7 @@ task search {
   claim never uses Storage
   claim never uses atlas.sketch
 
-  @previewed_kind = none
+  if @picked is some(:hint(_)) { @picked = none }
   wish = desk.wish else return
   if wish.is_granted(atlas.world) or @advice is not none { return }
 
@@ -73,12 +100,19 @@ task search {
   @finished = found
 }
 
-pub fn preview(kind: Kind?) {
+// A step's preview ends just as a hint's does, except that it outlasts choosing another wish.
+task end_preview_of_step {
+  restart on plans.offered, desk.note, brush.is_painting
+
+  if @picked is some(:step(_)) { @picked = none }
+}
+
+pub fn preview(pick: Pick?) {
   // It neither saves a painting nor drafts one.
   claim never uses Storage
   claim never uses atlas.sketch
 
-  @previewed_kind = kind
+  @picked = pick
 }
 
 // Replaces the painting with the one that was rerun for the current hint of this kind.

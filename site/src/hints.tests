@@ -1,7 +1,7 @@
 import test_tabs { BrowserTab, becomes_true, css, open_tab, wait }
 import ./drawing/colors
 import ./drawing/outline
-import ./page { card_text, lock_around_kessary, lock_skies, open_with, saved, stroke }
+import ./page { ask_for_plan, card_text, lock_around_kessary, lock_skies, open_with, saved, stroke }
 import ./rules/fixtures { Longing, Sketch, all_locked, at, west_coast }
 import ./rules/geography { Geography, Latitudes }
 import ./rules/grid
@@ -380,14 +380,19 @@ test "Preview stays under the pointer, so a second press in the same place ends 
   expect tab.bounding_box("Preview: {ridge}") == place and not tab.is_visible("Keep it")
 }
 
-// Goes from each preview to the next, and then ends the last. No card's buttons may move.
+// Goes from each preview to the next, and then ends the last. No card's or plan's buttons may move.
 fn expect_steady_previews(tab: BrowserTab) {
-  (titles, buttons) = (tab.texts(css(".hints h3")), css(".hints li button"))
+  (titles, buttons) = (tab.texts(css(".hints h3")), css(".hints li button, .planning button"))
   expect not titles.is_empty()
-  for title in titles + [titles[titles.size - 1]] {
-    tab.hover("Preview: {title}")  // This may scroll the panel.
+  var labels = titles.map(title => "Preview: {title}")
+  for number, title in tab.texts(css(".planning h3")) {
+    labels.push("Preview step {number + 1}: {title}")
+  }
+
+  for label in labels + [labels[labels.size - 1]] {
+    tab.hover(label)  // This may scroll the panel.
     places = tab.bounding_boxes(buttons)
-    tab.click("Preview: {title}")
+    tab.click(label)
     wait(1s)
     expect tab.bounding_boxes(buttons) == places
   }
@@ -404,6 +409,21 @@ test "beside the map, no preview moves the buttons, whether or not the panel scr
     tab.click(css(".wishes button", showing: wished))
     for season in ["summer", "winter"] {
       tab.click(css(".summary.{season}"))
+      wait(1s)
+      expect_steady_previews(tab)
+    }
+  }
+}
+
+test "nor does a preview of a plan's step" {
+  set_time_limit(3m)
+  tab = open_sample()
+  ask_for_plan(tab)
+  expect tab.count(css(".planning h3")) == 3
+  for (width, height) in [(896, 600), (1280, 1400)] {
+    tab.resize(width, height)
+    for wished in ["Desert", "Forest"] {
+      tab.click(css(".wishes button", showing: wished))
       wait(1s)
       expect_steady_previews(tab)
     }

@@ -1,7 +1,10 @@
+import json
 import test_tabs { BrowserTab, css, open_tab, role, wait }
+import ./drawing/outline
 import ./page { ask_for_plan, findings, lock_around_kessary, lock_skies, open_with, saved, stroke }
 import ./rules/fixtures { all_locked, at }
 import ./rules/geography { Geography }
+import ./rules/grid
 import ./rules/landscape { Landscape }
 import ./rules/painting { Painting }
 import ./rules/sample
@@ -161,4 +164,100 @@ test "another wish, another panel or a stroke that changes nothing leaves the se
     tab.click("Wishes")
     expect steps(tab).size == 6
   }
+}
+
+fn open_planned() -> BrowserTab {
+  tab = open_tab("/")
+  ask_for_plan(tab)
+  tab
+}
+
+fn preview_step(tab: BrowserTab, number: Int) {
+  tab.click(css(".planning li:nth-child({number}) button"))
+}
+
+fn expect_her_own_map(tab: BrowserTab) {
+  expect counts(tab) == ["0 of 12", "0 of 7", "5 of 5"]
+  expect tab.count(css(".footprint, .preview, .panel .icon[aria-pressed=true]")) == 0
+}
+
+test "the last step's preview outlasts choosing a wish, and what's saved is still her own map" {
+  tab = open_planned()
+  preview_step(tab, 3)
+  expect counts(tab) == ["12 of 12", "7 of 7", "5 of 5"]
+  expect tab.texts(css(".preview p")) == ["Preview up to step 3: Let the sea in to the northwest"]
+  tab.click(css(".wishes button", showing: "Forest"))
+  wait(1s)
+  expect counts(tab) == ["12 of 12", "7 of 7", "5 of 5"] and tab.count(css(".footprint")) == 1
+  expect tab.has_text(css(".verdict"), "The climate agrees.")
+
+  tab.click("Save")
+  tab.click("Map file, to open again")
+  expect json.decode<Painting>(tab.downloads()[0].text()) == sample.painting()
+  expect tab.is_disabled("Undo") and tab.stored(:local, "painting") is none
+
+  preview_step(tab, 1)
+  tab.click("Keep it")
+  alone = open_tab("/", browser: "laptop")
+  wait(1s)
+  alone.click("Apply: Raise a ridge of mountains to the southwest")
+  expect saved(tab) == saved(alone) and steps(tab) == []
+}
+
+// What the page says and draws of the world.
+fn readings(tab: BrowserTab) -> List<Text> {
+  tab.texts(css(".wishes li, .verdict, .summary, .story, .legend li"))
+}
+
+test "each step's preview outlines all the ground so far, and reads as its map does once kept" {
+  set_time_limit(2m)
+  number = each(1..=3)
+  tab = open_planned()
+  preview_step(tab, number)
+  (previewed, footprint) = (readings(tab), tab.attribute(css(".footprint"), "d"))
+  tab.click("Keep it")
+  (was, now) = (sample.painting().land.ground, saved(tab).land.ground)
+  expect footprint == outline.around_cells(grid.cells_where(cell => was[cell] != now[cell]))
+  expect readings(tab) == previewed and counts(tab)[1] == "{[0, 3, 7][number - 1]} of 7"
+  tab.click("Undo")
+  expect saved(tab) == sample.painting() and tab.is_disabled("Undo")
+}
+
+test "only one thing is previewed at a time, and a step's preview ends as a hint's does" {
+  tab = open_planned()
+  preview_step(tab, 2)
+  tab.click("Preview: Move the whole map 15° south")
+  expect tab.texts(css(".preview p")) == ["Preview: Move the whole map 15° south"]
+  expect tab.count(css(".panel .icon[aria-pressed=true]")) == 1
+  preview_step(tab, 2)
+  expect tab.texts(css(".preview p")) == ["Preview up to step 2: Raise the ground here to hills"]
+  expect tab.count(css(".panel .icon[aria-pressed=true]")) == 1
+  preview_step(tab, 2)
+  expect_her_own_map(tab)
+
+  preview_step(tab, 2)
+  tab.press("escape")
+  expect_her_own_map(tab)
+
+  preview_step(tab, 2)
+  tab.click("Why here?")
+  expect tab.count(css(".footprint, .preview")) == 0
+  tab.click("Wishes")
+  expect_her_own_map(tab)
+  expect steps(tab).size == 6
+}
+
+test "locking the latitudes in another tab takes the plan and its preview away" {
+  set_time_limit(2m)
+  (tab, other) = (open_planned(), open_tab("/"))
+  preview_step(tab, 2)
+  lock_skies(other, ["latitudes"])
+  wait(1s)
+  expect_her_own_map(tab)
+  expect_no_plan_ever(tab)
+
+  // The next plan doesn't come with the last one's preview.
+  ask_for_plan(tab)
+  expect steps(tab).size == 6
+  expect_her_own_map(tab)
 }

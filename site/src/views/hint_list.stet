@@ -1,8 +1,9 @@
 // The hints for the chosen wish.
 import icons { Icon }
 import ../drawing/outline
-import ../hints
+import ../hints { Pick }
 import ../rules/advice { Advice, Hint }
+import ../rules/grid { Cell }
 import ../rules/proposal { Kind }
 import ../wording
 
@@ -40,15 +41,7 @@ view HintCard(hint: Hint, advice: Advice) {
       {wording.cost(hint, advice)}
       if wording.warning(hint, advice) is some(warning) { <Setback warning={warning}/> }
     </p>
-    <button
-      class="small icon"
-      aria-label="Preview: {@title}"
-      data-tip="Preview on the map"
-      aria-pressed={@is_previewed}
-      on.click={if @is_previewed { hints.preview(none) } else { preview(@kind) }}
-    >
-      <Icon name={icons.eye}/>
-    </button>
+    <PreviewButton label="Preview: {@title}" pick={:hint(@kind)} is_previewed={@is_previewed}/>
     // Another hint may have taken this one's place by the second half of a double click.
     <button
       class="small"
@@ -64,9 +57,21 @@ pub view Setback(warning: Str) {
   <strong class="setback warning"><Icon name={icons.triangle_alert}/>" {warning}"</strong>
 }
 
+pub view PreviewButton(label: Str, pick: Pick, is_previewed: Bool) {
+  <button
+    class="small icon"
+    aria-label={label}
+    data-tip="Preview on the map"
+    aria-pressed={is_previewed}
+    on.click={if is_previewed { hints.preview(none) } else { preview(pick) }}
+  >
+    <Icon name={icons.eye}/>
+  </button>
+}
+
 // On a phone, the map may have been scrolled out of sight.
-fn preview(kind: Kind) {
-  hints.preview(kind)
+fn preview(pick: Pick) {
+  hints.preview(pick)
   Window.scroll_into_view("preview")
 }
 
@@ -76,17 +81,21 @@ fn apply(kind: Kind) {
   Window.focus("verdict")
 }
 
-// Takes the place of the paints while the map shows a hint.
-pub view PreviewBar(hint: Hint, advice: Advice) {
+pub view HintBar(hint: Hint, advice: Advice) {
+  <PreviewBar heading="Preview" title={wording.title(hint, advice)} on.keep={apply(hint.proposal.kind)}/>
+}
+
+// Takes the place of the paints while the map shows a hint or a step.
+pub view PreviewBar(heading: Str, title: Str, on.keep) {
   <div id="preview" class="preview" role="status">
     <Icon name={icons.eye}/>
-    <p>"Preview: " <b>{wording.title(hint, advice)}</b></p>
-    <button class="primary" on.click={apply(hint.proposal.kind)}>"Keep it"</button>
+    <p>"{heading}: " <b>{title}</b></p>
+    <button class="primary" on.click={on.keep()}>"Keep it"</button>
     <button on.click={hints.preview(none)}>"Back to my map"</button>
   </div>
 }
 
-// Outlines the ground that a hint changes, on the map.
-pub view Footprint(hint: Hint) {
-  <path class="footprint" d={outline.around_cells(hint.proposal.change.cells())}/>
+// Outlines the ground that a preview changes, on the map.
+pub view Footprint(cells: [Cell]) {
+  <path class="footprint" d={outline.around_cells(cells)}/>
 }

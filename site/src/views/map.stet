@@ -8,6 +8,7 @@ import ../drawing/outline
 import ../drawing/panning
 import ../drawing/picture
 import ../hints
+import ../plans
 import ../rules/grid { Cell, Compass, Hex }
 import ./hint_list { Footprint }
 import ./journey { Trails }
@@ -56,7 +57,10 @@ pub view MapView() {
         <Fences/>
         <WishMarks world={hints.shown_world}/>
         <Padlocks/>
-        if hints.previewed is some(hint) { <Footprint hint={hint}/> }
+        if hints.previewed is some(hint) { <Footprint cells={hint.proposal.change.cells()}/> }
+        if hints.previewed_step is some(number) and plans.offered is some(plan) {
+          <Footprint cells={plan.reshaped(number)}/>
+        }
         if @traced is some(cell) { <Trails key={cell} cell={cell}/> }
         <TownMarks/>
         <path class="cursor" d={outline.around_cells(brush.covered)}/>

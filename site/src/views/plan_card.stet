@@ -1,11 +1,12 @@
 // The plan for all wishes: the button that asks for one, the search, and what it found.
 import icons { Icon }
 import ../atlas
+import ../hints
 import ../plans
 import ../rules/plan { Plan, most_steps }
 import ../verdict
 import ../wording
-import ./hint_list { Setback }
+import ./hint_list { PreviewBar, PreviewButton, Setback }
 
 // Its buttons come and go, and it takes the focus from any that goes.
 pub view Planning() {
@@ -40,10 +41,25 @@ pub view Planning() {
 }
 
 view StepRow(offered: Plan, at: Int) {
+  live title = wording.step_title(offered, at)
+
   <li>
-    <h3>{wording.step_title(offered, at)}</h3>
+    <h3>{@title}</h3>
     <p>"For {verdict.name_of(offered.steps[at].wish, offered.painting)}"</p>
+    <PreviewButton
+      label="Preview step {at + 1}: {@title}"
+      pick={:step(at + 1)}
+      is_previewed={hints.previewed_step == at + 1}
+    />
   </li>
+}
+
+pub view StepBar(offered: Plan, number: Int) {
+  <PreviewBar
+    heading="Preview up to step {number}"
+    title={wording.step_title(offered, number - 1)}
+    on.keep={apply(number)}
+  />
 }
 
 view Summary(offered: Plan) {

@@ -4,10 +4,12 @@ import ../brush { BrushSize, Tool }
 import ../drawing/colors
 import ../drawing/symbols
 import ../hints
+import ../plans
 import ../rules/geography { Ground }
 import ../rules/landscape { Landscape }
-import ./hint_list { PreviewBar }
+import ./hint_list { HintBar }
 import ./layers { LandscapeSwatch, Swatch }
+import ./plan_card { StepBar }
 
 pub view Toolbox() {
   <div class="segmented toolbox" role="group" aria-label="Tool">
@@ -30,7 +32,7 @@ table icon_of(tool: Tool) -> icons.Drawing {
 // A preview's bar lies over the paints, so that the map doesn't shift when it comes or goes.
 pub view Paints() {
   <div class="shelf">
-    <div class="paints" class.covered={hints.previewed is not none}>
+    <div class="paints" class.covered={hints.is_previewing}>
       match brush.tool {
         :land => <Grounds/>
         :wish => <Landscapes/>
@@ -43,7 +45,10 @@ pub view Paints() {
       if brush.tool.paints { <Sizes/> }
     </div>
     if hints.previewed is some(hint) and hints.advice is some(advice) {
-      <PreviewBar hint={hint} advice={advice}/>
+      <HintBar hint={hint} advice={advice}/>
+    }
+    if hints.previewed_step is some(number) and plans.offered is some(plan) {
+      <StepBar offered={plan} number={number}/>
     }
   </div>
 }
