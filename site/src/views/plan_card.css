@@ -6,8 +6,8 @@
 .planning li::before { grid-row: span 2; counter-increment: step; content: counter(step) "."; }
 .planning li::before, .planning h3 { margin: 0; font: 700 0.98rem/1.25 var(--font-heading); letter-spacing: 0; }
 .planning li p { grid-column: 2; color: var(--muted-foreground); font-size: 0.78rem; line-height: 1.35; }
-.planning li > :global(button) { grid-area: 1 / 3 / span 2; align-self: center; }
-.planning li > :global(button[aria-pressed="true"]) { background: var(--primary); color: var(--primary-foreground); }
+.planning li > :global(button) { grid-area: 1 / 3 / span 2; align-self: center; border: 1px solid var(--input); background: var(--card); }
+.planning li > :global(button:is(:hover, [aria-pressed="true"])) { background: var(--primary); color: var(--primary-foreground); }
 .planning p { overflow-wrap: anywhere; }
 .planning b { font-weight: 600; }
 
