@@ -1,6 +1,5 @@
 // The search for a plan for all her wishes, and the plan that's on offer.
 import worker
-import widgets/toasts
 import ./atlas
 import ./rules/plan { Plan }
 import ./rules/planner { Search }
@@ -19,30 +18,27 @@ fn current_plan() -> Plan? {
   if @stage is :found(it) and it.painting == atlas.painting { it } else { none }
 }
 
-// It takes seconds, or with many wishes much longer, so it's done off the page's thread.
 pub action search() {
   skip if running
 
   claim never uses Storage
   claim never uses atlas.sketch
 
-  painting = copy atlas.painting
-  @stage = :searching(0)
-  var kept = await worker.keep(() => Search(painting)) else return give_up()
-  var rounds_done = 0
-  while await kept.run(it => not it.is_over()) {
-    @stage = :searching(rounds_done)
-    await kept.run(it => it.do_round())
-    rounds_done += 1
+  var so_far = Search(atlas.painting)
+  while not so_far.is_over() {
+    @stage = :searching(so_far.rounds)
+    so_far = await next_round(so_far)
   }
 
-  best = await kept.run(it => it.plan())
-  @stage = if best is some(it) { :found(it) } else { :fruitless }
+  @stage = if so_far.plan() is some(best) { :found(best) } else { :fruitless }
 }
 
-fn give_up() {
-  @stage = :unasked
-  toasts.show("The search couldn't start. Check your connection, and try again.", kind: :error)
+// With many wishes a round takes seconds, so it's done in a worker. If the worker's script can't be
+// loaded, as it may not with no connection, the page does the round itself.
+fn next_round(so_far: Search) -> Search {
+  if await worker.run(() => so_far.after_round()) is some(further) { return further }
+  await sleep(20ms)
+  so_far.after_round()
 }
 
 // Ends the search, and withdraws whatever it found.

@@ -118,7 +118,7 @@ test "with nothing locked, it doesn't speak of unlocking" {
 
 fn begin_search(tab: BrowserTab) {
   tab.click(role(:button, "Plan for all wishes"))
-  wait(45ms)
+  wait(15ms)
   expect tab.has_text(css(".findings"), "Looking for a plan") and tab.is_visible("Stop")
 }
 

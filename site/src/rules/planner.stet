@@ -49,9 +49,15 @@ pub fn Search.is_over(self) -> Bool {
 // None unless some chain grants more than her map does.
 pub fn Search.plan(self) -> Plan? { Plan.of(@best.chain) }
 
-pub fn Search.do_round(edit self) {
+pub fn Search.after_round(self) -> Search {
   require not @is_over()
 
+  var further = copy self
+  further.do_round()
+  further
+}
+
+fn Search.do_round(edit self) {
   leads = replace(edit @leads, [])
   @by_first_hints = if @by_first_hints is some(chain) { with_first_hint(chain) } else { none }
   if @by_first_hints is some(chain) { @consider(Trial(chain)) }

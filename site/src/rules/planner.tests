@@ -10,7 +10,7 @@ import ./world { World }
 
 pub fn plan_for(painting: Painting, breadth: Size = usual_breadth) -> Plan? {
   var search = Search(painting, breadth: breadth)
-  while not search.is_over() { search.do_round() }
+  while not search.is_over() { search = search.after_round() }
   search.plan()
 }
 

@@ -82,7 +82,11 @@ fn apply(kind: Kind) {
 }
 
 pub view HintBar(hint: Hint, advice: Advice) {
-  <PreviewBar heading="Preview" title={wording.title(hint, advice)} on.keep={apply(hint.proposal.kind)}/>
+  <PreviewBar
+    heading="Preview"
+    title={wording.title(hint, advice)}
+    on.keep={apply(hint.proposal.kind)}
+  />
 }
 
 // Takes the place of the paints while the map shows a hint or a step.
