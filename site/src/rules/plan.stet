@@ -1,5 +1,5 @@
 // Hints that are taken one after another. planner.stet decides which to try.
-import ./advice { Hint, does_no_harm, is_sound, keeps_locks }
+import ./advice { Hint, does_no_harm, is_sound, keeps_locks, never_changes_what_is_locked }
 import ./grid { Cell }
 import ./painting { Painting }
 import ./wish { Wish }
@@ -43,6 +43,28 @@ pub type Chain {
 
 pub type Plan = Chain where it.granted > it.granted_at_first
 
+pub proof fn grants_more(plan: Plan) {
+  claim 1 <= plan.steps.size <= 6
+  claim hexes_met(plan.steps[plan.steps.size - 1].hint.after) > hexes_met(plan.painting)
+}
+
+// Wherever she stops, she has every landscape that she'd been granted, on the ground that she
+// locked.
+pub proof fn takes_nothing_from_her(plan: Plan, step: Step, cell: Cell) {
+  require plan.steps.has(step)
+
+  spec hers = plan.painting
+  spec was = World.of(hers.land)
+  spec now = World.of(step.hint.after.land)
+  claim if hers.wishes.get(cell) is some(wanted) and was.landscape(cell) == wanted {
+    now.landscape(cell) == wanted
+  }
+
+  claim if hers.locks.ground.has(cell) { now.land.ground[cell] == was.land.ground[cell] }
+  claim if hers.locks.winds { now.land.winds == was.land.winds }
+  claim if hers.locks.latitudes { now.land.latitudes == was.land.latitudes }
+}
+
 pub fn Chain.new(painting: Painting) -> Chain {
   claim identical(result.painting, painting) and result.steps.is_empty()
 
@@ -80,12 +102,29 @@ pub fn Chain.unmet(self) -> List<Wish> {
 // This chain with one more step, for each hint that the wish has at its end, in the hints' order.
 pub fn Chain.extended(self, wish: Wish) -> List<Chain> {
   proved require wish.is_painted_in(@end())
-  claim every longer in result { identical(longer.painting, @painting) }
+  claim every chain in result { identical(chain.painting, @painting) }
 
   if @steps.size == most_steps { return [] }
-  advice.in_full(@end(), wish).hints.map(hint => {
-    Chain { ..self, steps: @steps + [Step { wish, hint }], granted: count_granted(hint.after) }
-  })
+  found = advice.in_full(@end(), wish)
+  var longer = List<Chain>()
+  for hint in found.hints {
+    proof never_changes_what_is_locked(found, hint)
+    longer.push(@followed_by(Step { wish: copy wish, hint }))
+  }
+
+  longer
+}
+
+fn Chain.followed_by(self, step: Step) -> Chain {
+  proved require @steps.size < most_steps
+  proved require is_sound(step.hint, step.wish, @end())
+  proved require keeps_locks(@end(), step.hint.after)
+  claim identical(result.painting, @painting)
+
+  prove does_no_harm(@painting, @end()) and keeps_locks(@painting, @end())
+  prove does_no_harm(@painting, step.hint.after)
+  prove keeps_locks(@painting, step.hint.after)
+  Chain { ..self, steps: @steps + [step], granted: count_granted(step.hint.after) }
 }
 
 // The hexes whose ground differs from hers after the first `count` steps.
