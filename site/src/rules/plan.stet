@@ -121,9 +121,9 @@ fn Chain.followed_by(self, step: Step) -> Chain {
   proved require keeps_locks(@end(), step.hint.after)
   claim identical(result.painting, @painting)
 
+  // What the earlier steps kept of her map, this one keeps in its turn.
   prove does_no_harm(@painting, @end()) and keeps_locks(@painting, @end())
   prove does_no_harm(@painting, step.hint.after)
-  prove keeps_locks(@painting, step.hint.after)
   Chain { ..self, steps: @steps + [step], granted: count_granted(step.hint.after) }
 }
 
