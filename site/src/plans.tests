@@ -1,5 +1,5 @@
 import json
-import test_tabs { BrowserTab, css, open_tab, role, wait }
+import test_tabs { BrowserTab, css, open_blank_tab, open_tab, role, wait }
 import ./drawing/outline
 import ./page { ask_for_plan, findings, lock_around_kessary, lock_skies, open_with, saved, stroke }
 import ./rules/fixtures { all_locked, at }
@@ -260,4 +260,53 @@ test "locking the latitudes in another tab takes the plan and its preview away" 
   ask_for_plan(tab)
   expect steps(tab).size == 6
   expect_her_own_map(tab)
+}
+
+test "the keyboard alone asks for a plan, stops it, previews a step and applies it" {
+  tab = open_tab("/")
+  tab.focus(role(:button, "Plan for all wishes"))
+  for key in ["enter", "tab"] { tab.press(key) }
+  expect tab.is_focused("Stop")
+  for key in ["enter", "tab"] { tab.press(key) }
+  expect tab.is_focused(role(:button, "Plan for all wishes"))
+
+  tab.press("enter")
+  wait(1s)
+  for key in ["tab", "tab", "enter"] { tab.press(key) }
+  expect counts(tab) == ["12 of 12", "3 of 7", "5 of 5"] and tab.is_disabled("Undo")
+  for key in ["tab", "tab", "enter"] { tab.press(key) }
+  expect counts(tab) == ["12 of 12", "7 of 7", "5 of 5"] and tab.is_enabled("Undo")
+}
+
+test "on a phone the plan fits, and a step's preview brings the map into view" {
+  tab = open_blank_tab()
+  tab.add_touch_screen()
+  tab.resize(360, 600)
+  tab.visit("/")
+  tab.tap(role(:button, "Plan for all wishes"))
+  wait(1s)
+  tab.tap(css(".planning li:last-child button"))
+  wait(1s)
+  map = tab.bounding_box(css(".surface"))
+  expect map.y >= 0.0
+    and map.y + map.height <= 600.0
+    and not tab.overflows_horizontally(css("html"))
+  tab.tap("Keep it")
+  expect counts(tab) == ["12 of 12", "7 of 7", "5 of 5"] and tab.is_enabled("Undo")
+}
+
+test "a double click doesn't stop the search that it began, or do more than apply the plan" {
+  set_time_limit(2m)
+  (width, height) = each((1280, 900), (360, 740))
+  tab = open_with(sample_with(at(10, 6), :jungle))
+  tab.resize(width, height)
+  lock_skies(tab, ["winds", "latitudes"])
+  hers = saved(tab)
+  tab.double_click(role(:button, "Plan for all wishes"))
+  wait(1s)
+  tab.double_click("Apply plan")
+  wait(1s)
+  expect counts(tab) == ["0 of 1", "12 of 12", "7 of 7", "5 of 5"] and findings(tab) == []
+  tab.click("Undo")
+  expect saved(tab) == hers
 }
