@@ -19,6 +19,11 @@ pub view Help() {
             " Where the climate disagrees, the page tries ridges, inlets and other changes. It"
             " offers one only if a rerun shows that it helps, and spoils no wish that's granted."
           </li>
+          <li>
+            <b>"Or ask for a plan."</b>
+            " It's up to six hints that work together for all your wishes. First lock any ground,"
+            " winds or latitudes that your story has settled, and no hint or plan will change them."
+          </li>
         </ol>
         <h3>"The climate"</h3>
         <p>
