@@ -137,7 +137,8 @@ fn expect_same(tab: BrowserTab, model: Model) {
   titles = tab.texts(css(".planning h3"))
   if model.plan() is some(found) {
     expect titles == List.filled_by(found.steps.size, number => wording.step_title(found, number))
-    expect findings(tab)[0] == "{wording.plan_gain(found)} {wording.plan_cost(found)}"
+    (hers, last) = (model.painting, model.after(found.steps.size))
+    expect findings(tab)[0] == "{wording.plan_gain(hers, last)} {wording.plan_cost(hers, last)}"
   } else {
     expect titles == []
     expect findings(tab).has(wording.no_plan(model.painting)) == model.is_answered

@@ -4,7 +4,7 @@ import ./rules/geography { Geography, Season, Winds }
 import ./rules/grid { Compass }
 import ./rules/outcome { Cost }
 import ./rules/painting { Painting }
-import ./rules/plan { Plan }
+import ./rules/plan { Plan, count_granted, unmet_in }
 import ./rules/proposal { Earthwork, Kind, Proposal }
 import ./rules/wish { Wish }
 import ./sides
@@ -101,20 +101,24 @@ fn tell_setbacks(wishes: [Wish], painting: Painting) -> Text? {
   "Sets back {wishes.map(it => verdict.name_of(it, painting)).join(" and ")}."
 }
 
-pub fn plan_gain(plan: Plan) -> Text {
-  wished = plan.painting.wishes.size.with_noun("wished hex", "wished hexes")
-  "Grants {plan.granted.with_commas()} of {wished}, up from {plan.granted_at_first.with_commas()}."
+// This and the next three compare her map with the last one that a plan's steps leave.
+pub fn plan_gain(hers: Painting, last: Painting) -> Text {
+  (had, has) = (count_granted(hers), count_granted(last))
+  wished = hers.wishes.size.with_noun("wished hex", "wished hexes")
+  "Grants {has.with_commas()} of {wished}, up from {had.with_commas()}."
 }
 
-pub fn plan_cost(plan: Plan) -> Text { tell_cost(outcome.cost_of_all(plan), plan.painting) }
+pub fn plan_cost(hers: Painting, last: Painting) -> Text {
+  tell_cost(outcome.cost_of_all(hers, last), hers)
+}
 
-pub fn plan_warning(plan: Plan) -> Text? {
-  tell_setbacks(outcome.setbacks_of_all(plan), plan.painting)
+pub fn plan_warning(hers: Painting, last: Painting) -> Text? {
+  tell_setbacks(outcome.setbacks_of_all(hers, last), hers)
 }
 
 // None if the plan grants every wish.
-pub fn still_unmet(plan: Plan) -> Text? {
-  names = plan.unmet().map(it => verdict.name_of(it, plan.painting))
+pub fn still_unmet(hers: Painting, last: Painting) -> Text? {
+  names = unmet_in(last).map(it => verdict.name_of(it, hers))
   if names.is_empty() { none } else { "Still unmet: {listed(names)}." }
 }
 

@@ -363,8 +363,8 @@ test "a town inside the wish is told of when it turns into something that she di
 
 // What's said of a plan below its steps.
 fn summary(chain: Chain) -> List<Text?> {
-  whole = Plan.of(chain) else panic("it should grant more")
-  [plan_gain(whole), plan_cost(whole), plan_warning(whole), still_unmet(whole)]
+  (hers, last) = (chain.painting, chain.end())
+  [plan_gain(hers, last), plan_cost(hers, last), plan_warning(hers, last), still_unmet(hers, last)]
 }
 
 test "a plan's cost compares her map with its last, and isn't the sum of its steps' cards" {
@@ -415,11 +415,11 @@ test "on any continent, a plan's words tell the difference between her painting 
   expect List.filled_by(titles.size, number => step_title(whole, number)) == titles
 
   wished = painting.wishes.size
-  expect plan_gain(whole)
+  expect plan_gain(painting, whole.end())
     == "Grants {has} of {wished} wished hex{if wished == 1 { "" } else { "es" }}, up from {had}."
-  expect plan_cost(whole) == plain_cost(wishes, painting, was, now)
-  expect plan_warning(whole) == plain_warning(none, painting, was, now)
+  expect plan_cost(painting, whole.end()) == plain_cost(wishes, painting, was, now)
+  expect plan_warning(painting, whole.end()) == plain_warning(none, painting, was, now)
   names = wishes.filter(it => not it.is_granted(now)).map(it => verdict.name_of(it, painting))
-  expect still_unmet(whole).map(it => it.replace(" and ", ", "))
+  expect still_unmet(painting, whole.end()).map(it => it.replace(" and ", ", "))
     == if names.is_empty() { none } else { "Still unmet: {names.join(", ")}." }
 }

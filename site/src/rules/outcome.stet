@@ -3,7 +3,6 @@ import ./advice { Advice, Hint, never_sets_its_wish_back }
 import ./grid { Cell }
 import ./landscape { Landscape }
 import ./painting { Painting }
-import ./plan { Chain }
 import ./wish { Wish }
 import ./world { World }
 
@@ -69,28 +68,28 @@ pub fn cost(hint: Hint, advice: Advice) -> Cost {
   Cost { hexes, towns: towns_on(hexes, advice.painting, after) }
 }
 
-// This compares her map with the last one, and leaves out the hexes that any wish gains.
-pub fn cost_of_all(chain: Chain) -> Cost {
-  spec was = World.of(chain.painting.land)
-  spec now = World.of(chain.end().land)
+// This compares her map with a plan's last one, and leaves out the hexes that any wish gains.
+pub fn cost_of_all(hers: Painting, last: Painting) -> Cost {
+  spec was = World.of(hers.land)
+  spec now = World.of(last.land)
   claim grid.has_no_repeats(result.hexes)
   claim every cell in 0..grid.cell_count {
     result.hexes.has(cell)
       == (was.landscape(cell) != now.landscape(cell)
-        and not (now.landscape(cell) is some(grown) and chain.painting.wishes.get(cell) == grown))
+        and not (now.landscape(cell) is some(grown) and hers.wishes.get(cell) == grown))
   }
 
   claim every town in result.towns { now.landscape(town.cell) == town.becomes }
   claim result.towns.map(town => town.cell)
-    == result.hexes.filter(cell => chain.painting.towns.has(cell))
+    == result.hexes.filter(cell => hers.towns.has(cell))
 
-  (before, after) = (World.of(chain.painting.land), World.of(chain.end().land))
+  (before, after) = (World.of(hers.land), World.of(last.land))
   hexes = grid.cells_where(cell => {
-    is_granted = chain.painting.wishes.get(cell) is some(wanted) and after.landscape(cell) == wanted
+    is_granted = hers.wishes.get(cell) is some(wanted) and after.landscape(cell) == wanted
     before.landscape(cell) != after.landscape(cell) and not is_granted
   })
 
-  Cost { hexes, towns: towns_on(hexes, chain.painting, after) }
+  Cost { hexes, towns: towns_on(hexes, hers, after) }
 }
 
 fn towns_on(hexes: [Cell], painting: Painting, after: World) -> List<TurnedTown> {
@@ -109,12 +108,12 @@ pub fn setbacks(hint: Hint, advice: Advice) -> List<Wish> {
 }
 
 // The same, from her map to the last one.
-pub fn setbacks_of_all(chain: Chain) -> List<Wish> {
-  spec was = World.of(chain.painting.land)
-  spec now = World.of(chain.end().land)
-  claim result == wish.all_in(chain.painting).filter(other => is_set_back(other, was, now))
+pub fn setbacks_of_all(hers: Painting, last: Painting) -> List<Wish> {
+  spec was = World.of(hers.land)
+  spec now = World.of(last.land)
+  claim result == wish.all_in(hers).filter(other => is_set_back(other, was, now))
 
-  set_back(chain.painting, World.of(chain.painting.land), World.of(chain.end().land))
+  set_back(hers, World.of(hers.land), World.of(last.land))
 }
 
 fn set_back(painting: Painting, before: World, after: World) -> List<Wish> {

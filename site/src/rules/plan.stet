@@ -72,11 +72,21 @@ pub fn Chain.new(painting: Painting) -> Chain {
   Chain { painting, steps: [], granted_at_first: granted, granted }
 }
 
-fn count_granted(painting: Painting) -> Int {
+pub fn count_granted(painting: Painting) -> Int {
   claim result == hexes_met(painting)
 
   world = World.of(painting.land)
   painting.wishes.count((cell, wanted) => world.landscape(cell) == wanted)
+}
+
+// The wishes that aren't wholly granted, in the order of the list of wishes.
+pub fn unmet_in(painting: Painting) -> List<Wish> {
+  spec now = World.of(painting.land)
+  claim result
+    == wish.all_in(painting).filter(it => not it.cells.all(cell => it.is_met_at(cell, now)))
+
+  world = World.of(painting.land)
+  wish.all_in(painting).filter(it => not it.is_granted(world))
 }
 
 // The map that the first `count` steps leave.
@@ -88,16 +98,6 @@ pub fn Chain.after(self, count: Int) -> read Painting {
 }
 
 pub fn Chain.end(self) -> read Painting { @after(@steps.size) }
-
-// The wishes that aren't wholly granted after all the steps, in the order of the list of wishes.
-pub fn Chain.unmet(self) -> List<Wish> {
-  spec now = World.of(@end().land)
-  claim result
-    == wish.all_in(@end()).filter(it => not it.cells.all(cell => it.is_met_at(cell, now)))
-
-  world = World.of(@end().land)
-  wish.all_in(@end()).filter(it => not it.is_granted(world))
-}
 
 // This chain with one more step, for each hint that the wish has at its end, in the hints' order.
 pub fn Chain.extended(self, wish: Wish) -> List<Chain> {

@@ -15,7 +15,7 @@ test "a chain counts the granted hexes, and knows which wishes are left" {
   inlet = then(hills, 1, :inlet)
   chains = [start, ridge, hills, inlet]
   expect chains.map(it => it.granted) == [5, 17, 20, 24] and inlet.granted_at_first == 5
-  expect chains.map(it => it.unmet().map(unmet => unmet.landscape.name).join(" "))
+  expect chains.map(it => unmet_in(it.end()).map(unmet => unmet.landscape.name).join(" "))
     == ["desert forest", "forest", "forest", ""]
   for count, chain in chains { expect inlet.after(count) == chain.end() }
 }

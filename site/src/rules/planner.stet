@@ -3,7 +3,7 @@
 import ./geography { Geography }
 import ./outcome
 import ./painting { Painting }
-import ./plan { Chain, Plan, most_steps }
+import ./plan { Chain, Plan, most_steps, unmet_in }
 
 // A round takes up no further chain once it has worked out this many wishes' hints. On drawn maps
 // with three wishes, half as many missed one full plan in seven, and four times as many found few
@@ -12,7 +12,7 @@ const usual_breadth = 24
 
 // The lower the better: the most hexes granted, then the lowest cost, then the fewest steps.
 fn merit(chain: Chain) -> (Int, Int, Int) {
-  (-chain.granted, outcome.cost_of_all(chain).hexes.size, chain.steps.size)
+  (-chain.granted, outcome.cost_of_all(chain.painting, chain.end()).hexes.size, chain.steps.size)
 }
 
 // A chain with its merit, which takes two runs of the world to work out.
@@ -67,7 +67,7 @@ fn Search.do_round(edit self) {
     if asked >= @breadth { break }
     if not @is_promising(lead) { continue }
     @followed.push(lead.chain.end().land)
-    for wish in lead.chain.unmet() {
+    for wish in unmet_in(lead.chain.end()) {
       asked += 1
       for longer in lead.chain.extended(wish) { @consider(Trial(longer)) }
     }
@@ -78,7 +78,7 @@ fn Search.do_round(edit self) {
 
 // The chain with the first hint of the first wish that has one.
 fn with_first_hint(chain: Chain) -> Chain? {
-  for wish in chain.unmet() {
+  for wish in unmet_in(chain.end()) {
     if chain.extended(wish).first() is some(longer) { return longer }
   }
 

@@ -16,7 +16,7 @@ pub fn plan_for(painting: Painting, breadth: Size = usual_breadth) -> Plan? {
 
 fn figures(painting: Painting, breadth: Size = usual_breadth) -> (Int, Int, Int)? {
   found = try plan_for(painting, breadth: breadth)
-  (found.granted, outcome.cost_of_all(found).hexes.size, found.steps.size)
+  (found.granted, outcome.cost_of_all(painting, found.end()).hexes.size, found.steps.size)
 }
 
 test "the sample's plan goes by hills, since that costs less than the first hints do" {

@@ -3,6 +3,7 @@ import icons { Icon }
 import ../atlas
 import ../hints
 import ../plans
+import ../rules/painting { Painting }
 import ../rules/plan { Plan, most_steps }
 import ../verdict
 import ../wording
@@ -20,7 +21,7 @@ pub view Planning() {
     // This is always there, so that a screen reader tells of each change to it.
     <div class="findings" role="status">
       if plans.offered is some(offered) {
-        <Summary offered={offered}/>
+        <Summary hers={offered.painting} last={offered.end()}/>
       } else if plans.stage is :searching(rounds_done) {
         <p class="searching">
           <span class="spinner" aria-hidden="true"></span>
@@ -62,14 +63,14 @@ pub view StepBar(offered: Plan, number: Int) {
   />
 }
 
-view Summary(offered: Plan) {
-  live unmet = wording.still_unmet(offered)
+view Summary(hers: Painting, last: Painting) {
+  live unmet = wording.still_unmet(hers, last)
 
   <p>
-    <b class.success={@unmet is none}>"{wording.plan_gain(offered)} "</b>
-    {wording.plan_cost(offered)}
+    <b class.success={@unmet is none}>"{wording.plan_gain(hers, last)} "</b>
+    {wording.plan_cost(hers, last)}
   </p>
-  if wording.plan_warning(offered) is some(warning) {
+  if wording.plan_warning(hers, last) is some(warning) {
     <p><Setback warning={warning}/></p>
   }
   if @unmet is some(names) { <p class="unmet">{names}</p> }
