@@ -64,3 +64,18 @@ pub fn all_locked(take painting: Painting) -> Painting {
   for cell in 0..grid.cell_count { painting.lock_ground(cell, true) }
   painting
 }
+
+// Its plan moves it 50° south, lowers the forest's hills, and moves it 15° north again.
+pub fn polar_isles() -> Painting {
+  var painting = Painting("Polar isles", Geography.all_of(:sea))
+  painting.set_latitudes(Latitudes { south: 50, north: 90 })
+  painting.lock_winds(true)
+  for cell in [at(8, 4)] + grid.disc(at(17, 14), 1) {
+    painting.shape(cell, :plains)
+    painting.wish(cell, :desert)
+  }
+
+  painting.shape(at(28, 12), :hills)
+  painting.wish(at(28, 12), :forest)
+  painting
+}

@@ -80,8 +80,7 @@ pub fn cost_of_all(hers: Painting, last: Painting) -> Cost {
   }
 
   claim every town in result.towns { now.landscape(town.cell) == town.becomes }
-  claim result.towns.map(town => town.cell)
-    == result.hexes.filter(cell => hers.towns.has(cell))
+  claim result.towns.map(town => town.cell) == result.hexes.filter(cell => hers.towns.has(cell))
 
   (before, after) = (World.of(hers.land), World.of(last.land))
   hexes = grid.cells_where(cell => {

@@ -38,7 +38,7 @@ test "there's no plan with no wishes, with all of them granted or with everythin
 }
 
 // A continent with wishes and patches of locked ground, each around one of its hexes of land.
-data Drawing {
+pub data Drawing {
   seed: u32,
   winds: Winds,
   longings: [Longing; 3],
@@ -47,7 +47,7 @@ data Drawing {
   locks_latitudes: Bool,
 }
 
-fn Drawing.painting(self) -> Painting {
+pub fn Drawing.painting(self) -> Painting {
   var painting = Painting("", continent.invent(@seed))
   painting.set_winds(@winds)
   painting.lock_winds(@locks_winds)
