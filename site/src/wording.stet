@@ -6,6 +6,7 @@ import ./rules/outcome { Cost }
 import ./rules/painting { Painting }
 import ./rules/plan { Plan, count_granted, unmet_in }
 import ./rules/proposal { Earthwork, Kind, Proposal }
+import ./rules/trimming { Flaw, Objection }
 import ./rules/wish { Wish }
 import ./sides
 import ./verdict
@@ -105,7 +106,13 @@ fn tell_setbacks(wishes: [Wish], painting: Painting) -> Text? {
 pub fn plan_gain(hers: Painting, last: Painting) -> Text {
   (had, has) = (count_granted(hers), count_granted(last))
   wished = hers.wishes.size.with_noun("wished hex", "wished hexes")
-  "Grants {has.with_commas()} of {wished}, up from {had.with_commas()}."
+  trend = if has == had {
+    "the same as now"
+  } else {
+    "{if has > had { "up" } else { "down" }} from {had.with_commas()}"
+  }
+
+  "Grants {has.with_commas()} of {wished}, {trend}."
 }
 
 pub fn plan_cost(hers: Painting, last: Painting) -> Text {
@@ -120,6 +127,22 @@ pub fn plan_warning(hers: Painting, last: Painting) -> Text? {
 pub fn still_unmet(hers: Painting, last: Painting) -> Text? {
   names = unmet_in(last).map(it => verdict.name_of(it, hers))
   if names.is_empty() { none } else { "Still unmet: {listed(names)}." }
+}
+
+pub fn nothing_to_apply(objection: Objection) -> Text {
+  match objection {
+    :no_step_left => "No plan is left. Put a step back to have one."
+    :past_pole(number) => "There's nothing to apply, since step {number} would now move the map"
+      + " past a pole. Leave it out too, or put an earlier move back."
+    :flawed(:takes_granted_hex) =>
+      "There's nothing to apply, since these steps would take away a hex that's already granted."
+    :flawed(:gains_nothing) => "There's nothing to apply, since these steps grant no more hexes."
+  }
+}
+
+pub table cannot_keep(flaw: Flaw) -> Str {
+  :takes_granted_hex => "Can't be kept: it loses a granted hex."
+  :gains_nothing     => "Can't be kept: it helps too little."
 }
 
 pub fn no_plan(painting: Painting) -> Text {

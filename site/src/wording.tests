@@ -383,6 +383,12 @@ test "a plan warns of a wish that it leaves further off, and names all that are 
     == [none, "Still unmet: Desert east of Ambrath and Forest northwest of Kessary."]
 }
 
+test "steps that grant no more aren't said to be up from anything" {
+  (hers, ridge) = (sample.painting(), then(Chain(sample.painting()), 0, :ridge).end())
+  expect plan_gain(hers, hers) == "Grants 5 of 24 wished hexes, the same as now."
+  expect plan_gain(ridge, hers) == "Grants 5 of 24 wished hexes, down from 17."
+}
+
 type Picks = List<u8> where it.size <= 4
 
 test "on any continent, a plan's words tell the difference between her painting and its last" (

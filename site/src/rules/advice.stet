@@ -7,7 +7,7 @@ import ./world { World }
 
 // In a fresh run of both paintings, the wish's gap is smaller in the second. It has to be enough to
 // matter: either another hex is granted, or a quarter of the gap is closed.
-spec fn helps(wish: Wish, before: Painting, after: Painting) -> Bool {
+pub spec fn helps(wish: Wish, before: Painting, after: Painting) -> Bool {
   (was, now) = (World.of(before.land), World.of(after.land))
   (old_gap, new_gap) = (wish.distance_from(was), wish.distance_from(now))
   new_gap < old_gap and (wish.hexes_met(now) > wish.hexes_met(was) or new_gap * 4 <= old_gap * 3)
@@ -187,21 +187,21 @@ fn Advice.rerun(self, proposal: Proposal) -> Hint? {
   (granted, gap, old_gap) = (@wish.granted(world), @wish.gap(world), @wish.gap(@world))
   if gap >= old_gap { return none }
   if granted <= @wish.granted(@world) and gap * 4 > old_gap * 3 { return none }
-  if not @is_spared_by(after, world) { return none }
+  if not spares(@painting, @world, after, world) { return none }
   Hint { proposal, after, granted, gap }
 }
 
-fn Advice.is_spared_by(self, after: Painting, world: World) -> Bool {
-  proved require world == World.of(after.land)
-  claim result == does_no_harm(@painting, after)
+pub fn spares(before: Painting, was: World, after: Painting, now: World) -> Bool {
+  proved require was == World.of(before.land) and now == World.of(after.land)
+  claim result == does_no_harm(before, after)
 
-  for cell, wanted in @painting.wishes {
+  for cell, wanted in before.wishes {
     if after.wishes.get(cell) != wanted { return false }
-    if @world.landscape(cell) == wanted and world.landscape(cell) != wanted { return false }
+    if was.landscape(cell) == wanted and now.landscape(cell) != wanted { return false }
   }
 
-  @painting.towns.all((cell, name) => {
-    after.towns.get(cell) == name and after.land.ground[cell] == @painting.land.ground[cell]
+  before.towns.all((cell, name) => {
+    after.towns.get(cell) == name and after.land.ground[cell] == before.land.ground[cell]
   })
 }
 

@@ -82,7 +82,7 @@ fn first_hint(painting: Painting) -> Hint? {
   none
 }
 
-fn granted_in(painting: Painting) -> List<Cell> {
+pub fn granted_in(painting: Painting) -> List<Cell> {
   world = World.of(painting.land)
   painting.wishes.keys().filter(cell => world.landscape(cell) == painting.wishes.get(cell))
 }

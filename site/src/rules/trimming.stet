@@ -1,8 +1,11 @@
 // A plan that was found, less the steps that she has left out.
+import ./advice
 import ./geography { Geography, Latitude, Latitudes, Season }
 import ./painting { Painting }
-import ./plan { Plan }
+import ./plan { Plan, count_granted }
 import ./proposal { Change }
+import ./wish
+import ./world { World }
 
 // Steps are known by their numbers, which count from 1.
 pub data TrimmedPlan { found: Plan, left_out: Set<Int> = Set() }
@@ -11,6 +14,11 @@ pub fn TrimmedPlan.size(self) -> Int { @found.steps.size }
 
 pub fn TrimmedPlan.leave_out(edit self, number: Int, is_left_out: Bool) {
   if is_left_out { @left_out.add(number) } else { @left_out.swap_remove(number) }
+}
+
+// How many of the first `count` steps are left out.
+fn TrimmedPlan.count_left_out(self, count: Size) -> Int {
+  List.filled_by(count, at => at + 1).count(number => @left_out.has(number))
 }
 
 // The map that's left by those of the first `count` steps that are still in, or none if one of them
@@ -48,4 +56,47 @@ fn carried_over(change: Change, meant_for: Geography, land: Geography) -> Change
       Change.move(Latitudes { south, north })
     }
   }
+}
+
+pub fn TrimmedPlan.can_preview(self, number: Int) -> Bool {
+  1 <= number <= @size() and not @left_out.has(number) and @after(number) is not none
+}
+
+// Steps were found one on top of another, so only a rerun can tell what they do without the rest.
+pub type Flaw = takes_granted_hex | gains_nothing
+
+pub type Objection = no_step_left | past_pole(number: Int) | flawed(Flaw)
+
+// None if the steps that are left are still a plan, and so may be applied.
+pub fn TrimmedPlan.objection(self) -> Objection? {
+  if @count_left_out(@size()) == @size() { return :no_step_left }
+
+  var last = copy @found.painting
+  for number in 1..=@size() { last = @after(number) else return :past_pole(number) }
+  hers = @found.painting
+  if not advice.spares(hers, World.of(hers.land), last, World.of(last.land)) {
+    return :flawed(:takes_granted_hex)
+  }
+
+  if count_granted(last) > @found.granted_at_first { none } else { :flawed(:gains_nothing) }
+}
+
+// None if she may keep the steps up to this one. They needn't grant a hex, any more than a hint
+// must.
+pub fn TrimmedPlan.flaw_up_to(self, number: Int) -> Flaw? {
+  require @can_preview(number)
+
+  // Each of these was rerun on the map before it when the plan was found.
+  if @count_left_out(number) == 0 { return none }
+
+  (hers, reached) = (@found.painting, @after(number) else panic("it can be previewed"))
+  (was, now) = (World.of(hers.land), World.of(reached.land))
+  if not advice.spares(hers, was, reached, now) { return :takes_granted_hex }
+
+  grants_more = count_granted(reached) > @found.granted_at_first
+  comes_closer = wish.all_in(hers).any(it => {
+    it.gap(now) < it.gap(was) and it.gap(now) * 4 <= it.gap(was) * 3
+  })
+
+  if grants_more or comes_closer { none } else { :gains_nothing }
 }
