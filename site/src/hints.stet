@@ -27,8 +27,8 @@ pub live shown_world = world_to_show()
 
 // While there are hints, each world that may be shown: her own, every hint's and every step's.
 pub live possible_worlds: List<World> = if @advice is some(found) {
-  hints = found.hints + (plans.offered?.steps.map(step => step.hint) else [])
-  [found.world] + hints.map(hint => World.of(hint.after.land))
+  paintings = found.hints.map(hint => hint.after) + (plans.offered?.previews() else [])
+  [found.world] + paintings.map(painting => World.of(painting.land))
 } else {
   []
 }
@@ -57,24 +57,26 @@ fn previewed_hint() -> Hint? {
 
 fn previewed_number() -> Int? {
   claim if result is some(number) {
-    plans.offered is some(plan) and 1 <= number <= plan.steps.size and @previewed is none
+    plans.offered is some(plan)
+      and 1 <= number <= plan.size()
+      and not plan.left_out.has(number)
+      and @previewed is none
   }
 
   some(:step(number)) = @picked else return none
   plan = try plans.offered
-  if desk.note == :wishes and 1 <= number <= plan.steps.size { number } else { none }
+  if desk.note == :wishes and plan.can_preview(number) { number } else { none }
 }
 
 fn world_to_show() -> World {
-  claim result.land
-    == if @previewed_step is some(number) and plans.offered is some(plan) {
-      plan.steps[number - 1].hint.after.land
-    } else {
-      @previewed?.after.land else atlas.painting.land
-    }
+  claim if @previewed_step is some(number) and plans.offered is some(plan) {
+    plan.after(number)?.land == result.land
+  } else {
+    result.land == (@previewed?.after.land else atlas.painting.land)
+  }
 
   if @previewed_step is some(number) and plans.offered is some(plan) {
-    return World.of(plan.after(number).land)
+    return World.of(plan.after(number)?.land else panic("a previewed step has a map"))
   }
 
   if @previewed is some(hint) { World.of(hint.after.land) } else { atlas.world }
@@ -100,9 +102,12 @@ task search {
   @finished = found
 }
 
+// The plan has gone, another panel is open, or the ticks leave the step with no preview.
+live has_lost_step = @picked is some(:step(_)) and @previewed_step is none
+
 // A step's preview ends just as a hint's does, except that it outlasts choosing another wish.
 task end_preview_of_step {
-  restart on plans.offered, desk.note, brush.is_painting
+  restart on @has_lost_step, brush.is_painting
 
   if @picked is some(:step(_)) { @picked = none }
 }

@@ -1,21 +1,21 @@
 // The search for a plan for all her wishes, and the plan that's on offer.
 import worker
 import ./atlas
-import ./rules/plan { Plan }
 import ./rules/planner { Search }
+import ./rules/trimming { TrimmedPlan }
 
-pub type Stage = unasked | searching(rounds_done: Int) | fruitless | found(Plan)
+pub type Stage = unasked | searching(rounds_done: Int) | fruitless | found(TrimmedPlan)
 
 pub var stage = Stage.unasked
 
-pub live offered: Plan? = current_plan()
+pub live offered: TrimmedPlan? = current_plan()
 
-fn current_plan() -> Plan? {
+fn current_plan() -> TrimmedPlan? {
   // A plan that was worked out for some other painting is never shown.
-  claim if result is some(it) { it.painting == atlas.painting }
-  claim if @stage is :found(it) and it.painting == atlas.painting { result == it }
+  claim if result is some(it) { it.found.painting == atlas.painting }
+  claim if @stage is :found(it) and it.found.painting == atlas.painting { result == it }
 
-  if @stage is :found(it) and it.painting == atlas.painting { it } else { none }
+  if @stage is :found(it) and it.found.painting == atlas.painting { it } else { none }
 }
 
 pub action search() {
@@ -30,7 +30,11 @@ pub action search() {
     so_far = await next_round(so_far)
   }
 
-  @stage = if so_far.plan() is some(best) { :found(best) } else { :fruitless }
+  @stage = if so_far.plan() is some(best) {
+    :found(TrimmedPlan { found: best })
+  } else {
+    :fruitless
+  }
 }
 
 // With many wishes a round takes seconds, so it's done in a worker. If the worker's script can't be
@@ -41,7 +45,7 @@ fn next_round(so_far: Search) -> Search {
   so_far.after_round()
 }
 
-// Ends the search, and withdraws whatever it found.
+// Ends the search, and withdraws whatever it found, with the ticks on its steps.
 pub fn stop() {
   search.stop()
   @stage = :unasked
@@ -53,20 +57,49 @@ task follow_painting {
   stop()
 }
 
-// Replaces the painting with the one that was rerun for the first `count` steps of the plan.
-pub fn apply(count: Int) {
+// Leaves the step with this number out of the plan, or puts it back.
+pub fn leave_out(number: Int, is_left_out: Bool) {
+  // It neither saves a painting nor drafts one.
+  claim never uses Storage
+  claim never uses atlas.sketch
+
+  if edit @stage is :found(it) { it.leave_out(number, is_left_out) }
+}
+
+// Replaces the painting with the one that's rerun for all the steps that are left.
+pub fn apply() {
   claim before atlas.replace(painting) {
     old @stage is :found(it)
-      and it.painting == old atlas.painting
-      and 1 <= count <= it.steps.size
-      and identical(it.steps[count - 1].hint.after, painting)
+      and it.found.painting == old atlas.painting
+      and it.objection() is none
+      and it.end() is some(last)
+      and identical(last, painting)
   }
 
-  spec is_offered = old @offered is some(it) and 1 <= count <= it.steps.size
+  spec is_offered = old @offered is some(it) and it.objection() is none
   claim atlas.replace.calls.size == if is_offered { 1 } else { 0 }
   claim never uses Storage except [atlas.replace]
   claim never uses atlas.sketch except [atlas.replace]
 
-  step = @offered?.steps.get(count - 1) else return
-  atlas.replace(step.hint.after)
+  trimmed = @offered else return
+  if trimmed.objection() is none and trimmed.end() is some(last) { atlas.replace(last) }
+}
+
+// The same, for those up to the step with this number.
+pub fn keep(number: Int) {
+  claim before atlas.replace(painting) {
+    old @stage is :found(it)
+      and it.found.painting == old atlas.painting
+      and it.can_keep(number)
+      and it.after(number) is some(reached)
+      and identical(reached, painting)
+  }
+
+  spec is_offered = old @offered is some(it) and it.can_keep(number)
+  claim atlas.replace.calls.size == if is_offered { 1 } else { 0 }
+  claim never uses Storage except [atlas.replace]
+  claim never uses atlas.sketch except [atlas.replace]
+
+  trimmed = @offered else return
+  if trimmed.can_keep(number) and trimmed.after(number) is some(reached) { atlas.replace(reached) }
 }

@@ -11,13 +11,13 @@ import ./rules/sample
 
 with test_tabs
 
-fn steps(tab: BrowserTab) -> List<Text> { tab.texts(css(".planning li :is(h3, p)")) }
+pub fn steps(tab: BrowserTab) -> List<Text> { tab.texts(css(".planning li :is(h3, p)")) }
 
-fn counts(tab: BrowserTab) -> List<Text> { tab.texts(css(".wishes .badge")) }
+pub fn counts(tab: BrowserTab) -> List<Text> { tab.texts(css(".wishes .badge")) }
 
-fn can_ask(tab: BrowserTab) -> Bool { tab.count(role(:button, "Plan for all wishes")) == 1 }
+pub fn can_ask(tab: BrowserTab) -> Bool { tab.count(role(:button, "Plan for all wishes")) == 1 }
 
-fn sample_with(cell: Int, wanted: Landscape) -> Painting {
+pub fn sample_with(cell: Int, wanted: Landscape) -> Painting {
   var painting = sample.painting()
   painting.wish(cell, wanted)
   painting
@@ -166,17 +166,17 @@ test "another wish, another panel or a stroke that changes nothing leaves the se
   }
 }
 
-fn open_planned() -> BrowserTab {
+pub fn open_planned() -> BrowserTab {
   tab = open_tab("/")
   ask_for_plan(tab)
   tab
 }
 
-fn preview_step(tab: BrowserTab, number: Int) {
+pub fn preview_step(tab: BrowserTab, number: Int) {
   tab.click(css(".planning li:nth-child({number}) button"))
 }
 
-fn expect_her_own_map(tab: BrowserTab) {
+pub fn expect_her_own_map(tab: BrowserTab) {
   expect counts(tab) == ["0 of 12", "0 of 7", "5 of 5"]
   expect tab.count(css(".footprint, .preview, .panel .icon[aria-pressed=true]")) == 0
 }
@@ -272,9 +272,9 @@ test "the keyboard alone asks for a plan, stops it, previews a step and applies 
 
   tab.press("enter")
   wait(1s)
-  for key in ["tab", "tab", "enter"] { tab.press(key) }
+  for key in ["tab", "tab", "tab", "enter"] { tab.press(key) }
   expect counts(tab) == ["12 of 12", "3 of 7", "5 of 5"] and tab.is_disabled("Undo")
-  for key in ["tab", "tab", "enter"] { tab.press(key) }
+  for key in ["tab", "tab", "tab", "tab", "enter"] { tab.press(key) }
   expect counts(tab) == ["12 of 12", "7 of 7", "5 of 5"] and tab.is_enabled("Undo")
 }
 

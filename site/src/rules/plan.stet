@@ -126,14 +126,3 @@ fn Chain.followed_by(self, step: Step) -> Chain {
   prove does_no_harm(@painting, step.hint.after)
   Chain { ..self, steps: @steps + [step], granted: count_granted(step.hint.after) }
 }
-
-// The hexes whose ground differs from hers after the first `count` steps.
-pub fn Chain.reshaped(self, count: Int) -> List<Cell> {
-  require 0 <= count <= @steps.size
-  claim every cell in 0..grid.cell_count {
-    result.has(cell) == (@after(count).land.ground[cell] != @painting.land.ground[cell])
-  }
-
-  (was, now) = (@painting.land, @after(count).land)
-  grid.cells_where(cell => now.ground[cell] != was.ground[cell])
-}

@@ -25,10 +25,3 @@ test "a chain that only comes closer isn't a plan" {
   expect Plan.of(start) is none and Plan.of(then(start, 0, :latitude)) is none
   expect Plan.of(then(start, 0, :ridge)) is not none
 }
-
-test "the ground that's reshaped so far is that of all the steps so far" {
-  chain = then(then(Chain(sample.painting()), 0, :ridge), 1, :inlet)
-  [ridge, inlet] = chain.steps.map(it => it.hint.proposal.change.cells()) else panic("it has two")
-  expect chain.reshaped(0) == [] and chain.reshaped(1) == ridge.sorted()
-  expect chain.reshaped(2) == (ridge + inlet).sorted()
-}

@@ -1,6 +1,7 @@
 // A plan that was found, less the steps that she has left out.
 import ./advice
 import ./geography { Geography, Latitude, Latitudes, Season }
+import ./grid { Cell }
 import ./painting { Painting }
 import ./plan { Plan, count_granted }
 import ./proposal { Change }
@@ -16,10 +17,7 @@ pub fn TrimmedPlan.leave_out(edit self, number: Int, is_left_out: Bool) {
   if is_left_out { @left_out.add(number) } else { @left_out.swap_remove(number) }
 }
 
-// How many of the first `count` steps are left out.
-fn TrimmedPlan.count_left_out(self, count: Size) -> Int {
-  List.filled_by(count, at => at + 1).count(number => @left_out.has(number))
-}
+fn numbers_to(last: Size) -> List<Int> { List.filled_by(last, at => at + 1) }
 
 // The map that's left by those of the first `count` steps that are still in, or none if one of them
 // would move it past a pole.
@@ -62,6 +60,24 @@ pub fn TrimmedPlan.can_preview(self, number: Int) -> Bool {
   1 <= number <= @size() and not @left_out.has(number) and @after(number) is not none
 }
 
+// The map of each step that can be previewed.
+pub fn TrimmedPlan.previews(self) -> List<Painting> {
+  numbers_to(@size()).filter(number => @can_preview(number)).filter_map(number => @after(number))
+}
+
+// The hexes whose ground differs from hers after the first `count` steps.
+pub fn TrimmedPlan.reshaped(self, count: Int) -> List<Cell> {
+  require 0 <= count <= @size()
+  claim if @after(count) is some(reached) {
+    every cell in 0..grid.cell_count {
+      result.has(cell) == (reached.land.ground[cell] != @found.painting.land.ground[cell])
+    }
+  }
+
+  reached = @after(count) else return []
+  grid.cells_where(cell => reached.land.ground[cell] != @found.painting.land.ground[cell])
+}
+
 // Steps were found one on top of another, so only a rerun can tell what they do without the rest.
 pub type Flaw = takes_granted_hex | gains_nothing
 
@@ -69,7 +85,7 @@ pub type Objection = no_step_left | past_pole(number: Int) | flawed(Flaw)
 
 // None if the steps that are left are still a plan, and so may be applied.
 pub fn TrimmedPlan.objection(self) -> Objection? {
-  if @count_left_out(@size()) == @size() { return :no_step_left }
+  if numbers_to(@size()).all(number => @left_out.has(number)) { return :no_step_left }
 
   var last = copy @found.painting
   for number in 1..=@size() { last = @after(number) else return :past_pole(number) }
@@ -87,7 +103,7 @@ pub fn TrimmedPlan.flaw_up_to(self, number: Int) -> Flaw? {
   require @can_preview(number)
 
   // Each of these was rerun on the map before it when the plan was found.
-  if @count_left_out(number) == 0 { return none }
+  if not numbers_to(number).any(earlier => @left_out.has(earlier)) { return none }
 
   (hers, reached) = (@found.painting, @after(number) else panic("it can be previewed"))
   (was, now) = (World.of(hers.land), World.of(reached.land))
@@ -99,4 +115,8 @@ pub fn TrimmedPlan.flaw_up_to(self, number: Int) -> Flaw? {
   })
 
   if grants_more or comes_closer { none } else { :gains_nothing }
+}
+
+pub fn TrimmedPlan.can_keep(self, number: Int) -> Bool {
+  @can_preview(number) and @flaw_up_to(number) is none
 }

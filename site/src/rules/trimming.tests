@@ -25,6 +25,16 @@ test "a step changes the same hexes without the one before it, and one that's ou
   expect without([2, 3], found).end() == found.after(1) and without([1, 2, 3], found).end() == hers
 }
 
+test "the ground that's reshaped so far is that of all the steps so far that are left" {
+  found =
+    Plan.of(then(then(Chain(sample.painting()), 0, :ridge), 1, :inlet)) else panic("it grants more")
+  [ridge, inlet] = found.steps.map(it => it.hint.proposal.change.cells()) else panic("it has two")
+  whole = without([], found)
+  expect whole.reshaped(0) == [] and whole.reshaped(1) == ridge.sorted()
+  expect whole.reshaped(2) == (ridge + inlet).sorted()
+  expect without([1], found).reshaped(2) == inlet.sorted()
+}
+
 // What's left of a turn from these winds, on a land whose winds are both from the north.
 fn turned(from: Winds, to: Winds) -> Change? {
   land = Geography { ..sample.painting().land, winds: Winds { summer: :north, winter: :north } }

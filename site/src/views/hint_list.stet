@@ -57,12 +57,13 @@ pub view Setback(warning: Str) {
   <strong class="setback warning"><Icon name={icons.triangle_alert}/>" {warning}"</strong>
 }
 
-pub view PreviewButton(label: Str, pick: Pick, is_previewed: Bool) {
+pub view PreviewButton(label: Str, pick: Pick, is_previewed: Bool, is_disabled: Bool = false) {
   <button
     class="small icon"
     aria-label={label}
     data-tip="Preview on the map"
     aria-pressed={is_previewed}
+    disabled={is_disabled}
     on.click={if is_previewed { hints.preview(none) } else { preview(pick) }}
   >
     <Icon name={icons.eye}/>
@@ -89,12 +90,17 @@ pub view HintBar(hint: Hint, advice: Advice) {
   />
 }
 
-// Takes the place of the paints while the map shows a hint or a step.
-pub view PreviewBar(heading: Str, title: Str, on.keep) {
+// Takes the place of the paints while the map shows a hint or a step. A `refusal` takes the place
+// of "Keep it".
+pub view PreviewBar(heading: Str, title: Str, refusal: Str? = none, on.keep) {
   <div id="preview" class="preview" role="status">
     <Icon name={icons.eye}/>
     <p>"{heading}: " <b>{title}</b></p>
-    <button class="primary" on.click={on.keep()}>"Keep it"</button>
+    if refusal is some(reason) {
+      <strong class="refusal warning">{reason}</strong>
+    } else {
+      <button class="primary" on.click={on.keep()}>"Keep it"</button>
+    }
     <button on.click={hints.preview(none)}>"Back to my map"</button>
   </div>
 }

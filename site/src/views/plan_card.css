@@ -7,9 +7,14 @@
 .planning li::before, .planning h3 { margin: 0; font: 700 0.98rem/1.25 var(--font-heading); letter-spacing: 0; }
 .planning li p { grid-column: 2; color: var(--muted-foreground); font-size: 0.78rem; line-height: 1.35; }
 .planning li > :global(button) { grid-area: 1 / 3 / span 2; align-self: center; border: 1px solid var(--input); background: var(--card); }
-.planning li > :global(button:is(:hover, [aria-pressed="true"])) { background: var(--primary); color: var(--primary-foreground); }
+.planning li > :global(button:is(:hover:enabled, [aria-pressed="true"])) { background: var(--primary); color: var(--primary-foreground); }
 .planning p { overflow-wrap: anywhere; }
 .planning b { font-weight: 600; }
+
+.leaving { grid-column: 2 / -1; display: flex; align-items: center; gap: 0.6rem; min-height: 1.6rem; }
+.leaving label { font-size: 0.78rem; font-weight: 400; }
+.planning .left-out::before, .left-out h3 { color: var(--muted-foreground); }
+.left-out :is(h3, p) { text-decoration: line-through; }
 
 .findings:empty { position: absolute; }
 .searching { display: flex; align-items: center; gap: 0.5rem; }

@@ -4,24 +4,30 @@ import ../atlas
 import ../hints
 import ../plans
 import ../rules/painting { Painting }
-import ../rules/plan { Plan, most_steps }
+import ../rules/plan { most_steps }
+import ../rules/trimming { TrimmedPlan }
 import ../verdict
 import ../wording
 import ./hint_list { PreviewBar, PreviewButton, Setback }
 
 // Its buttons come and go, and it takes the focus from any that goes.
 pub view Planning() {
+  live objection = plans.offered?.objection()
+
   <section class="planning" aria-label="The plan" tabindex="-1">
     if plans.offered is some(offered) {
       <h2>"Plan for all wishes"</h2>
       <ol>
-        for at in 0..offered.steps.size { <StepRow offered={offered} at={at}/> }
+        for number in 1..=offered.size() { <StepRow offered={offered} number={number}/> }
       </ol>
     }
     // This is always there, so that a screen reader tells of each change to it.
     <div class="findings" role="status">
       if plans.offered is some(offered) {
-        <Summary hers={offered.painting} last={offered.end()}/>
+        if @objection != :no_step_left and offered.end() is some(last) {
+          <Summary hers={offered.found.painting} last={last}/>
+        }
+        if @objection is some(objection) { <p><b>{wording.nothing_to_apply(objection)}</b></p> }
       } else if plans.stage is :searching(rounds_done) {
         <p class="searching">
           <span class="spinner" aria-hidden="true"></span>
@@ -31,8 +37,10 @@ pub view Planning() {
         <p>{wording.no_plan(atlas.painting)}</p>
       }
     </div>
-    if plans.offered is some(offered) {
-      <button class="primary" on.click={apply(offered.steps.size)}>"Apply plan"</button>
+    if plans.offered is not none {
+      if @objection is none {
+        <button class="primary" on.click={apply()}>"Apply plan"</button>
+      }
     } else if plans.stage is :searching(_) {
       <button on.click={plans.stop()}>"Stop"</button>
     } else {
@@ -41,25 +49,40 @@ pub view Planning() {
   </section>
 }
 
-view StepRow(offered: Plan, at: Int) {
-  live title = wording.step_title(offered, at)
+view StepRow(offered: TrimmedPlan, number: Int) {
+  live title = wording.step_title(offered.found, number - 1)
+  live is_left_out = offered.left_out.has(number)
 
-  <li>
+  <li class.left-out={@is_left_out}>
     <h3>{@title}</h3>
-    <p>"For {verdict.name_of(offered.steps[at].wish, offered.painting)}"</p>
+    <p>"For {verdict.name_of(offered.found.steps[number - 1].wish, offered.found.painting)}"</p>
     <PreviewButton
-      label="Preview step {at + 1}: {@title}"
-      pick={:step(at + 1)}
-      is_previewed={hints.previewed_step == at + 1}
+      label="Preview step {number}: {@title}"
+      pick={:step(number)}
+      is_previewed={hints.previewed_step == number}
+      is_disabled={not offered.can_preview(number)}
     />
+    <div class="leaving">
+      <label>
+        <input
+          type="checkbox"
+          aria-label="Leave out step {number}: {@title}"
+          checked={@is_left_out}
+          on.change={plans.leave_out(number, checked)}
+        />
+        "Leave out"
+      </label>
+      if @is_left_out { <span class="badge warning">"Left out"</span> }
+    </div>
   </li>
 }
 
-pub view StepBar(offered: Plan, number: Int) {
+pub view StepBar(offered: TrimmedPlan, number: Int) {
   <PreviewBar
     heading="Preview up to step {number}"
-    title={wording.step_title(offered, number - 1)}
-    on.keep={apply(number)}
+    title={wording.step_title(offered.found, number - 1)}
+    refusal={offered.flaw_up_to(number).map(flaw => wording.cannot_keep(flaw))}
+    on.keep={keep(number)}
   />
 }
 
@@ -77,7 +100,12 @@ view Summary(hers: Painting, last: Painting) {
 }
 
 // The plan goes once it's taken, so the focus moves to the verdict, as it does from a hint.
-fn apply(count: Int) {
-  plans.apply(count)
+fn apply() {
+  plans.apply()
+  Window.focus("verdict")
+}
+
+fn keep(number: Int) {
+  plans.keep(number)
   Window.focus("verdict")
 }
