@@ -381,12 +381,12 @@ test "Preview stays under the pointer, so a second press in the same place ends 
 }
 
 // Goes from each preview to the next, and then ends the last. No card's or plan's buttons may move.
-fn expect_steady_previews(tab: BrowserTab) {
+fn expect_steady_previews(tab: BrowserTab, left_out: Int? = none) {
   (titles, buttons) = (tab.texts(css(".hints h3")), css(".hints li button, .planning button"))
   expect not titles.is_empty()
   var labels = titles.map(title => "Preview: {title}")
   for number, title in tab.texts(css(".planning h3")) {
-    labels.push("Preview step {number + 1}: {title}")
+    if left_out != number + 1 { labels.push("Preview step {number + 1}: {title}") }
   }
 
   for label in labels + [labels[labels.size - 1]] {
@@ -428,6 +428,17 @@ test "nor does a preview of a plan's step" {
       expect_steady_previews(tab)
     }
   }
+}
+
+test "nor does one that skips a step" {
+  set_time_limit(3m)
+  tab = open_sample()
+  ask_for_plan(tab)
+  tab.resize(896, 1400)
+  tab.click("Leave out step 2: Raise the ground here to hills")
+  tab.click(css(".wishes button", showing: "Forest"))
+  wait(1s)
+  expect_steady_previews(tab, left_out: 2)
 }
 
 test "nor does a longer count or a shorter verdict, at any width" {

@@ -1,11 +1,12 @@
 // Leaving steps out of a plan, on the page.
-import test_tabs { BrowserTab, css, open_tab, wait }
+import test_tabs { BrowserTab, css, open_blank_tab, open_tab, role, wait }
 import ./drawing/outline
 import ./page { ask_for_plan, findings, open_with, saved, stroke }
 import ./plans { counts, expect_her_own_map, open_planned, preview_step, sample_with, steps }
-import ./rules/fixtures { at }
-import ./rules/geography { Latitudes, Winds }
+import ./rules/fixtures { at, polar_isles }
+import ./rules/geography { Geography, Latitudes, Winds }
 import ./rules/grid { Cell }
+import ./rules/landscape { Landscape }
 import ./rules/painting { Painting }
 import ./rules/sample
 import ./rules/wish
@@ -201,4 +202,103 @@ test "a tick outlasts choosing a wish or a panel, and goes with the plan" {
   ask_for_plan(tab)
   expect titles(tab).size == 3 and left_out(tab) == []
   expect findings(tab) == ["Grants 24 of 24 wished hexes, up from 5. Changes 56 other hexes."]
+}
+
+fn expect_nothing_to_apply(tab: BrowserTab, reason: Str) {
+  expect findings(tab).last() == "There's nothing to apply, since {reason}"
+  expect tab.count(css(".planning > button")) == 0
+}
+
+test "steps that would take away a granted hex can be previewed, but not kept or applied" {
+  set_time_limit(2m)
+  tab = open_planned_with(sample_with(at(10, 6), :pinewood))
+  tab.resize(896, 700)
+  map = tab.bounding_box(css(".surface"))
+  toggle(tab, 1)
+  expect findings(tab)[0].starts_with("Grants 17 of 25 wished hexes, up from 5.")
+  expect findings(tab)[1] == "Sets back Jungle southeast of Port Sel."
+  expect_nothing_to_apply(tab, "these steps would take away a hex that's already granted.")
+
+  preview_step(tab, 3)
+  expect counts(tab) == ["1 of 1", "8 of 12", "5 of 7", "3 of 5"] and not tab.is_visible("Keep it")
+  expect tab.texts(css(".refusal")) == ["Can't be kept: it loses a granted hex."]
+  expect tab.bounding_box(css(".surface")) == map
+  preview_step(tab, 2)
+  expect counts(tab)[3] == "5 of 5" and tab.is_visible("Keep it")
+
+  preview_step(tab, 3)
+  toggle(tab, 1)
+  expect tab.is_visible("Keep it") and tab.is_visible("Apply plan")
+}
+
+test "steps that grant no more can't be applied, and are kept only if they come closer" {
+  var painting = Painting("Cold isles", Geography.all_of(:sea))
+  painting.set_latitudes(Latitudes { south: 55, north: 85 })
+  painting.lock_winds(true)
+  for (cell, wanted) in [(at(10, 6), Landscape.desert), (at(25, 12), Landscape.jungle)] {
+    painting.shape(cell, :plains)
+    painting.wish(cell, wanted)
+  }
+
+  tab = open_planned_with(painting)
+  expect titles(tab) == ["Move the whole map 50° south", "Raise the ground here to hills"]
+
+  toggle(tab, 1)
+  expect findings(tab)[0]
+    == "Grants 0 of 2 wished hexes, the same as now. No other landscape changes."
+  expect_nothing_to_apply(tab, "these steps grant no more hexes.")
+  preview_step(tab, 2)
+  expect tab.texts(css(".refusal")) == ["Can't be kept: it helps too little."]
+
+  for number in [1, 2] { toggle(tab, number) }
+  expect_nothing_to_apply(tab, "these steps grant no more hexes.")
+  preview_step(tab, 1)
+  tab.click("Keep it")
+  expect saved(tab).land.latitudes == Latitudes { south: 5, north: 35 }
+}
+
+test "a move that would pass a pole is named, and its preview ends" {
+  tab = open_planned_with(polar_isles())
+  expect titles(tab) == [
+    "Move the whole map 50° south",
+    "Lower the ground here to plains",
+    "Move the whole map 15° north",
+  ]
+
+  preview_step(tab, 3)
+  toggle(tab, 1)
+  expect_nothing_to_apply(
+    tab,
+    "step 3 would now move the map past a pole. Leave it out too, or put an earlier move back.",
+  )
+  expect findings(tab).size == 1 and tab.count(css(".preview")) == 0
+  expect tab.is_disabled("Preview step 3: Move the whole map 15° north")
+
+  toggle(tab, 1)
+  expect tab.count(css(".preview")) == 0
+  toggle(tab, 3)
+  expect saved(tab) == polar_isles() and tab.is_disabled("Undo")
+}
+
+test "on a phone each box is big enough to tap, and stays under the finger" {
+  set_time_limit(2m)
+  tab = open_blank_tab()
+  tab.add_touch_screen()
+  tab.resize(360, 600)
+  tab.visit("/")
+  tab.tap(role(:button, "Plan for all wishes"))
+  wait(1s)
+  for number in [3, 2, 1, 2, 3] {
+    box = css(".planning li:nth-child({number}) label")
+    tab.hover(box)  // This may scroll the page.
+    place = tab.bounding_box(box)
+    tab.tap(box)
+    wait(1s)
+    expect tab.bounding_box(box) == place and place.height >= 24.0
+    expect not tab.overflows_horizontally(css("html"))
+  }
+
+  expect left_out(tab) == [1]
+  tab.tap("Apply plan")
+  expect counts(tab) == ["0 of 12", "7 of 7", "5 of 5"]
 }

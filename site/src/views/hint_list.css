@@ -34,7 +34,7 @@
 }
 
 .preview p { flex: 1 1 12rem; margin: 0; }
-.refusal { max-width: 9.5rem; font-size: 0.78rem; line-height: 1.2; }
+.refusal { max-width: 8rem; font-size: 0.78rem; line-height: 1.2; }
 
 .footprint { fill: none; stroke: #ffd23f; stroke-width: 13; filter: drop-shadow(0 0 6px #2f2418); }
 

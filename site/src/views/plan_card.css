@@ -11,12 +11,13 @@
 .planning p { overflow-wrap: anywhere; }
 .planning b { font-weight: 600; }
 
-.leaving { grid-column: 2 / -1; display: flex; align-items: center; gap: 0.6rem; min-height: 1.6rem; }
-.leaving label { font-size: 0.78rem; font-weight: 400; }
+.leaving { grid-column: 2 / -1; display: flex; align-items: center; gap: 0.6rem; }
+.leaving label { align-content: center; min-height: 1.75rem; font-size: 0.78rem; font-weight: 400; }
 .planning .left-out::before, .left-out h3 { color: var(--muted-foreground); }
 .left-out :is(h3, p) { text-decoration: line-through; }
 
 .findings:empty { position: absolute; }
+.findings .objection:not(:first-child) { margin-top: 0.4rem; }
 .searching { display: flex; align-items: center; gap: 0.5rem; }
 
 /* There may be a hundred names. */
