@@ -9,6 +9,7 @@ import ./rules/landscape { Landscape }
 import ./rules/painting { Painting }
 import ./rules/plan { Plan }
 import ./rules/planner { plan_for }
+import ./rules/trimming { by_titles }
 import ./rules/wish
 import ./rules/world { World }
 import ./wording
@@ -37,6 +38,7 @@ type Step =
   | stop
   | choose(Pick)
   | preview(Pick)
+  | toggle_step(Pick)
   | keep
   | apply
   | undo
@@ -53,6 +55,7 @@ data Model {
   is_answered: Bool = false,
   // How many steps are previewed.
   previewed: Int = 0,
+  left_out: List<Int> = [],
 }
 
 fn Model.plan(self) -> Plan? {
@@ -60,12 +63,8 @@ fn Model.plan(self) -> Plan? {
 }
 
 fn Model.after(self, count: Int) -> Painting {
-  var reached = copy @painting
-  for step in (@plan()?.steps else [])[..count] {
-    reached = step.hint.proposal.change.applied_to(reached)
-  }
-
-  reached
+  found = @plan() else return copy @painting
+  by_titles(found, @left_out, count) else panic("the latitudes are locked")
 }
 
 fn Model.change_to(edit self, painting: Painting) {
@@ -92,14 +91,26 @@ fn Model.take_step(edit self, step: Step, tab: BrowserTab) {
     :choose(pick) => tab.click(css(".wishes li:nth-child({pick + 1}) button"))
     :preview(pick) => if size > 0 {
       number = pick % size + 1
+      if @left_out.has(number) { return }
       tab.click(css(".planning li:nth-child({number}) button"))
       @previewed = if @previewed == number { 0 } else { number }
+    }
+    :toggle_step(pick) => if size > 0 {
+      number = pick % size + 1
+      tab.click(css(".planning li:nth-child({number}) input"))
+      if @left_out.has(number) {
+        @left_out.retain(it => it != number)
+      } else {
+        @left_out.push(number)
+      }
+
+      if @previewed == number { @previewed = 0 }
     }
     :keep => if @previewed > 0 {
       tab.click("Keep it")
       @change_to(@after(@previewed))
     }
-    :apply => if size > 0 {
+    :apply => if size > @left_out.size {
       tab.click("Apply plan")
       @change_to(@after(size))
     }
@@ -137,8 +148,19 @@ fn expect_same(tab: BrowserTab, model: Model) {
   titles = tab.texts(css(".planning h3"))
   if model.plan() is some(found) {
     expect titles == List.filled_by(found.steps.size, number => wording.step_title(found, number))
+    for index, title in titles {
+      is_left_out = model.left_out.has(index + 1)
+      expect tab.is_checked("Leave out step {index + 1}: {title}") == is_left_out
+      expect tab.is_disabled("Preview step {index + 1}: {title}") == is_left_out
+    }
+
+    // Each step grants an isle of its own, so any that's left is a plan.
+    is_any_left = found.steps.size > model.left_out.size
     (hers, last) = (model.painting, model.after(found.steps.size))
-    expect findings(tab)[0] == "{wording.plan_gain(hers, last)} {wording.plan_cost(hers, last)}"
+    figures = "{wording.plan_gain(hers, last)} {wording.plan_cost(hers, last)}"
+    expect findings(tab)[0]
+      == if is_any_left { figures } else { wording.nothing_to_apply(:no_step_left) }
+    expect tab.is_visible("Apply plan") == is_any_left
   } else {
     expect titles == []
     expect findings(tab).has(wording.no_plan(model.painting)) == model.is_answered
@@ -178,4 +200,13 @@ test "a plan is kept a step at a time, around a lock from another tab" {
   ]
   world = World.of(play(steps.map(step => Move { step })).painting.land)
   expect isles.all(((cell, wanted)) => world.landscape(cell) == wanted)
+}
+
+test "ticks aren't undone, and another tab's change takes them away with the plan" {
+  steps: List<Step> = [
+    :retitle, :ask, :toggle_step(0), :undo, :ask, :toggle_step(1), :toggle_lock_in_another_tab(0),
+    :toggle_lock_in_another_tab(0), :ask, :preview(1), :toggle_step(0), :keep,
+  ]
+  world = World.of(play(steps.map(step => Move { step })).painting.land)
+  expect isles.count(((cell, wanted)) => world.landscape(cell) == wanted) == 1
 }
