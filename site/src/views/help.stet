@@ -23,6 +23,7 @@ pub view Help() {
             <b>"Or ask for a plan."</b>
             " It's up to six hints that work together for all your wishes. First lock any ground,"
             " winds or latitudes that your story has settled, and no hint or plan will change them."
+            " Then leave out any step that you don't want."
           </li>
         </ol>
         <h3>"The climate"</h3>
