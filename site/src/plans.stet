@@ -63,6 +63,12 @@ pub fn leave_out(number: Int, is_left_out: Bool) {
   claim never uses Storage
   claim never uses atlas.sketch
 
+  claim if old @stage is :found(was) {
+    @stage is :found(now)
+      and identical(now.found, was.found)
+      and now.left_out.has(number) == is_left_out
+  }
+
   if edit @stage is :found(it) { it.leave_out(number, is_left_out) }
 }
 

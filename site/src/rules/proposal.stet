@@ -21,6 +21,11 @@ pub spec fn Change.leaves(self, cell: Cell, ground: Ground) -> Bool {
   self is :reshape(works) and works.any(work => work.cell == cell and work.ground == ground)
 }
 
+spec fn last_ground(works: [Earthwork], cell: Cell) -> Ground? {
+  work = try works.last()
+  if work.cell == cell { work.ground } else { last_ground(works[..works.size - 1], cell) }
+}
+
 pub fn Change.applied_to(self, painting: Painting) -> Painting {
   // It changes what it names, and nothing else.
   claim result.title == painting.title and result.towns == painting.towns
@@ -37,6 +42,13 @@ pub fn Change.applied_to(self, painting: Painting) -> Painting {
     if @touches(cell) and not painting.towns.has(cell) { @leaves(cell, result.land.ground[cell]) }
   }
 
+  // So it leaves the same ground there, whatever painting it's applied to.
+  claim every cell in 0..grid.cell_count {
+    if self is :reshape(works) and @touches(cell) and not painting.towns.has(cell) {
+      last_ground(works, cell) == result.land.ground[cell]
+    }
+  }
+
   claim result.locks.winds == painting.locks.winds
   claim result.locks.latitudes == painting.locks.latitudes
   claim every cell in 0..grid.cell_count {
@@ -46,7 +58,15 @@ pub fn Change.applied_to(self, painting: Painting) -> Painting {
 
   var changed = copy painting
   match self {
-    :reshape(works) => for work in works { changed.shape(work.cell, work.ground) }
+    :reshape(works) => for at, work in works {
+      invariant every cell in 0..grid.cell_count {
+        if works[..at].any(done => done.cell == cell) and not painting.towns.has(cell) {
+          last_ground(works[..at], cell) == changed.land.ground[cell]
+        }
+      }
+
+      changed.shape(work.cell, work.ground)
+    }
     :turn(winds) => changed.set_winds(winds)
     :move(latitudes) => changed.set_latitudes(latitudes)
   }

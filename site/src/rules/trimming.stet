@@ -1,9 +1,9 @@
 // A plan that was found, less the steps that she has left out.
-import ./advice
+import ./advice { does_no_harm, helps, is_sound, keeps_locks }
 import ./geography { Geography, Latitude, Latitudes, Season }
 import ./grid { Cell }
 import ./painting { Painting }
-import ./plan { Plan, count_granted }
+import ./plan { Plan, count_granted, hexes_met }
 import ./proposal { Change }
 import ./wish
 import ./world { World }
@@ -14,24 +14,148 @@ pub data TrimmedPlan { found: Plan, left_out: Set<Int> = Set() }
 pub fn TrimmedPlan.size(self) -> Int { @found.steps.size }
 
 pub fn TrimmedPlan.leave_out(edit self, number: Int, is_left_out: Bool) {
+  claim identical(@found, old @found)
+  claim every other: Int {
+    @left_out.has(other) == if other == number { is_left_out } else { (old @left_out).has(other) }
+  }
+
   if is_left_out { @left_out.add(number) } else { @left_out.swap_remove(number) }
 }
 
-fn numbers_to(last: Size) -> List<Int> { List.filled_by(last, at => at + 1) }
+fn numbers_to(last: Size) -> List<Int> {
+  claim every number: Int { result.has(number) == (1 <= number <= last) }
+
+  List.filled_by(last, at => at + 1)
+}
+
+spec fn TrimmedPlan.is_whole_up_to(self, count: Int) -> Bool {
+  every number in 1..=count { not @left_out.has(number) }
+}
+
+spec fn TrimmedPlan.is_empty_up_to(self, count: Int) -> Bool {
+  every number in 1..=count { @left_out.has(number) }
+}
+
+spec fn TrimmedPlan.is_owed_to_kept_steps(self, count: Int, now: Geography) -> Bool {
+  was = @found.painting.land
+  ground_is = every cell in 0..grid.cell_count {
+    now.ground[cell] == was.ground[cell] or any at in 0..count {
+      not @left_out.has(at + 1) and @found.steps[at].hint.proposal.change.touches(cell)
+    }
+  }
+
+  winds_are = now.winds == was.winds or any at in 0..count {
+    not @left_out.has(at + 1) and @found.steps[at].hint.proposal.change is :turn(_)
+  }
+
+  latitudes_are = now.latitudes == was.latitudes or any at in 0..count {
+    not @left_out.has(at + 1) and @found.steps[at].hint.proposal.change is :move(_)
+  }
+
+  ground_is and winds_are and latitudes_are
+}
+
+// The step with this number, in the plan that was found, changes `before` into `after`: the same
+// ground on the same hexes, the same wind in the same seasons, as many degrees, and nothing else.
+spec fn is_repeated(found: Plan, number: Int, before: Geography, after: Geography) -> Bool {
+  (was, now) = (found.after(number - 1).land, found.after(number).land)
+  same_ground = every cell in 0..grid.cell_count {
+    after.ground[cell]
+      == if now.ground[cell] != was.ground[cell] { now.ground[cell] } else { before.ground[cell] }
+  }
+
+  same_winds = every season: Season {
+    wind = now.winds.during(season)
+    after.winds.during(season)
+      == if wind != was.winds.during(season) { wind } else { before.winds.during(season) }
+  }
+
+  degrees = now.latitudes.south - was.latitudes.south
+  same_ground
+    and same_winds
+    and after.latitudes.south == before.latitudes.south + degrees
+    and after.latitudes.north == before.latitudes.north + degrees
+}
+
+spec fn passes_pole(found: Plan, number: Int, before: Geography) -> Bool {
+  degrees = found.after(number).land.latitudes.south - found.after(number - 1).land.latitudes.south
+  before.latitudes.south + degrees < -90 or before.latitudes.north + degrees > 90
+}
 
 // The map that's left by those of the first `count` steps that are still in, or none if one of them
 // would move it past a pole.
 pub fn TrimmedPlan.after(self, count: Int) -> Painting? {
   require 0 <= count <= @size()
+  claim if @is_whole_up_to(count) {
+    result is some(reached) and identical(reached, @found.after(count))
+  }
+
+  claim if @is_empty_up_to(count) {
+    result is some(reached) and identical(reached, @found.painting)
+  }
+
+  claim if count > 0 and @left_out.has(count) { identical(result, @after(count - 1)) }
+  claim if count > 0 and not @left_out.has(count) {
+    match (@after(count - 1), result) {
+      (some(before), some(reached)) => is_repeated(@found, count, before.land, reached.land)
+      (some(before), none) => passes_pole(@found, count, before.land)
+      (none, _) => result is none
+    }
+  }
+
+  // Nothing of hers changes but by a step that she has left in.
+  claim if result is some(reached) { @is_owed_to_kept_steps(count, reached.land) }
+
+  claim if result is some(reached) {
+    keeps_locks(@found.painting, reached) and reached.towns == @found.painting.towns
+  }
 
   if count == 0 { return copy @found.painting }
   before = try @after(count - 1)
-  if @left_out.has(count) { return before }
-  change = @found.steps[count - 1].hint.proposal.change
-  (try carried_over(change, @found.after(count - 1).land, before.land)).applied_to(before)
+  if @left_out.has(count) { before } else { repeated(@found, count, before) }
 }
 
 pub fn TrimmedPlan.end(self) -> Painting? { @after(@size()) }
+
+// Makes the change of the step with this number, on a map that may lack earlier steps.
+fn repeated(found: Plan, number: Int, before: Painting) -> Painting? {
+  proved require 1 <= number <= found.steps.size
+  proved require keeps_locks(found.painting, before) and before.towns == found.painting.towns
+  spec meant_for = found.after(number - 1)
+  claim if result is some(after) { is_repeated(found, number, before.land, after.land) }
+  claim if result is some(after) {
+    keeps_locks(found.painting, after) and after.towns == before.towns
+  }
+
+  claim if identical(before, meant_for) {
+    result is some(after) and identical(after, found.after(number))
+  }
+
+  claim (result is none) == passes_pole(found, number, before.land)
+
+  step = found.steps[number - 1]
+  change = step.hint.proposal.change
+  prove is_sound(step.hint, step.wish, meant_for)
+  prove identical(found.after(number), change.applied_to(meant_for))
+  prove every cell in 0..grid.cell_count {
+    if change.touches(cell) {
+      not meant_for.towns.has(cell) and not meant_for.locks.ground.has(cell)
+    }
+  }
+
+  prove every cell in 0..grid.cell_count {
+    change.touches(cell) == (found.after(number).land.ground[cell] != meant_for.land.ground[cell])
+  }
+
+  prove keeps_locks(found.painting, meant_for) and does_no_harm(found.painting, meant_for)
+  prove every cell in 0..grid.cell_count {
+    if change.touches(cell) {
+      not before.towns.has(cell) and not before.locks.ground.has(cell)
+    }
+  }
+
+  (try carried_over(change, found.after(number - 1).land, before.land)).applied_to(before)
+}
 
 // A change holds both winds, or the latitudes that it ends at, and those may be an earlier step's
 // doing. This has just its own part of them, for another land than the one that it was meant for.
@@ -85,38 +209,72 @@ pub type Objection = no_step_left | past_pole(number: Int) | flawed(Flaw)
 
 // None if the steps that are left are still a plan, and so may be applied.
 pub fn TrimmedPlan.objection(self) -> Objection? {
+  spec hers = @found.painting
+  claim (result is none)
+    == (@end() is some(last) and does_no_harm(hers, last) and hexes_met(last) > hexes_met(hers))
+  claim (result == :no_step_left) == @is_empty_up_to(@size())
+  claim if @is_whole_up_to(@size()) { result is none }
+
   if numbers_to(@size()).all(number => @left_out.has(number)) { return :no_step_left }
 
-  var last = copy @found.painting
-  for number in 1..=@size() { last = @after(number) else return :past_pole(number) }
-  hers = @found.painting
-  if not advice.spares(hers, World.of(hers.land), last, World.of(last.land)) {
-    return :flawed(:takes_granted_hex)
-  }
+  last = @end()
+    else return :past_pole(1 + numbers_to(@size()).count(number => @after(number) is not none))
 
-  if count_granted(last) > @found.granted_at_first { none } else { :flawed(:gains_nothing) }
+  if not @spares(last) { return :flawed(:takes_granted_hex) }
+  if @grants_more(last) { none } else { :flawed(:gains_nothing) }
 }
 
 // None if she may keep the steps up to this one. They needn't grant a hex, any more than a hint
 // must.
 pub fn TrimmedPlan.flaw_up_to(self, number: Int) -> Flaw? {
   require @can_preview(number)
+  spec hers = @found.painting
+  claim if @after(number) is some(map) {
+    gains = @is_whole_up_to(number)
+      or hexes_met(map) > hexes_met(hers)
+      or wish.all_in(hers).any(it => helps(it, hers, map))
+    (result is none) == (gains and does_no_harm(hers, map))
+  }
+
+  reached = @after(number) else panic("it can be previewed")
 
   // Each of these was rerun on the map before it when the plan was found.
-  if not numbers_to(number).any(earlier => @left_out.has(earlier)) { return none }
+  if numbers_to(number).all(earlier => not @left_out.has(earlier)) {
+    prove @is_whole_up_to(number)
+    prove identical(reached, @found.after(number))
+    prove does_no_harm(hers, reached)
+    return none
+  }
 
-  (hers, reached) = (@found.painting, @after(number) else panic("it can be previewed"))
-  (was, now) = (World.of(hers.land), World.of(reached.land))
-  if not advice.spares(hers, was, reached, now) { return :takes_granted_hex }
-
-  grants_more = count_granted(reached) > @found.granted_at_first
-  comes_closer = wish.all_in(hers).any(it => {
-    it.gap(now) < it.gap(was) and it.gap(now) * 4 <= it.gap(was) * 3
-  })
-
-  if grants_more or comes_closer { none } else { :gains_nothing }
+  if not @spares(reached) { return :takes_granted_hex }
+  if @grants_more(reached) or @helps_a_wish(reached) { none } else { :gains_nothing }
 }
 
 pub fn TrimmedPlan.can_keep(self, number: Int) -> Bool {
+  claim if 1 <= number <= @size() and @is_whole_up_to(number) { result }
+
   @can_preview(number) and @flaw_up_to(number) is none
+}
+
+// These three compare a rerun of the map that's been reached with one of hers.
+fn TrimmedPlan.spares(self, reached: Painting) -> Bool {
+  claim result == does_no_harm(@found.painting, reached)
+
+  advice.spares(@found.painting, World.of(@found.painting.land), reached, World.of(reached.land))
+}
+
+fn TrimmedPlan.grants_more(self, reached: Painting) -> Bool {
+  claim result == (hexes_met(reached) > hexes_met(@found.painting))
+
+  count_granted(reached) > @found.granted_at_first
+}
+
+fn TrimmedPlan.helps_a_wish(self, reached: Painting) -> Bool {
+  claim result == wish.all_in(@found.painting).any(it => helps(it, @found.painting, reached))
+
+  (was, now) = (World.of(@found.painting.land), World.of(reached.land))
+  wish.all_in(@found.painting).any(it => {
+    (old_gap, gap) = (it.gap(was), it.gap(now))
+    gap < old_gap and (it.granted(now) > it.granted(was) or gap * 4 <= old_gap * 3)
+  })
 }

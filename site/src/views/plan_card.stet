@@ -27,7 +27,9 @@ pub view Planning() {
         if @objection != :no_step_left and offered.end() is some(last) {
           <Summary hers={offered.found.painting} last={last}/>
         }
-        if @objection is some(objection) { <p class="objection"><b>{wording.nothing_to_apply(objection)}</b></p> }
+        if @objection is some(objection) {
+          <p class="objection"><b>{wording.nothing_to_apply(objection)}</b></p>
+        }
       } else if plans.stage is :searching(rounds_done) {
         <p class="searching">
           <span class="spinner" aria-hidden="true"></span>
