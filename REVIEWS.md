@@ -1,5 +1,69 @@
 # Reviews
 
+## 2027-01-09, a second review, of cf39538
+
+This one looked where the review below didn't: text fields, Undo, gestures, the slider, storage and
+the air's stories. It found two more bugs. Neither gives a wrong figure. The code hasn't changed since
+that review, so its bugs and questions are still open. Hexes are given as (column, row), counted from
+0 at the northwest corner.
+
+### Bugs
+
+**1. Ctrl+Z just after founding a town erases the map's title, and leaves the town.**
+
+- Input: choose New, then "Empty ocean". Type "Eldermoor" as the title, and paint land at (20, 14).
+  Choose Towns, click that hex, and press Ctrl+Z.
+- Right: the town goes, since the help gives that key as Undo and the town is her last change. At
+  worst nothing happens, since the page has put the focus in the town's name. The title, which she
+  finished two changes earlier, stays either way.
+- Seen: the town stays, the title is emptied, and the focus jumps to the title. The empty title is
+  stored. The Undo button brings it back if she notices, but after a reload it's gone. On the sample,
+  with "Eldermoor" typed over the title, one Ctrl+Z leaves "E" and a second "The Realm of Ambrath".
+
+**2. Undo can change which wish is chosen, though some of the chosen one is left.**
+
+- Input: on the sample, choose "Paint wishes" and Tundra, and click (34, 15). Then drag from there
+  through (34, 14) to (34, 13), which is a hex of the forest wish. Press Undo.
+- Right: the tundra stays chosen, with its one hex. README.md says that the chosen wish is "the one
+  that was last painted or clicked, for as long as any of it is left".
+- Seen: the tundra is still listed, but "Forest northwest of Kessary" is now chosen, though she never
+  painted or clicked it. That's so even if she clicks the tundra in the list before the Undo. If the
+  drag stops at (34, 14), short of the forest, the tundra stays chosen.
+
+### For the owner to decide
+
+These may be deliberate, or are the browser's way, but each could hurt her. Touch was emulated, in a
+window of 390 × 800.
+
+- **Should she be told that Undo keeps only 200 steps?** "Replace this map?" says that "Undo can bring
+  it back only while this page stays open", and neither it, the help nor README.md gives a limit.
+  After replacing a worked map and making 200 dabs, Undo stopped at the empty ocean, and the old map
+  was lost with the page still open. Each repeat of a held arrow key on the latitude slider is a step
+  too, so sliding 100° south and back again did the same.
+- **Should a pinch paint?** On the sample, with the brush that the page opens with, spreading two
+  fingers from (15, 14) and (22, 14) didn't zoom. It painted and stored eight hexes of mountains. The
+  same pinch with "Ask why" zooms. A test says that a second finger is ignored, but README.md doesn't.
+- **Should scrolling past the slider move the latitudes?** Under "Winds & latitudes", an upward swipe
+  that began on the slider's track scrolled the page, and also moved the southern edge from 8° N to
+  59° S. That was stored, and the granted jungle fell to 0 of 5. Undo takes it back. A plain slider in
+  Chromium does the same, but here the whole climate changes while the map is scrolled away.
+
+### What was tried
+
+All of this was on the built page in Chromium, and found nothing else, except that at a width of 320
+the zoom-in button covers the end of "Warmth".
+
+- The saved notes of 40 generated maps, with a town on every land hex. In all 56,394 stories of the
+  air, the seas, summits, distances, shares lost, climbs and rain matched a separate model.
+- Ctrl+Z under each dialog, on a lock's box and in the middle of a slider's drag. The slider's thumbs
+  pushed together. Double clicks and drags with Towns. The arrow keys in short windows, with the mouse
+  resting on the map.
+- A stored map that's cut short or from before locks, a script that loads slowly, opening a second
+  tab, and opening one file twice, with Cancel, Undo and Redo.
+- Titles typed by an input method, or with slashes, dots or emoji, and the files' names for them.
+- A stroke and all three kinds of Save with 1,092 wishes and as many towns, each within two seconds.
+- Dark mode, a phone on its side, and sorting the logbook during a preview.
+
 ## 2027-01-09, of 425b16d
 
 Two small bugs were found, both in previews. Neither loses work or gives a wrong figure. Hexes are
