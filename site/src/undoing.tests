@@ -1,6 +1,8 @@
 // What one change is, and how far back Undo goes.
 import test_tabs { BrowserTab, css, open_tab, role }
-import ./page { saved }
+import ./page { open_coast, saved, stroke }
+import ./rules/grid { Compass }
+import ./rules/painting { Painting }
 import ./rules/wish
 
 with test_tabs
@@ -37,4 +39,134 @@ test "holding an arrow key on the latitude slider is one change" {
   tab.click("Undo")
   expect tab.texts(css(".span")) == ["From 8° N at the bottom to 62° N at the top"]
   expect tab.is_disabled("Undo")
+}
+
+test "Undo goes back one change at a time, just as far as the page says" {
+  set_time_limit(3m)
+  tab = open_coast()
+  ask_for_ocean(tab)
+  expect tab.has_text(role(:dialog), "your last 2,000 changes")
+  tab.click("Cancel")
+  tab.click("Help")
+  expect tab.has_text(role(:dialog), "your last 2,000 changes")
+  tab.click("Back to the map")
+
+  for number in 0..=2000 {
+    tab.type("Map's title", "{number}")
+    tab.press("enter")
+  }
+
+  for number in reverse 0..2000 {
+    tab.click("Undo")
+    expect tab.value("Map's title") == "{number}"
+  }
+
+  expect tab.is_disabled("Undo")
+}
+
+type Pick = Int where 0 <= it < 3
+
+table Edge | label: Str {
+  south    | "Southern edge"
+  north    | "Northern edge"
+}
+
+type SliderKey = left | right | up | down | pagedown
+
+// Each of these is one change to her, if it changes anything. It leaves the focus where it falls.
+type Change =
+  | paint(row: Pick)
+  | hold(Edge, SliderKey, repeats: Pick)
+  | set_edge(Edge)
+  | turn_wind(Compass)
+  | retitle
+  | found_town(row: Pick)
+  | rename_town
+
+fn make(change: Change, tab: BrowserTab, number: Int) {
+  match change {
+    :paint(row) => {
+      tab.click("Paint land")
+      stroke(tab, [(10, row), (12, row)])
+    }
+    :hold(edge, key, repeats) => {
+      open_skies(tab)
+      tab.focus(edge.label)
+      tab.key_down(key.name)
+      for _ in 0..repeats { tab.key_repeat(key.name) }
+      tab.key_up(key.name)
+    }
+    :set_edge(edge) => {
+      open_skies(tab)
+      tab.type(edge.label, "{if edge == :south { -number } else { 60 + number }}")
+    }
+    :turn_wind(from) => {
+      open_skies(tab)
+      tab.click("Summer wind from the {from.name}")
+    }
+    :retitle => retype(tab, "Map's title", "Draft {number}")
+    :found_town(row) => {
+      tab.click("Towns")
+      stroke(tab, [(20, 10 + row)])
+    }
+    :rename_town => if tab.count(css("#town-name")) == 1 {
+      retype(tab, "Town's name", "Ys {number}")
+    }
+  }
+}
+
+fn open_skies(tab: BrowserTab) {
+  if tab.count(css(".span")) == 0 { tab.click("Winds & latitudes") }
+}
+
+// All that's typed in a field without leaving it is one change, so this leaves it first.
+fn retype(tab: BrowserTab, field: Str, text: Str) {
+  tab.focus("Help")
+  tab.type(field, text)
+}
+
+type Step = change(Change) | undo | redo
+
+// Every map that she has had, and which of them is open.
+data Model { maps: List<Painting>, open: Int = 0 }
+
+fn Model.take_step(edit self, step: Step, tab: BrowserTab, number: Int) {
+  match step {
+    :change(change) => {
+      make(change, tab, number)
+      if saved(tab) != @maps[@open] {
+        @open += 1
+        @maps.truncate(@open)
+        @maps.push(saved(tab))
+      }
+    }
+    :undo => if @open > 0 {
+      tab.click("Undo")
+      @open -= 1
+    }
+    :redo => if @open < @maps.size - 1 {
+      tab.click("Redo")
+      @open += 1
+    }
+  }
+
+  is_same_map = saved(tab) == @maps[@open]
+  expect is_same_map and tab.value("Map's title") == @maps[@open].title
+  expect tab.is_enabled("Undo") == (@open > 0)
+    and tab.is_enabled("Redo") == (@open < @maps.size - 1)
+}
+
+type Steps = List<Step> where it.size <= 6
+
+test "whatever she has done, Undo takes back her last change and nothing else" (
+  first: Change,
+  second: Change,
+  steps: Steps,
+) {
+  set_time_limit(3m)
+  tab = open_coast()
+  var model = Model { maps: [saved(tab)] }
+  opening: List<Step> = [:change(first), :change(second)]
+  for number, step in opening + steps { model.take_step(step, tab, number) }
+  while model.open > 0 { model.take_step(:undo, tab, 0) }
 }
