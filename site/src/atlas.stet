@@ -8,7 +8,7 @@ import ./rules/sample
 import ./rules/wish
 import ./rules/world { World }
 
-const undo_steps = 200
+pub const undo_steps = 2000
 
 live saved = storage.slot("painting", sample.painting(), on.outside_change: start_afresh())
 var history = undo.History<Painting>.new(max_steps: undo_steps)

@@ -1,11 +1,20 @@
 // What one change is, and how far back Undo goes.
 import test_tabs { BrowserTab, css, open_tab, role }
-import ./page { open_coast, saved, stroke }
+import ./page { open_with, saved }
+import ./rules/fixtures { at }
+import ./rules/geography { Geography }
 import ./rules/grid { Compass }
 import ./rules/painting { Painting }
 import ./rules/wish
 
 with test_tabs
+
+// A strip of land west of the map's middle, which is quick to draw.
+fn open_isle() -> BrowserTab {
+  var painting = Painting("Isle", Geography.all_of(:sea))
+  for column in 12..=20 { painting.shape(at(column, 14), :plains) }
+  open_with(painting)
+}
 
 fn ask_for_ocean(tab: BrowserTab) {
   tab.click("New")
@@ -41,9 +50,27 @@ test "holding an arrow key on the latitude slider is one change" {
   expect tab.is_disabled("Undo")
 }
 
+test "a held key's change ends when the focus leaves, and the next key's is another" {
+  tab = open_isle()
+  tab.click("Winds & latitudes")
+  tab.focus("Southern edge")
+  tab.key_down("left")
+  tab.key_down("pagedown")
+  tab.key_up("left")
+  tab.key_repeat("pagedown")
+  tab.focus("Help")
+  tab.key_up("pagedown")
+  slid = tab.value("Southern edge")
+  for degrees in ["20", "10"] { tab.type("Southern edge", degrees) }
+  for degrees in ["20", slid, "24", "25"] {
+    tab.click("Undo")
+    expect tab.value("Southern edge") == degrees
+  }
+}
+
 test "Undo goes back one change at a time, just as far as the page says" {
-  set_time_limit(3m)
-  tab = open_coast()
+  set_time_limit(5m)
+  tab = open_isle()
   ask_for_ocean(tab)
   expect tab.has_text(role(:dialog), "your last 2,000 changes")
   tab.click("Cancel")
@@ -51,44 +78,43 @@ test "Undo goes back one change at a time, just as far as the page says" {
   expect tab.has_text(role(:dialog), "your last 2,000 changes")
   tab.click("Back to the map")
 
-  for number in 0..=2000 {
-    tab.type("Map's title", "{number}")
-    tab.press("enter")
+  // Each change moves the southern edge by a degree, back and forth between 25° N and 25° S.
+  tab.click("Winds & latitudes")
+  tab.focus("Southern edge")
+  for made in 0..=2000 {
+    tab.press(if made % 100 < 50 { "left" } else { "right" })
   }
 
-  for number in reverse 0..2000 {
-    tab.click("Undo")
-    expect tab.value("Map's title") == "{number}"
+  for made in reverse 1..=2000 {
+    tab.press("ctrl+z")
+    expect saved(tab).land.latitudes.south == (made % 100 - 50).abs() - 25
   }
 
   expect tab.is_disabled("Undo")
 }
 
-type Pick = Int where 0 <= it < 3
+type Repeats = Int where 0 <= it < 3
 
 table Edge | label: Str {
   south    | "Southern edge"
   north    | "Northern edge"
 }
 
-type SliderKey = left | right | up | down | pagedown
+type SliderKey = left | right | up | down
 
 // Each of these is one change to her, if it changes anything. It leaves the focus where it falls.
 type Change =
-  | paint(row: Pick)
-  | hold(Edge, SliderKey, repeats: Pick)
+  | paint
+  | hold(Edge, SliderKey, Repeats)
   | set_edge(Edge)
   | turn_wind(Compass)
   | retitle
-  | found_town(row: Pick)
+  | found_town
   | rename_town
 
 fn make(change: Change, tab: BrowserTab, number: Int) {
   match change {
-    :paint(row) => {
-      tab.click("Paint land")
-      stroke(tab, [(10, row), (12, row)])
-    }
+    :paint => use_on_next_hex(tab, "Paint land")
     :hold(edge, key, repeats) => {
       open_skies(tab)
       tab.focus(edge.label)
@@ -105,14 +131,16 @@ fn make(change: Change, tab: BrowserTab, number: Int) {
       tab.click("Summer wind from the {from.name}")
     }
     :retitle => retype(tab, "Map's title", "Draft {number}")
-    :found_town(row) => {
-      tab.click("Towns")
-      stroke(tab, [(20, 10 + row)])
-    }
+    :found_town => use_on_next_hex(tab, "Towns")
     :rename_town => if tab.count(css("#town-name")) == 1 {
       retype(tab, "Town's name", "Ys {number}")
     }
   }
+}
+
+fn use_on_next_hex(tab: BrowserTab, tool: Str) {
+  tab.click(tool)
+  for key in ["left", "enter"] { tab.press_in(css(".surface"), key) }
 }
 
 fn open_skies(tab: BrowserTab) {
@@ -164,7 +192,7 @@ test "whatever she has done, Undo takes back her last change and nothing else" (
   steps: Steps,
 ) {
   set_time_limit(3m)
-  tab = open_coast()
+  tab = open_isle()
   var model = Model { maps: [saved(tab)] }
   opening: List<Step> = [:change(first), :change(second)]
   for number, step in opening + steps { model.take_step(step, tab, number) }

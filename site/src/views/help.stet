@@ -1,6 +1,7 @@
 // How to use the page, and how its climate works.
 import widgets/dialog
 import widgets/shortcuts
+import ../atlas
 import ../commands
 import ../desk
 
@@ -42,6 +43,9 @@ pub view Help() {
       <div>
         <shortcuts.Sheet commands={commands.all}/>
         <p class="muted">"On the map, the arrow keys move and Enter uses the tool."</p>
+        <p class="muted">
+          "Undo keeps your last {atlas.undo_steps.with_commas()} changes, while this page stays open."
+        </p>
       </div>
     </div>
     <footer>

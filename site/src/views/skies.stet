@@ -53,9 +53,16 @@ view WindDial(season: Season) {
   </figure>
 }
 
+const sliding_keys: List<Text> = [
+  "ArrowLeft", "ArrowRight", "ArrowUp", "ArrowDown", "PageUp", "PageDown",
+]
+
 view LatitudeSlider() {
   live latitudes = atlas.painting.land.latitudes
   var thumbs = Range { low: @latitudes.south, high: @latitudes.north }
+
+  // The browser reports a change at each repeat of a key, but to her they're all one.
+  var held_key: Text? = none
 
   // Undo, a hint or another map can change the latitudes too.
   task follow_painting {
@@ -71,13 +78,30 @@ view LatitudeSlider() {
     }))
   }
 
+  fn hold(key: KeyEvent) {
+    if not sliding_keys.has(key.key) { return }
+    if not key.repeat { atlas.stop_adjusting() }
+    @held_key = key.key
+  }
+
+  fn let_go() {
+    @held_key = none
+    atlas.stop_adjusting()
+  }
+
   <section class="stack">
     <h2>"Latitudes"</h2>
     <p class="span">
       "From {words.latitude(@latitudes.south * 10)} at the bottom"
       " to {words.latitude(@latitudes.north * 10)} at the top"
     </p>
-    <div on.input={slide()} on.change={atlas.stop_adjusting()}>
+    <div
+      on.input={slide()}
+      on.change={if @held_key is none { atlas.stop_adjusting() }}
+      on.keydown={hold(event)}
+      on.keyup={if @held_key == event.key { let_go() }}
+      on.focusout={if @held_key is not none { let_go() }}
+    >
       <range_slider.Slider
         aria-label="Latitudes"
         low_label="Southern edge"
