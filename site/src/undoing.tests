@@ -1,6 +1,6 @@
 // What one change is, and how far back Undo goes.
 import test_tabs { BrowserTab, css, open_tab, role }
-import ./page { open_with, saved }
+import ./page { open_with, saved, stroke }
 import ./rules/fixtures { at }
 import ./rules/geography { Geography }
 import ./rules/grid { Compass }
@@ -66,6 +66,45 @@ test "a held key's change ends when the focus leaves, and the next key's is anot
     tab.click("Undo")
     expect tab.value("Southern edge") == degrees
   }
+}
+
+// It leaves the focus in the new town's name.
+fn retitle_and_found_town() -> BrowserTab {
+  tab = open_tab("/")
+  tab.type("Map's title", "Eldermoor")
+  tab.click("Towns")
+  stroke(tab, [(15, 9)])
+  tab
+}
+
+const old_towns: List<Text> = ["Ambrath", "Kessary", "Gullhaven", "Port Sel"]
+
+fn expect_map(tab: BrowserTab, title: Str, new_towns: [Text]) {
+  expect tab.value("Map's title") == title and saved(tab).title == title
+  expect tab.texts(css(".town")) == old_towns + new_towns
+}
+
+test "Ctrl+Z just after founding a town removes the town, and leaves the title" {
+  reloads = each(true, false)
+  tab = retitle_and_found_town()
+  founded = tab.value("Town's name")
+  tab.press("ctrl+z")
+  expect_map(tab, "Eldermoor", [])
+  if reloads { tab.reload() } else { tab.press("ctrl+shift+z") }
+  expect_map(tab, "Eldermoor", if reloads { [] } else { [founded] })
+}
+
+test "Ctrl+Z takes back a town's name, then the town, and then the title" {
+  tab = retitle_and_found_town()
+  founded = tab.value("Town's name")
+  tab.type("Town's name", "Vell")
+  tab.press("ctrl+z")
+  expect_map(tab, "Eldermoor", [founded])
+  expect tab.value("Town's name") == founded
+  tab.press("ctrl+z")
+  expect_map(tab, "Eldermoor", [])
+  tab.press("ctrl+z")
+  expect_map(tab, "The Realm of Ambrath", [])
 }
 
 test "Undo goes back one change at a time, just as far as the page says" {
