@@ -192,7 +192,10 @@ fn retype(tab: BrowserTab, field: Str, text: Str) {
   tab.type(field, text)
 }
 
-type Step = change(Change) | undo | redo
+// A key is pressed wherever the last step left the focus, even with nothing to undo or redo.
+type Way = button | key
+
+type Step = change(Change) | undo(Way) | redo(Way)
 
 // Every map that she has had, and which of them is open.
 data Model { maps: List<Painting>, open: Int = 0 }
@@ -207,13 +210,14 @@ fn Model.take_step(edit self, step: Step, tab: BrowserTab, number: Int) {
         @maps.push(saved(tab))
       }
     }
-    :undo => if @open > 0 {
-      tab.click("Undo")
-      @open -= 1
+    :undo(way) => {
+      if way == :key { tab.press("ctrl+z") } else if @open > 0 { tab.click("Undo") }
+      @open = max(@open - 1, 0)
     }
-    :redo => if @open < @maps.size - 1 {
-      tab.click("Redo")
-      @open += 1
+    :redo(way) => {
+      last = @maps.size - 1
+      if way == :key { tab.press("ctrl+shift+z") } else if @open < last { tab.click("Redo") }
+      @open = min(@open + 1, last)
     }
   }
 
@@ -225,15 +229,16 @@ fn Model.take_step(edit self, step: Step, tab: BrowserTab, number: Int) {
 
 type Steps = List<Step> where it.size <= 6
 
-test "whatever she has done, Undo takes back her last change and nothing else" (
+test "whatever she has done, Undo's key or button takes back her last change and nothing else" (
   first: Change,
   second: Change,
   steps: Steps,
+  way: Way,
 ) {
   set_time_limit(3m)
   tab = open_isle()
   var model = Model { maps: [saved(tab)] }
   opening: List<Step> = [:change(first), :change(second)]
   for number, step in opening + steps { model.take_step(step, tab, number) }
-  while model.open > 0 { model.take_step(:undo, tab, 0) }
+  while model.open > 0 { model.take_step(:undo(way), tab, 0) }
 }
