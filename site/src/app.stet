@@ -1,6 +1,5 @@
 // A map to paint, whose climate follows from its coasts, its heights and its winds.
 import widgets/dialog
-import widgets/shortcuts
 import widgets/toasts
 import widgets/tooltips
 import ./commands
@@ -14,12 +13,11 @@ import ./views/notes { Notes }
 import ./views/tools { Paints }
 
 view Page() {
-  var keys = shortcuts.Listener()
-
   <div
     class="studio"
     on.pointerup={double_press.note_release(event)}
-    on.keydown={if @keys.press(event, commands.all) is some(deed) { commands.run(deed) }}
+    on.keydown={commands.press(event)}
+    on.beforeinput={commands.take_over_undo(event)}
   >
     <Header/>
     <main class="easel">

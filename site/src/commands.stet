@@ -1,4 +1,5 @@
 // The keyboard's shortcuts.
+import page as screen
 import widgets/shortcuts { Command }
 import ./atlas
 import ./brush { BrushSize, Tool }
@@ -22,6 +23,29 @@ pub const all: List<Command<Deed>> = [
   Command { id: :back_out, label: "Drop a stroke or a preview", keys: "escape" },
   Command { id: :help, label: "Help", keys: "?" },
 ]
+
+var listener = shortcuts.Listener()
+
+// A text field keeps the keys that edit text, apart from Undo's and Redo's. The browser's own Undo
+// knows only of typing, so it would pass over her last change to erase words in some other field.
+pub fn press(key: KeyEvent) {
+  is_for_history = all.any(it => it.id is :undo | :redo and shortcuts.keys_of(key) == it.keys)
+  heard = KeyEvent { ..key, in_text_field: key.in_text_field and not is_for_history }
+  if @listener.press(heard, all) is some(deed) { run(deed) }
+}
+
+// The browser's own Undo is on its menus too, and gets the keys that are pressed under a dialog,
+// where no shortcut works.
+pub fn take_over_undo(asked: TextEvent) {
+  deed: Deed = match asked.input_type {
+    "historyUndo" => :undo
+    "historyRedo" => :redo
+    else => return
+  }
+
+  asked.prevent_default()
+  if screen.rect("dialog[open]") is none { run(deed) }
+}
 
 pub fn run(deed: Deed) {
   match deed {

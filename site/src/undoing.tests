@@ -107,6 +107,15 @@ test "Ctrl+Z takes back a town's name, then the town, and then the title" {
   expect_map(tab, "The Realm of Ambrath", [])
 }
 
+test "Ctrl+Z under a dialog takes back nothing" {
+  tab = retitle_and_found_town()
+  tab.type("Town's name", "Vell")
+  tab.click("Help")
+  tab.press("ctrl+z")
+  tab.click("Back to the map")
+  expect_map(tab, "Eldermoor", ["Vell"])
+}
+
 test "Undo goes back one change at a time, just as far as the page says" {
   set_time_limit(5m)
   tab = open_isle()
