@@ -4,7 +4,7 @@ import ./drawing/outline
 import ./page { ask_for_plan, findings, open_with, saved, stroke }
 import ./plans { counts, expect_her_own_map, open_planned, preview_step, sample_with, steps }
 import ./rules/fixtures { at, polar_isles }
-import ./rules/geography { Geography, Latitudes, Winds }
+import ./rules/geography { Geography, Ground, Latitudes, Winds }
 import ./rules/grid { Cell }
 import ./rules/landscape { Landscape }
 import ./rules/painting { Painting }
@@ -156,6 +156,58 @@ test "without the ridge for Gullhaven's pinewood, the wind and the move are as t
   now = saved(tab)
   expect now.land.winds == Winds { summer: :southwest, winter: :southwest }
   expect now.land.latitudes == Latitudes { south: 13, north: 67 } and reshaped(now) == []
+}
+
+// Each step's second line.
+fn purposes(tab: BrowserTab) -> List<Text> { tab.texts(css(".planning li p")) }
+
+fn first_words(tab: BrowserTab) -> List<Text> { purposes(tab).map(line => "{line.cut(' ').0}") }
+
+fn ground_in_pass(tab: BrowserTab) -> List<Ground> {
+  [at(17, 11), at(17, 12)].map(cell => saved(tab).land.ground[cell])
+}
+
+test "without the ridge that it was cut through, a pass raises nothing and no longer helps" {
+  set_time_limit(2m)
+  tab = open_planned_with(sample_with(at(18, 10), :rainforest))
+  toggle(tab, 1)
+  expect titles(tab)[3] == "Cut a pass to the southwest"
+  expect purposes(tab)[3] == "No longer helps Rainforest northeast of Ambrath"
+  expect first_words(tab) == ["For", "For", "For", "No", "For"]
+  expect tab.texts(css(".planning li .setback")) == [purposes(tab)[3]]
+  expect findings(tab)[0] == "Grants 13 of 25 wished hexes, up from 5. Changes 18 other hexes."
+  tab.click("Apply plan")
+  expect reshaped(saved(tab)).size == 17 and ground_in_pass(tab) == [:plains, :plains]
+}
+
+test "with the ridge put back, the pass lowers its peaks to hills and helps again" {
+  set_time_limit(2m)
+  tab = open_planned_with(sample_with(at(18, 10), :rainforest))
+  for _ in 0..2 { toggle(tab, 1) }
+  expect first_words(tab) == ["For", "For", "For", "For", "For"]
+  expect findings(tab) == ["Grants 25 of 25 wished hexes, up from 5. Changes 49 other hexes."]
+  preview_step(tab, 3)
+  tab.click("Keep it")
+  expect ground_in_pass(tab) == [:peaks, :peaks]
+  tab.click("Undo")
+  ask_for_plan(tab)
+  tab.click("Apply plan")
+  expect ground_in_pass(tab) == [:hills, :hills]
+}
+
+test "a step that closes under a quarter of the gap no longer helps, and stays in until it's out" {
+  set_time_limit(2m)
+  tab = open_planned_with(sample_with(at(35, 14), :rainforest))
+  toggle(tab, 4)
+  expect titles(tab)[4] == "Let the sea in to the southwest"
+  expect purposes(tab)[4] == "No longer helps Rainforest at Kessary"
+  expect findings(tab)[0]
+    == "Grants 24 of 25 wished hexes, up from 5. Changes 69 other hexes, turning Kessary to forest."
+  expect tab.is_visible("Apply plan") and left_out(tab) == [4]
+
+  toggle(tab, 5)
+  expect purposes(tab)[3..] == ["For Rainforest at Kessary", "For Rainforest at Kessary"]
+  expect findings(tab)[0] == "Grants 24 of 25 wished hexes, up from 5. Changes 56 other hexes."
 }
 
 fn press_all(tab: BrowserTab, keys: Str) {
