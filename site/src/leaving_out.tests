@@ -8,8 +8,11 @@ import ./rules/geography { Geography, Ground, Latitudes, Winds }
 import ./rules/grid { Cell }
 import ./rules/landscape { Landscape }
 import ./rules/painting { Painting }
+import ./rules/planner { plan_for }
 import ./rules/sample
+import ./rules/trimming { fails_its_wish }
 import ./rules/wish
+import ./verdict
 
 with test_tabs
 
@@ -208,6 +211,27 @@ test "a step that closes under a quarter of the gap no longer helps, and stays i
   toggle(tab, 5)
   expect purposes(tab)[3..] == ["For Rainforest at Kessary", "For Rainforest at Kessary"]
   expect findings(tab)[0] == "Grants 24 of 25 wished hexes, up from 5. Changes 56 other hexes."
+}
+
+test "whichever steps are left out, a step reads For unless a rerun shows that it doesn't help" {
+  set_time_limit(3m)
+  hers =
+    each(sample_with(at(18, 10), :rainforest), sample_with(at(10, 6), :pinewood), polar_isles())
+  found = plan_for(hers) else panic("it has a plan")
+  tab = open_planned_with(hers)
+  numbers = List.filled_by(found.steps.size, index => index + 1)
+
+  // In this order, one tick at a time goes through every choice of them.
+  var ticked = List<Int>()
+  for turn in 1..(1 << numbers.size) {
+    next = numbers.count(number => turn % (1 << number) == 0) + 1
+    toggle(tab, next)
+    if ticked.has(next) { ticked.retain(it => it != next) } else { ticked.push(next) }
+    expect purposes(tab) == numbers.map(number => {
+      name = verdict.name_of(found.steps[number - 1].wish, hers)
+      if fails_its_wish(found, ticked, number) { "No longer helps {name}" } else { "For {name}" }
+    })
+  }
 }
 
 fn press_all(tab: BrowserTab, keys: Str) {

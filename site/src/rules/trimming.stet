@@ -4,7 +4,7 @@ import ./geography { Geography, Latitude, Latitudes, Season }
 import ./grid { Cell }
 import ./painting { Painting }
 import ./plan { Plan, count_granted, hexes_met }
-import ./proposal { Change }
+import ./proposal { Change, Kind }
 import ./wish
 import ./world { World }
 
@@ -77,6 +77,18 @@ spec fn is_repeated(found: Plan, number: Int, before: Geography, after: Geograph
     and after.latitudes.north == before.latitudes.north + degrees
 }
 
+// A step's title goes by its kind.
+spec fn is_true_to_title(kind: Kind, before: Geography, after: Geography) -> Bool {
+  every cell in 0..grid.cell_count {
+    rise = after.ground[cell].meters - before.ground[cell].meters
+    match kind {
+      :ridge | :raising => rise >= 0
+      :inlet | :pass | :lowering => rise <= 0
+      :wind | :latitude => rise == 0
+    }
+  }
+}
+
 spec fn passes_pole(found: Plan, number: Int, before: Geography) -> Bool {
   degrees = found.after(number).land.latitudes.south - found.after(number - 1).land.latitudes.south
   before.latitudes.south + degrees < -90 or before.latitudes.north + degrees > 90
@@ -103,6 +115,11 @@ pub fn TrimmedPlan.after(self, count: Int) -> Painting? {
     }
   }
 
+  // No step moves ground against its title.
+  claim if count > 0 and @after(count - 1) is some(before) and result is some(reached) {
+    is_true_to_title(@found.steps[count - 1].hint.proposal.kind, before.land, reached.land)
+  }
+
   // Nothing of hers changes but by a step that she has left in.
   claim if result is some(reached) { @is_owed_to_kept_steps(count, reached.land) }
 
@@ -123,6 +140,10 @@ fn repeated(found: Plan, number: Int, before: Painting) -> Painting? {
   proved require keeps_locks(found.painting, before) and before.towns == found.painting.towns
   spec meant_for = found.after(number - 1)
   claim if result is some(after) { is_repeated(found, number, before.land, after.land) }
+  claim if result is some(after) {
+    is_true_to_title(found.steps[number - 1].hint.proposal.kind, before.land, after.land)
+  }
+
   claim if result is some(after) {
     keeps_locks(found.painting, after) and after.towns == before.towns
   }

@@ -4,7 +4,6 @@ import ./geography { Winds }
 import ./grid { Compass }
 import ./plan { Chain, then }
 import ./planner { Drawing, granted_in, plan_for }
-import ./proposal { Kind }
 import ./sample
 
 pub fn without(numbers: [Int], found: Plan) -> TrimmedPlan {
@@ -111,13 +110,25 @@ pub fn by_titles(found: Plan, left_out: [Int], count: Int) -> Painting? {
         reached.set_winds(Winds { ..reached.land.winds, summer: compass(from) })
       ["Bring", _, "winter", _, _, _, from] =>
         reached.set_winds(Winds { ..reached.land.winds, winter: compass(from) })
-      else => for cell in step.hint.proposal.change.cells() {
-        reached.shape(cell, step.hint.after.land.ground[cell])
+      words => for cell in step.hint.proposal.change.cells() {
+        ground = step.hint.after.land.ground[cell]
+        is_higher = ground.meters > reached.land.ground[cell].meters
+        if is_higher == (words[0] == "Raise") { reached.shape(cell, ground) }
       }
     }
   }
 
   reached
+}
+
+// So does this: whether a step that can be previewed fails to help its wish, as README.md has it.
+pub fn fails_its_wish(found: Plan, left_out: [Int], number: Int) -> Bool {
+  if left_out.has(number) { return false }
+  before = by_titles(found, left_out, number - 1) else return false
+  after = by_titles(found, left_out, number) else return false
+  (wished, was, now) = (found.steps[number - 1].wish, World.of(before.land), World.of(after.land))
+  closed = wished.gap(was) - wished.gap(now)
+  closed <= 0 or (wished.granted(now) <= wished.granted(was) and closed * 4 < wished.gap(was))
 }
 
 fn compass(name: Str) -> Compass { Compass.from_name(name) else panic("that's no wind") }
