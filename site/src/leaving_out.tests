@@ -378,3 +378,19 @@ test "on a phone each box is big enough to tap, and stays under the finger" {
   tab.tap("Apply plan")
   expect counts(tab) == ["0 of 12", "7 of 7", "5 of 5"]
 }
+
+test "a box stays under the finger as its step's warning goes and comes back" {
+  set_time_limit(2m)
+  tab = open_planned_with(sample_with(at(18, 10), :rainforest))
+  tab.resize(360, 600)
+  toggle(tab, 1)
+  box = css(".planning li:nth-child(4) label")
+  tab.hover(box)
+  place = tab.bounding_box(box)
+  for first_word in ["For", "No"] {
+    tab.tap(box)
+    wait(1s)
+    expect tab.bounding_box(box) == place and first_words(tab)[3] == first_word
+    expect not tab.overflows_horizontally(css("html"))
+  }
+}

@@ -21,7 +21,7 @@ pub spec fn Change.leaves(self, cell: Cell, ground: Ground) -> Bool {
   self is :reshape(works) and works.any(work => work.cell == cell and work.ground == ground)
 }
 
-spec fn last_ground(works: [Earthwork], cell: Cell) -> Ground? {
+pub spec fn last_ground(works: [Earthwork], cell: Cell) -> Ground? {
   work = try works.last()
   if work.cell == cell { work.ground } else { last_ground(works[..works.size - 1], cell) }
 }

@@ -1,11 +1,11 @@
 // A plan that was found, less the steps that she has left out.
 import ./advice { does_no_harm, helps, is_sound, keeps_locks }
-import ./geography { Geography, Latitude, Latitudes, Season }
+import ./geography { Geography, Ground, Latitude, Latitudes, Season }
 import ./grid { Cell }
 import ./painting { Painting }
 import ./plan { Plan, count_granted, hexes_met }
-import ./proposal { Change, Kind }
-import ./wish
+import ./proposal { Change, Earthwork, Kind, last_ground }
+import ./wish { Wish }
 import ./world { World }
 
 // Steps are known by their numbers, which count from 1.
@@ -57,11 +57,14 @@ spec fn TrimmedPlan.is_owed_to_kept_steps(self, count: Int, now: Geography) -> B
 
 // The step with this number, in the plan that was found, changes `before` into `after`: the same
 // ground on the same hexes, the same wind in the same seasons, as many degrees, and nothing else.
+// But where it raised a hex that's now higher still, or lowered one that's now lower, it leaves it.
 spec fn is_repeated(found: Plan, number: Int, before: Geography, after: Geography) -> Bool {
   (was, now) = (found.after(number - 1).land, found.after(number).land)
   same_ground = every cell in 0..grid.cell_count {
-    after.ground[cell]
-      == if now.ground[cell] != was.ground[cell] { now.ground[cell] } else { before.ground[cell] }
+    (from, to, met) = (was.ground[cell], now.ground[cell], before.ground[cell])
+    is_raised = from.meters < to.meters and met.meters < to.meters
+    is_lowered = from.meters > to.meters and met.meters > to.meters
+    after.ground[cell] == if is_raised or is_lowered { to } else { met }
   }
 
   same_winds = every season: Season {
@@ -172,14 +175,38 @@ fn repeated(found: Plan, number: Int, before: Painting) -> Painting? {
     }
   }
 
-  (try carried_over(change, found.after(number - 1).land, before.land)).applied_to(before)
+  carried = try carried_over(change, found.after(number - 1).land, before.land)
+  after = carried.applied_to(before)
+
+  // Each hex goes the way that it went in the plan that was found, or nowhere.
+  spec (was, now) = (meant_for.land, step.hint.after.land)
+  prove is_true_to_title(step.hint.proposal.kind, was, now)
+  prove every cell in 0..grid.cell_count { carried.touches(cell) == change.touches(cell) }
+  prove every cell in 0..grid.cell_count {
+    change.touches(cell) == (now.ground[cell].meters != was.ground[cell].meters)
+  }
+
+  prove every cell in 0..grid.cell_count {
+    if change.touches(cell) {
+      after.land.ground[cell]
+        == ground_reached(was.ground[cell], now.ground[cell], before.land.ground[cell])
+    }
+  }
+
+  prove every cell in 0..grid.cell_count {
+    if not change.touches(cell) {
+      after.land.ground[cell] == before.land.ground[cell] and now.ground[cell] == was.ground[cell]
+    }
+  }
+
+  after
 }
 
 // A change holds both winds, or the latitudes that it ends at, and those may be an earlier step's
 // doing. This has just its own part of them, for another land than the one that it was meant for.
 fn carried_over(change: Change, meant_for: Geography, land: Geography) -> Change? {
   match change {
-    :reshape(_) => change
+    :reshape(works) => Change.reshape(works_carried_over(works, meant_for, land))
     :turn(to) => {
       var winds = land.winds
       for season in Season.all {
@@ -198,8 +225,55 @@ fn carried_over(change: Change, meant_for: Geography, land: Geography) -> Change
   }
 }
 
+fn works_carried_over(
+  works: [Earthwork],
+  meant_for: Geography,
+  land: Geography,
+) -> List<Earthwork> {
+  claim if meant_for == land { result == works }
+  claim every cell in 0..grid.cell_count {
+    result.any(work => work.cell == cell) == works.any(work => work.cell == cell)
+  }
+
+  claim every cell in 0..grid.cell_count {
+    if last_ground(works, cell) is some(to) {
+      last_ground(result, cell) == ground_reached(meant_for.ground[cell], to, land.ground[cell])
+    }
+  }
+
+  var carried = List<Earthwork>()
+  for work in works {
+    ground = ground_reached(meant_for.ground[work.cell], work.ground, land.ground[work.cell])
+    carried.push(Earthwork { ..work, ground })
+  }
+
+  carried
+}
+
+// Without an earlier step, the ground that a work meets may already be past the height that it
+// goes to, and is then left as it is.
+fn ground_reached(from: Ground, to: Ground, met: Ground) -> Ground {
+  if (to.meters > met.meters) == (to.meters > from.meters) { to } else { met }
+}
+
 pub fn TrimmedPlan.can_preview(self, number: Int) -> Bool {
   1 <= number <= @size() and not @left_out.has(number) and @after(number) is not none
+}
+
+// Whether a rerun of this step, after the earlier ones that are left, fails to help its wish. It's
+// false for one that can't be previewed, which has no rerun.
+pub fn TrimmedPlan.no_longer_helps(self, number: Int) -> Bool {
+  require 1 <= number <= @size()
+  claim result
+    == (not @left_out.has(number)
+      and @after(number - 1) is some(before)
+      and @after(number) is some(reached)
+      and not helps(@found.steps[number - 1].wish, before, reached))
+  claim if @is_whole_up_to(number) { not result }
+
+  if @left_out.has(number) { return false }
+  (some(before), some(reached)) = (@after(number - 1), @after(number)) else return false
+  not is_helped(@found.steps[number - 1].wish, World.of(before.land), World.of(reached.land))
 }
 
 // The map of each step that can be previewed.
@@ -289,8 +363,10 @@ fn TrimmedPlan.helps_a_wish(self, reached: Painting) -> Bool {
   claim result == wish.all_in(@found.painting).any(it => helps(it, @found.painting, reached))
 
   (was, now) = (World.of(@found.painting.land), World.of(reached.land))
-  wish.all_in(@found.painting).any(it => {
-    (old_gap, gap) = (it.gap(was), it.gap(now))
-    gap < old_gap and (it.granted(now) > it.granted(was) or gap * 4 <= old_gap * 3)
-  })
+  wish.all_in(@found.painting).any(it => is_helped(it, was, now))
+}
+
+fn is_helped(wish: Wish, was: World, now: World) -> Bool {
+  (old_gap, gap) = (wish.gap(was), wish.gap(now))
+  gap < old_gap and (wish.granted(now) > wish.granted(was) or gap * 4 <= old_gap * 3)
 }

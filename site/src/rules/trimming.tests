@@ -1,6 +1,6 @@
 import ../wording
 import ./fixtures { at, polar_isles }
-import ./geography { Winds }
+import ./geography { Ground, Winds }
 import ./grid { Compass }
 import ./plan { Chain, then }
 import ./planner { Drawing, granted_in, plan_for }
@@ -32,6 +32,22 @@ test "the ground that's reshaped so far is that of all the steps so far that are
   expect whole.reshaped(0) == [] and whole.reshaped(1) == ridge.sorted()
   expect whole.reshaped(2) == (ridge + inlet).sorted()
   expect without([1], found).reshaped(2) == inlet.sorted()
+}
+
+// The ground that's left by a step that took highlands to `to`, on each height from plains up.
+fn reshaped_to(to: Ground) -> List<Ground> {
+  change = Change.reshape([Earthwork { cell: 0, ground: to }])
+  Ground.all[1..].map(ground => {
+    land = Geography.all_of(ground)
+    carried = carried_over(change, Geography.all_of(:highlands), land) else panic("it's no move")
+    carried.applied_to(Painting("", land)).land.ground[0]
+  })
+}
+
+test "a step that raised ground never lowers it, and one that lowered it never raises it" {
+  expect reshaped_to(:mountains) == [:mountains, :mountains, :mountains, :mountains, :peaks]
+  expect reshaped_to(:hills) == [:plains, :hills, :hills, :hills, :hills]
+  expect reshaped_to(:sea) == [:sea, :sea, :sea, :sea, :sea]
 }
 
 // What's left of a turn from these winds, on a land whose winds are both from the north.
@@ -159,6 +175,10 @@ test "the steps that are left do what their titles say, and all put back are the
   (found, left_out) = (copy trimmed.found, trimmed.left_out.keys())
   for count in 0..=trimmed.size() {
     expect trimmed.after(count) == by_titles(found, left_out, count)
+  }
+
+  for number in 1..=trimmed.size() {
+    expect trimmed.no_longer_helps(number) == fails_its_wish(found, left_out, number)
   }
 
   for number in left_out { trimmed.leave_out(number, false) }

@@ -9,6 +9,7 @@
 .planning li > :global(button) { grid-area: 1 / 3 / span 2; align-self: center; border: 1px solid var(--input); background: var(--card); }
 .planning li > :global(button:is(:hover:enabled, [aria-pressed="true"])) { background: var(--primary); color: var(--primary-foreground); }
 .planning p { overflow-wrap: anywhere; }
+.planning li .spare { display: block; }
 .planning b { font-weight: 600; }
 
 .leaving { grid-column: 2 / -1; display: flex; align-items: center; gap: 0.6rem; }

@@ -53,11 +53,19 @@ pub view Planning() {
 
 view StepRow(offered: TrimmedPlan, number: Int) {
   live title = wording.step_title(offered.found, number - 1)
+  live wish_name = verdict.name_of(offered.found.steps[number - 1].wish, offered.found.painting)
   live is_left_out = offered.left_out.has(number)
+  live is_futile = put_back(offered, number).no_longer_helps(number)
 
   <li class.left-out={@is_left_out}>
     <h3>{@title}</h3>
-    <p>"For {verdict.name_of(offered.found.steps[number - 1].wish, offered.found.painting)}"</p>
+    // A step that's left out keeps room for its warning, so that its box stays under the finger.
+    <p class="steady">
+      if @is_left_out or not @is_futile { <span>"For {@wish_name}"</span> }
+      if @is_futile {
+        <span class.spare={@is_left_out}><Setback warning="No longer helps {@wish_name}"/></span>
+      }
+    </p>
     <PreviewButton
       label="Preview step {number}: {@title}"
       pick={:step(number)}
@@ -77,6 +85,11 @@ view StepRow(offered: TrimmedPlan, number: Int) {
       if @is_left_out { <span class="badge warning">"Left out"</span> }
     </div>
   </li>
+}
+
+fn put_back(take trimmed: TrimmedPlan, number: Int) -> TrimmedPlan {
+  trimmed.leave_out(number, false)
+  trimmed
 }
 
 pub view StepBar(offered: TrimmedPlan, number: Int) {
