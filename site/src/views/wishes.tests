@@ -84,6 +84,31 @@ test "however a wish is grown or cut back, it stays chosen for as long as any of
   expect tab.count(is_chosen) == 1
 }
 
+fn chosen_row(tab: BrowserTab) -> List<Text> { tab.texts(css(".wishes [aria-pressed=true]")) }
+
+test "undoing a stroke that ran over another wish leaves hers chosen" {
+  tab = open_tab("/")
+  tab.click("Paint wishes")
+  tab.click("Tundra")
+  stroke(tab, [(34, 15)])
+  stroke(tab, [(34, 15), (34, 14), (34, 13)])
+  tab.click("Undo")
+  expect chosen_row(tab) == ["Tundra southwest of Kessary 0 of 1"]
+  expect tab.texts(css(".wishes li")).has("Forest northwest of Kessary 0 of 7")
+  tab.click("Redo")
+  expect chosen_row(tab)[0].starts_with("Tundra") and chosen_row(tab)[0].ends_with(" of 3")
+}
+
+test "so does undoing one that joined it to another wish for the same landscape" {
+  tab = open_coast()
+  tab.click("Paint wishes")
+  stroke(tab, [(9, 2), (10, 2)])
+  stroke(tab, [(14, 2)])
+  stroke(tab, [(14, 2), (10, 2)])
+  tab.click("Undo")
+  expect chosen_row(tab) == ["Desert in the north 0 of 1"]
+}
+
 test "a wish on the sea is no wish" {
   tab = open_coast()
   tab.click("Paint wishes")
