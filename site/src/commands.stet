@@ -53,8 +53,16 @@ pub fn run(deed: Deed) {
     :smaller => brush.choose_size(BrushSize.all[max(Int(brush.size) - 1, 0)])
     :larger => brush.choose_size(BrushSize.all.get(Int(brush.size) + 1) else brush.size)
     :next_lens => desk.look_through(Lens.all[(Int(desk.lens) + 1) % Lens.all.size])
-    :undo => if brush.is_painting { brush.cancel() } else { atlas.undo_step() }
-    :redo => if not brush.is_painting { atlas.redo_step() }
+    :undo => if brush.is_painting {
+      brush.cancel()
+    } else {
+      desk.hold_wish()
+      atlas.undo_step()
+    }
+    :redo => if not brush.is_painting {
+      desk.hold_wish()
+      atlas.redo_step()
+    }
     :back_out => {
       brush.cancel()
       hints.preview(none)

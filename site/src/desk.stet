@@ -1,6 +1,7 @@
 // What the page is showing. None of this is part of the painting.
 import ./atlas
 import ./drawing/lens { Lens }
+import ./rules/choice { Choice }
 import ./rules/geography { Season }
 import ./rules/grid { Cell }
 import ./rules/wish { Wish }
@@ -19,12 +20,15 @@ pub var shows_help = false
 // The hex that was last asked about.
 pub var asked: Cell? = none
 
-// Wishes merge and split as they're painted, so the chosen one is known by all the cells it has
-// had.
-var wish_cells = Set<Cell>()
+var choice = Choice()
 
-pub live wish: Wish? = atlas.wishes.first_where(it => it.cells.any(cell => @wish_cells.has(cell)))
-  else atlas.wishes.first()
+pub live wish: Wish? = if @choice.cell_in(atlas.painting) is some(cell) {
+  wish_at(cell)
+} else {
+  atlas.wishes.first()
+}
+
+fn wish_at(cell: Cell) -> Wish? { atlas.wishes.first_where(it => it.cells.has(cell)) }
 
 pub fn look_through(chosen: Lens) { @lens = chosen }
 
@@ -40,19 +44,17 @@ pub fn ask_about(cell: Cell) {
 }
 
 pub fn choose_wish(cell: Cell) {
-  @wish_cells = Set.of([cell])
-  hold_wish()
+  if wish_at(cell) is some(chosen) { @choice.switch_to(chosen) }
   @note = :wishes
 }
 
 // Keeps the wish that's shown as the chosen one, for as long as any of its cells is left.
 pub fn hold_wish() {
-  shown = @wish else return
-  for cell in shown.cells { @wish_cells.add(cell) }
+  if @wish is some(shown) { @choice.include(shown) }
 }
 
 // What was picked on one map means nothing on the next.
 pub fn forget_hexes() {
   @asked = none
-  @wish_cells.clear()
+  @choice = Choice()
 }

@@ -1,6 +1,7 @@
 // The bar along the top of the page.
 import icons { Icon }
 import ../atlas
+import ../commands
 import ../desk
 import ./file_menus { FileMenus }
 import ./tools { Toolbox }
@@ -26,7 +27,7 @@ pub view Header() {
         aria-label="Undo"
         data-tip="Undo"
         disabled={not atlas.can_undo}
-        on.click={atlas.undo_step()}
+        on.click={commands.run(:undo)}
       >
         <Icon name={icons.undo_2}/>
       </button>
@@ -35,7 +36,7 @@ pub view Header() {
         aria-label="Redo"
         data-tip="Redo"
         disabled={not atlas.can_redo}
-        on.click={atlas.redo_step()}
+        on.click={commands.run(:redo)}
       >
         <Icon name={icons.redo_2}/>
       </button>

@@ -106,7 +106,7 @@ test "so does undoing one that joined it to another wish for the same landscape"
   stroke(tab, [(14, 2)])
   stroke(tab, [(14, 2), (10, 2)])
   tab.click("Undo")
-  expect chosen_row(tab) == ["Desert in the north 0 of 1"]
+  expect chosen_row(tab) == ["Desert in the northwest 0 of 1"]
 }
 
 test "a wish on the sea is no wish" {
