@@ -1,5 +1,7 @@
 // Several fingers on the map.
+import random
 import test_tabs { BrowserTab, css, open_blank_tab, wait }
+import ./brush { Tool }
 import ./drawing/layout
 import ./page { saved }
 import ./rules/fixtures { at }
@@ -71,4 +73,50 @@ test "with any brush a pinch zooms and paints nothing, and then one finger paint
 
   is_dabbed = saved(tab) == dabbed
   expect is_dabbed
+}
+
+// One finger lands and may slide, and a second joins it. Then up to three land, slide and lift in
+// any order, until the last has lifted or the touch is interrupted.
+fn fumble(tab: BrowserTab, seed: Int) {
+  var dice = random.new(seed), down: List<Int> = [1, 2]
+  land(tab, 1, 8 + dice.below(24))
+  if dice.below(2) == 0 { slide(tab, 1, 8 + dice.below(24)) }
+  land(tab, 2, 8 + dice.below(24))
+  while not down.is_empty() {
+    (finger, column) = (1 + dice.below(3), 8 + dice.below(24))
+    if dice.below(12) == 0 { return tab.cancel_touch() }
+    if not down.has(finger) {
+      if dice.below(2) == 0 { continue }
+      land(tab, finger, column)
+      down.push(finger)
+    } else if dice.below(3) == 0 {
+      slide(tab, finger, column)
+    } else {
+      tab.finger_up(finger: finger)
+      down.retain(it => it != finger)
+    }
+  }
+}
+
+test "with any tool, however two or three fingers come and go, her map and her wish stay" {
+  set_time_limit(3m)
+  tool = each(Tool.all)
+  tab = open_on_phone()
+  tab.tap(css(".wishes button", showing: "Jungle"))
+  tab.tap(tool.label)
+  for round in 0..8 {
+    wait(1s)
+    fumble(tab, Int(tool) * 8 + round)
+    expect_no_change(tab)
+    expect tab.texts(css(".wishes [aria-pressed=true]")) == ["Jungle southeast of Port Sel 5 of 5"]
+    expect tab.texts(css(".wishes .badge")) == ["0 of 12", "0 of 7", "5 of 5"]
+  }
+
+  // No finger is thought to be down still.
+  tab.tap("Paint land")
+  tab.tap("Peaks")
+  wait(1s)
+  land(tab, 1, 5)
+  tab.finger_up()
+  expect tab.is_enabled("Undo")
 }
