@@ -24,6 +24,9 @@ var adjusting: Field? = none
 
 pub live painting = @draft else @saved.value
 
+// The same, without a stroke that's under way and may yet be dropped.
+pub live settled = @saved.value
+
 // This is a value of its own so that the weather isn't worked out again for a wish or a name.
 live land = @painting.land
 pub live world = World.of(@land)

@@ -3,6 +3,7 @@ import widgets/toasts
 import ./atlas
 import ./desk
 import ./drawing/layout
+import ./rules/choice { Choice }
 import ./rules/geography { Ground }
 import ./rules/grid { Cell }
 import ./rules/landscape { Landscape }
@@ -37,6 +38,9 @@ pub var cursor: Cell? = none
 
 // Where the stroke that's being painted has got to.
 var stroke_end: Cell? = none
+
+// The wish that was chosen as that stroke began.
+var earlier_choice = Choice()
 
 pub live is_painting = @stroke_end is not none
 
@@ -86,6 +90,7 @@ fn found_town(cell: Cell) {
 pub fn begin_stroke(cell: Cell) {
   @cursor = cell
   @stroke_end = cell
+  @earlier_choice = desk.choice
   desk.hold_wish()
   dab([cell])
 }
@@ -105,7 +110,9 @@ pub fn release() {
 
 // Takes back the stroke that's under way.
 pub fn cancel() {
-  if @stroke_end.take() is not none { atlas.abandon() }
+  if @stroke_end.take() is none { return }
+  atlas.abandon()
+  desk.go_back_to(@earlier_choice)
 }
 
 pub fn leave() { @cursor = none }

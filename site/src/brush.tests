@@ -97,7 +97,7 @@ test "whichever field has the focus, a stroke is saved only as it ends, and is o
   expect not saved(tab).towns.values().has("Ys")
 }
 
-test "an interrupted touch paints nothing, and a second finger is ignored" {
+test "an interrupted touch paints nothing, and a second finger drops the stroke" {
   tab = open_coast()
   (surface, first, second) = (css(".surface"), layout.center(at(10, 4)), layout.center(at(20, 9)))
   tab.finger_down(surface, F64(second.x), F64(second.y))
@@ -107,7 +107,7 @@ test "an interrupted touch paints nothing, and a second finger is ignored" {
   tab.finger_move(surface, F64(second.x + 300), F64(second.y), finger: 2)
   tab.finger_up(finger: 2)
   tab.finger_up()
-  expect cells_of(tab, :mountains) == [at(10, 4)]
+  expect cells_of(tab, :mountains) == [] and tab.is_disabled("Undo")
 }
 
 test "the keyboard paints too" {

@@ -20,7 +20,7 @@ pub var shows_help = false
 // The hex that was last asked about.
 pub var asked: Cell? = none
 
-var choice = Choice()
+pub var choice = Choice()
 
 pub live wish: Wish? = if @choice.cell_in(atlas.painting) is some(cell) {
   wish_at(cell)
@@ -52,6 +52,8 @@ pub fn choose_wish(cell: Cell) {
 pub fn hold_wish() {
   if @wish is some(shown) { @choice.include(shown) }
 }
+
+pub fn go_back_to(earlier: Choice) { @choice = earlier }
 
 // What was picked on one map means nothing on the next.
 pub fn forget_hexes() {

@@ -3,7 +3,6 @@ import test_tabs { BrowserTab, css }
 import ./page { open_with, saved }
 import ./rules/fixtures { at }
 import ./rules/geography { Geography }
-import ./rules/landscape { Landscape }
 import ./rules/painting { Painting }
 
 with test_tabs

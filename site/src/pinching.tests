@@ -3,7 +3,7 @@ import random
 import test_tabs { BrowserTab, css, open_blank_tab, wait }
 import ./brush { Tool }
 import ./drawing/layout
-import ./page { saved }
+import ./page { ask_for_plan, saved }
 import ./rules/fixtures { at }
 import ./rules/sample
 
@@ -73,6 +73,42 @@ test "with any brush a pinch zooms and paints nothing, and then one finger paint
 
   is_dabbed = saved(tab) == dabbed
   expect is_dabbed
+}
+
+test "a brush's pinch moves the map just as Ask why's does, and leaves the plan with its ticks" {
+  set_time_limit(2m)
+  tab = open_on_phone()
+  ask_for_plan(tab)
+  tab.click(css(".planning li:first-child input"))
+  var views = List<List<F64>>()
+  for tool in ["Ask why", "Paint land"] {
+    tab.tap(tool)
+    wait(1s)
+    land(tab, 1, 24)
+    land(tab, 2, 30)
+    slide(tab, 2, 36)
+    slide(tab, 1, 20)
+    for finger in [1, 2] { tab.finger_up(finger: finger) }
+    wait(1s)
+    (map, frame) = (tab.bounding_box(css(".surface")), tab.bounding_box(css(".zoomable-frame")))
+    views.push([frame.x - map.x, frame.y - map.y, map.width].map(it => it.round()))
+    expect scale(tab) > 2.0 and tab.is_checked(css(".planning li:first-child input"))
+    tab.press_in(css(".zoomable-frame"), "0")
+  }
+
+  expect views[0] == views[1]
+}
+
+test "a finger that lifts under the help isn't counted toward a pinch" {
+  tab = open_on_phone()
+  land(tab, 1, 15)
+  tab.press("?")
+  tab.finger_up()
+  tab.click("Back to the map")
+  wait(1s)
+  land(tab, 2, 12)
+  tab.finger_up(finger: 2)
+  expect saved(tab).land.ground[at(12, 14)] == :mountains
 }
 
 // One finger lands and may slide, and a second joins it. Then up to three land, slide and lift in

@@ -52,7 +52,7 @@ pub fn stop() {
 }
 
 task follow_painting {
-  restart on atlas.painting
+  restart on atlas.settled
 
   stop()
 }

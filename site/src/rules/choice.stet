@@ -13,7 +13,9 @@ pub fn Choice.new() -> Choice { Choice { hexes: [] } }
 // The oldest of its hexes that it still has. With none left, it gives way to a wish in its place.
 pub fn Choice.cell_in(self, painting: Painting) -> Cell? {
   claim if @hexes.any(it => painting.wishes.get(it.0) == it.1) {
-    result is some(cell) and painting.wishes.get(cell) is some(wanted) and @hexes.has((cell, wanted))
+    result is some(cell)
+      and painting.wishes.get(cell) is some(wanted)
+      and @hexes.has((cell, wanted))
   }
 
   if @hexes.first_where(it => painting.wishes.get(it.0) == it.1) is some(kept) { return kept.0 }

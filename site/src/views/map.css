@@ -28,5 +28,6 @@
 /* The zoom buttons go below the map, where they don't cover any hexes. */
 .map :global(:has(> button)) { inset: calc(100% + 0.8rem) -3px auto auto; }
 
-/* A pan to the cursor doesn't glide, or its hex would still be out of sight as it's painted. */
-.map.has-cursor :global(:has(> .sheet)) { transition: none; }
+/* A pan to the cursor doesn't glide, or its hex would still be out of sight as it's painted. Nor
+   does a pinch, or the map would lag behind the fingers. */
+.map:is(.has-cursor, .is-pinched) :global(:has(> .sheet)) { transition: none; }

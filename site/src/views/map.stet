@@ -1,5 +1,8 @@
 // The map itself, which takes the pointer and the arrow keys.
+import page as screen
+import extra/gestures
 import extra/zoomable { Zoom, Zoomable }
+import extra/zoomable/zoom as zooming { Extent }
 import ../brush
 import ../desk
 import ../double_press
@@ -20,6 +23,9 @@ import ./wishes { WishMarks }
 
 var zoom = Zoom.new()
 
+// From when a second finger lands with a brush in hand, until every finger has lifted.
+var is_pinching = false
+
 pub view MapView() {
   live layers = picture.layers(hints.shown_world, desk.lens)
 
@@ -34,6 +40,7 @@ pub view MapView() {
     label="Zoom and pan"
     class="map"
     class.has-cursor={brush.cursor is not none}
+    class.is-pinched={@is_pinching}
     zoom={edit @zoom}
     most={panning.most_zoom}
   >
@@ -76,22 +83,54 @@ view Surface(children: view()) {
   // Only the pointer that began a stroke may carry it on.
   var holder: Int? = none
 
+  // The frame around the map never hears of a brush's fingers, so their pinch is followed here.
+  var fingers = gestures.Pointers.new()
+
   fn press(event: PointerEvent) {
     if event.button != 0 or event.ctrl or not brush.tool.paints { return }
 
-    // Otherwise the frame around the map would take this for the start of a pan.
+    // Otherwise the frame would take this for the start of a pan.
     event.stop_propagation()
-    if brush.is_painting or double_press.is_second_half(event) { return }
+    if event.touch { @fingers.press(in_frame(event)) }
+    if @fingers.count() > 1 {
+      @is_pinching = true
+      brush.cancel()
+    }
+
+    if @is_pinching or brush.is_painting or double_press.is_second_half(event) { return }
     @holder = event.id
     brush.begin_stroke(cell_under(event))
   }
 
+  fn slide(event: PointerEvent) {
+    motion = if event.touch { @fingers.move(in_frame(event)) } else { none }
+    if @is_pinching {
+      if motion is some(pinch) { follow(pinch) }
+    } else if is_holder(event) or not brush.is_painting {
+      brush.move_to(cell_under(event))
+    }
+  }
+
   fn lift(event: PointerEvent) {
-    if not is_holder(event) { return }
+    was_pinching = forget_finger(event)
 
     // Otherwise the next quick dab would be taken for the rest of a double click on a control.
-    event.stop_propagation()
-    brush.release()
+    if was_pinching or is_holder(event) { event.stop_propagation() }
+    if is_holder(event) { brush.release() }
+  }
+
+  fn interrupt(event: PointerEvent) {
+    _ = forget_finger(event)
+    if is_holder(event) { brush.cancel() }
+  }
+
+  // Returns whether it was one of a pinch's.
+  fn forget_finger(event: PointerEvent) -> Bool {
+    had = @fingers.count()
+    @fingers.cancel(event)
+    was_pinching = @is_pinching and @fingers.count() < had
+    if @fingers.count() == 0 { @is_pinching = false }
+    was_pinching
   }
 
   fn is_holder(event: PointerEvent) -> Bool { brush.is_painting and @holder == event.id }
@@ -103,17 +142,32 @@ view Surface(children: view()) {
     aria-label="The map. The arrow keys move over it, and Enter uses the tool."
     tabindex="0"
     on.pointerdown={press(event)}
-    on.pointermove={
-      if is_holder(event) or not brush.is_painting { brush.move_to(cell_under(event)) }
-    }
+    on.pointermove={slide(event)}
     on.pointerup={lift(event)}
-    on.pointercancel={if is_holder(event) { brush.cancel() }}
+    on.pointercancel={interrupt(event)}
     on.pointerleave={brush.leave()}
     on.dblclick={event.stop_propagation()}
     on.keydown={use_key(event)}
   >
     children()
   </svg>
+}
+
+fn frame_rect() -> screen.Rect {
+  screen.rect(".map .zoomable-frame") else panic("the map is always drawn")
+}
+
+// An event's position is on the map, which moves under the fingers. The frame stays still.
+fn in_frame(event: PointerEvent) -> PointerEvent {
+  around = frame_rect()
+  PointerEvent { ..event, x: event.client_x - around.x, y: event.client_y - around.y }
+}
+
+// With no zoom, the map just fills its frame.
+fn follow(pinch: gestures.Motion) {
+  around = frame_rect()
+  (across, down) = (Extent(around.width, around.width), Extent(around.height, around.height))
+  @zoom.follow(pinch, across, down, panning.most_zoom)
 }
 
 fn cell_under(event: PointerEvent) -> Cell {
