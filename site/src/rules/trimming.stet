@@ -118,11 +118,6 @@ pub fn TrimmedPlan.after(self, count: Int) -> Painting? {
     }
   }
 
-  // No step moves ground against its title.
-  claim if count > 0 and @after(count - 1) is some(before) and result is some(reached) {
-    is_true_to_title(@found.steps[count - 1].hint.proposal.kind, before.land, reached.land)
-  }
-
   // Nothing of hers changes but by a step that she has left in.
   claim if result is some(reached) { @is_owed_to_kept_steps(count, reached.land) }
 
@@ -135,6 +130,23 @@ pub fn TrimmedPlan.after(self, count: Int) -> Painting? {
   if @left_out.has(count) { before } else { repeated(@found, count, before) }
 }
 
+// Whichever steps are left out, each moves ground only the way that its title says.
+pub proof fn never_moves_ground_against_title(trimmed: TrimmedPlan, number: Int) {
+  require 1 <= number <= trimmed.size()
+
+  spec step = trimmed.found.steps[number - 1]
+  claim if trimmed.after(number - 1) is some(before) and trimmed.after(number) is some(reached) {
+    is_true_to_title(step.hint.proposal.kind, before.land, reached.land)
+  }
+
+  prove is_sound(step.hint, step.wish, trimmed.found.after(number - 1))
+  prove is_true_to_title(
+    step.hint.proposal.kind,
+    trimmed.found.after(number - 1).land,
+    trimmed.found.after(number).land,
+  )
+}
+
 pub fn TrimmedPlan.end(self) -> Painting? { @after(@size()) }
 
 // Makes the change of the step with this number, on a map that may lack earlier steps.
@@ -143,10 +155,6 @@ fn repeated(found: Plan, number: Int, before: Painting) -> Painting? {
   proved require keeps_locks(found.painting, before) and before.towns == found.painting.towns
   spec meant_for = found.after(number - 1)
   claim if result is some(after) { is_repeated(found, number, before.land, after.land) }
-  claim if result is some(after) {
-    is_true_to_title(found.steps[number - 1].hint.proposal.kind, before.land, after.land)
-  }
-
   claim if result is some(after) {
     keeps_locks(found.painting, after) and after.towns == before.towns
   }
@@ -180,7 +188,6 @@ fn repeated(found: Plan, number: Int, before: Painting) -> Painting? {
 
   // Each hex goes the way that it went in the plan that was found, or nowhere.
   spec (was, now) = (meant_for.land, step.hint.after.land)
-  prove is_true_to_title(step.hint.proposal.kind, was, now)
   prove every cell in 0..grid.cell_count { carried.touches(cell) == change.touches(cell) }
   prove every cell in 0..grid.cell_count {
     change.touches(cell) == (now.ground[cell].meters != was.ground[cell].meters)
