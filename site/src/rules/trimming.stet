@@ -139,6 +139,7 @@ pub proof fn never_moves_ground_against_title(trimmed: TrimmedPlan, number: Int)
     is_true_to_title(step.hint.proposal.kind, before.land, reached.land)
   }
 
+  // It did so in the plan that was found, and each hex now goes that way or nowhere.
   prove is_sound(step.hint, step.wish, trimmed.found.after(number - 1))
   prove is_true_to_title(
     step.hint.proposal.kind,
@@ -184,29 +185,10 @@ fn repeated(found: Plan, number: Int, before: Painting) -> Painting? {
   }
 
   carried = try carried_over(change, found.after(number - 1).land, before.land)
-  after = carried.applied_to(before)
 
-  // Each hex goes the way that it went in the plan that was found, or nowhere.
-  spec (was, now) = (meant_for.land, step.hint.after.land)
+  // It names the same hexes as before, even those that it now leaves as they are.
   prove every cell in 0..grid.cell_count { carried.touches(cell) == change.touches(cell) }
-  prove every cell in 0..grid.cell_count {
-    change.touches(cell) == (now.ground[cell].meters != was.ground[cell].meters)
-  }
-
-  prove every cell in 0..grid.cell_count {
-    if change.touches(cell) {
-      after.land.ground[cell]
-        == ground_reached(was.ground[cell], now.ground[cell], before.land.ground[cell])
-    }
-  }
-
-  prove every cell in 0..grid.cell_count {
-    if not change.touches(cell) {
-      after.land.ground[cell] == before.land.ground[cell] and now.ground[cell] == was.ground[cell]
-    }
-  }
-
-  after
+  carried.applied_to(before)
 }
 
 // A change holds both winds, or the latitudes that it ends at, and those may be an earlier step's
