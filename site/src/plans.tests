@@ -24,6 +24,7 @@ pub fn sample_with(cell: Int, wanted: Landscape) -> Painting {
 }
 
 test "the sample's plan grants every wish, and one Undo takes it all back" {
+  set_time_limit(2m)
   tab = open_tab("/")
   ask_for_plan(tab)
   expect steps(tab) == [
@@ -127,6 +128,7 @@ fn expect_no_plan_ever(tab: BrowserTab) {
 }
 
 test "the search can be stopped, and asked for again" {
+  set_time_limit(2m)
   tab = open_tab("/")
   begin_search(tab)
   tab.click("Stop")
@@ -182,6 +184,7 @@ pub fn expect_her_own_map(tab: BrowserTab) {
 }
 
 test "the last step's preview outlasts choosing a wish, and what's saved is still her own map" {
+  set_time_limit(2m)
   tab = open_planned()
   preview_step(tab, 3)
   expect counts(tab) == ["12 of 12", "7 of 7", "5 of 5"]
@@ -224,6 +227,7 @@ test "each step's preview outlines all the ground so far, and reads as its map d
 }
 
 test "only one thing is previewed at a time, and a step's preview ends as a hint's does" {
+  set_time_limit(2m)
   tab = open_planned()
   preview_step(tab, 2)
   tab.click("Preview: Move the whole map 15° south")
@@ -263,6 +267,7 @@ test "locking the latitudes in another tab takes the plan and its preview away" 
 }
 
 test "the keyboard alone asks for a plan, stops it, previews a step and applies it" {
+  set_time_limit(2m)
   tab = open_tab("/")
   tab.focus(role(:button, "Plan for all wishes"))
   for key in ["enter", "tab"] { tab.press(key) }

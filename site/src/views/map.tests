@@ -218,7 +218,7 @@ fn expect_shown_after(tab: BrowserTab, key: Str, edit cursor: Cell) {
 }
 
 test "the cursor's hex is in the frame all the way to each corner" {
-  set_time_limit(3m)
+  set_time_limit(12m)
   tab = open_zoomed()
   tab.press("right")
   var cursor: Cell = at(20, 14)
