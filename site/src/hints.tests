@@ -2,6 +2,7 @@ import test_tabs { BrowserTab, becomes_true, css, open_tab, wait }
 import ./drawing/colors
 import ./drawing/outline
 import ./page { ask_for_plan, card_text, lock_around_kessary, lock_skies, open_with, saved, stroke }
+import ./rules/advice { advice_for }
 import ./rules/fixtures { Longing, Sketch, all_locked, at, west_coast }
 import ./rules/geography { Geography, Latitudes }
 import ./rules/grid
@@ -186,10 +187,9 @@ test "on any map, all that's said of what might help is what the reruns showed" 
   set_time_limit(3m)
   painting = sketch.painting([longing])
   wished = wish.all_in(painting).first() else return
-  var found = Advice(painting, wished)
-  if wished.is_granted(found.world) { return }
-  for tried in proposal.all_for(painting, wished) { found.consider(tried) }
+  if wished.is_granted(World.of(painting.land)) { return }
 
+  found = advice_for(painting, wished)
   cards = found.hints.flat_map(hint => {
     [wording.title(hint, found), card_text(hint, found), "Apply"]
   })

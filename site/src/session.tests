@@ -2,10 +2,9 @@
 import json
 import test_tabs { BrowserTab, css, open_tab, wait }
 import ./page { card_text, saved }
-import ./rules/advice { Advice, Hint }
+import ./rules/advice { Advice, Hint, advice_for }
 import ./rules/grid { Compass }
 import ./rules/painting { Painting }
-import ./rules/proposal
 import ./rules/sample
 import ./rules/wish { Wish }
 import ./rules/world { World }
@@ -39,10 +38,8 @@ data Model {
 fn Model.wish(self) -> Wish { wish.all_in(@painting)[@chosen] }
 
 fn Model.advice(self) -> Advice {
-  var advice = Advice(@painting, @wish())
-  if @wish().is_granted(advice.world) { return advice }
-  for tried in proposal.all_for(@painting, @wish()) { advice.consider(tried) }
-  advice
+  untried = Advice(@painting, @wish())
+  if @wish().is_granted(untried.world) { untried } else { advice_for(@painting, @wish()) }
 }
 
 fn Model.change_to(edit self, painting: Painting) {

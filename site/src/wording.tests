@@ -1,6 +1,7 @@
 import ./drawing/layout
+import ./rules/advice { advice_for }
 import ./rules/continent
-import ./rules/fixtures { Longing, Radius, Sketch, at, island, west_coast }
+import ./rules/fixtures { Longing, Radius, Sketch, at, dry_cell, island, west_coast, wish_on_land }
 import ./rules/geography { Geography, Latitudes }
 import ./rules/grid { Cell }
 import ./rules/painting { Painting }
@@ -50,8 +51,7 @@ test "a ridge is placed by its side of the wish, and may grant just a part" {
 // The title, gain and cost of the island's first hint.
 fn first_on_island(summer: Compass, winter: Compass) -> List<Text> {
   painting = island(Winds { summer, winter })
-  var advice = Advice(painting, wish.all_in(painting)[0])
-  for proposal in proposal.all_for(painting, advice.wish) { advice.consider(proposal) }
+  advice = advice_for(painting, wish.all_in(painting)[0])
   hint = advice.hints[0]
   [title(hint, advice), gain(hint, advice), cost(hint, advice)]
 }
@@ -182,16 +182,18 @@ test "for a wish of any length on any map, a title names the sides that change" 
   expect_true_titles(painting)
 }
 
-// A continent with these winds and towns, and a wish around one of its hexes of land.
-fn continent_with(seed: u32, winds: Winds, longing: Longing, towns: [Cell]) -> Painting {
+// A continent with these winds and towns, and each wish around one of its hexes of land.
+fn continent_with(seed: u32, winds: Winds, longings: [Longing], towns: [Cell]) -> Painting {
   var painting = Painting("", continent.invent(seed))
   painting.set_winds(winds)
-  dry = grid.cells_where(cell => not painting.land.is_sea(cell))
-  for cell in grid.disc(dry[longing.center % dry.size], 1) {
-    painting.wish(cell, longing.landscape)
+  for longing in longings {
+    wish_on_land(edit painting, longing.center, longing.landscape)
   }
 
-  for number, town in towns { painting.name_town(dry[town % dry.size], "Town {number}") }
+  for number, town in towns {
+    painting.name_town(dry_cell(painting, town), "Town {number}")
+  }
+
   painting
 }
 
@@ -284,10 +286,9 @@ test "on any continent, a hint's words tell the difference between her painting 
   towns: List<Cell>,
 ) {
   set_time_limit(2m)
-  painting = continent_with(seed, winds, longing, towns)
+  painting = continent_with(seed, winds, [longing], towns)
   wish = wish.all_in(painting)[0]
-  var advice = Advice(painting, wish)
-  for proposal in proposal.all_for(painting, wish) { advice.consider(proposal) }
+  advice = advice_for(painting, wish)
   for hint in advice.hints {
     (was, now) = (World.of(painting.land), World.of(hint.after.land))
     expect gain(hint, advice) == plain_gain(wish, was, now)
@@ -304,15 +305,9 @@ test "on any continent, a hint warns of just the wishes that it sets back" (
   others: List<Longing>,
 ) {
   set_time_limit(2m)
-  var painting = continent_with(seed, winds, longing, [longing.center])
-  dry = grid.cells_where(cell => not painting.land.is_sea(cell))
-  for other in others {
-    for cell in grid.disc(dry[other.center % dry.size], 1) { painting.wish(cell, other.landscape) }
-  }
-
+  painting = continent_with(seed, winds, [longing] + others, [longing.center])
   wishes = wish.all_in(painting)
-  var advice = Advice(painting, wishes[longing.center % wishes.size])
-  for proposal in proposal.all_for(painting, advice.wish) { advice.consider(proposal) }
+  advice = advice_for(painting, wishes[longing.center % wishes.size])
   for hint in advice.hints {
     (was, now) = (World.of(painting.land), World.of(hint.after.land))
     expect warning(hint, advice) == plain_warning(advice.wish, painting, was, now)
@@ -322,8 +317,7 @@ test "on any continent, a hint warns of just the wishes that it sets back" (
 // For each hint for one of the sample's wishes: another wish's gap after it, and whether it warns.
 fn sample_gaps(helped: Int, other: Int) -> List<(Int, Bool)> {
   (painting, wishes) = (sample.painting(), wish.all_in(sample.painting()))
-  var advice = Advice(painting, wishes[helped])
-  for proposal in proposal.all_for(painting, advice.wish) { advice.consider(proposal) }
+  advice = advice_for(painting, wishes[helped])
   advice.hints.map(hint => {
     (wishes[other].gap(World.of(hint.after.land)), warning(hint, advice) is not none)
   })
@@ -399,12 +393,7 @@ test "on any continent, a plan's words tell the difference between her painting 
   picks: Picks,
 ) {
   set_time_limit(2m)
-  var painting = continent_with(seed, winds, longings[0], towns)
-  dry = grid.cells_where(cell => not painting.land.is_sea(cell))
-  for other in longings[1..] {
-    for cell in grid.disc(dry[other.center % dry.size], 1) { painting.wish(cell, other.landscape) }
-  }
-
+  painting = continent_with(seed, winds, longings, towns)
   wishes = wish.all_in(painting)
   var chain = Chain(painting), titles = List<Text>()
   for pick in picks {

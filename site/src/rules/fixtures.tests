@@ -58,6 +58,17 @@ pub fn Sketch.painting(self, longings: [Longing]) -> Painting {
   painting
 }
 
+// Any number picks one of the map's hexes of land.
+pub fn dry_cell(painting: Painting, number: Int) -> Cell {
+  dry = grid.cells_where(cell => not painting.land.is_sea(cell))
+  dry[number % dry.size]
+}
+
+// Paints a wish around the hex of land that this number picks.
+pub fn wish_on_land(edit painting: Painting, number: Int, wanted: Landscape) {
+  for cell in grid.disc(dry_cell(painting, number), 1) { painting.wish(cell, wanted) }
+}
+
 pub fn all_locked(take painting: Painting) -> Painting {
   painting.lock_winds(true)
   painting.lock_latitudes(true)

@@ -1,9 +1,8 @@
-import ./advice { Advice, Hint }
+import ./advice { Hint, advice_for }
 import ./continent
-import ./fixtures { Longing, all_locked, at }
+import ./fixtures { Longing, all_locked, at, dry_cell, wish_on_land }
 import ./geography { Winds }
 import ./grid { Cell }
-import ./proposal
 import ./sample
 import ./wish { Wish }
 import ./world { World }
@@ -52,15 +51,14 @@ pub fn Drawing.painting(self) -> Painting {
   painting.set_winds(@winds)
   painting.lock_winds(@locks_winds)
   painting.lock_latitudes(@locks_latitudes)
-  dry = grid.cells_where(cell => not painting.land.is_sea(cell))
   for number, longing in @longings {
-    center = dry[(longing.center + 170 * number) % dry.size]
-    for cell in grid.disc(center, 1) { painting.wish(cell, longing.landscape) }
-    painting.name_town(center, "Ys")
+    place = longing.center + 170 * number
+    wish_on_land(edit painting, place, longing.landscape)
+    painting.name_town(dry_cell(painting, place), "Ys")
   }
 
   for center in @locked {
-    for cell in grid.disc(dry[center % dry.size], 1) { painting.lock_ground(cell, true) }
+    for cell in grid.disc(dry_cell(painting, center), 1) { painting.lock_ground(cell, true) }
   }
 
   painting
@@ -68,10 +66,7 @@ pub fn Drawing.painting(self) -> Painting {
 
 // The rest of these go by the ticket's words, and use nothing of a chain or the search.
 fn offered(painting: Painting, wished: Wish) -> List<Hint> {
-  var found = Advice(painting, wished)
-  if wished.is_granted(found.world) { return [] }
-  for tried in proposal.all_for(painting, wished) { found.consider(tried) }
-  found.hints
+  if wished.is_granted(World.of(painting.land)) { [] } else { advice_for(painting, wished).hints }
 }
 
 fn first_hint(painting: Painting) -> Hint? {
