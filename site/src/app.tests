@@ -1,5 +1,5 @@
 import test_tabs { css, open_blank_tab, open_tab }
-import ./page { point }
+import ./page { counts, open_on_phone, point }
 
 with test_tabs
 
@@ -22,10 +22,7 @@ test "a saved map that can't be read gives way to the sample, and the page says 
 }
 
 test "everything fits a phone, and nothing covers the map" {
-  tab = open_blank_tab()
-  tab.add_touch_screen()
-  tab.resize(360, 740)
-  tab.visit("/")
+  tab = open_on_phone(360, 740)
   for control in ["Paint wishes", "Locks", "Why here?", "Winds & latitudes", "Wishes"] {
     tab.click(control)
     expect not tab.overflows_horizontally(css("html"))
@@ -41,7 +38,7 @@ test "the climate follows the brush before it's lifted" {
   point(tab, 16, 8)
   tab.pointer_down()
   for row in 9..=15 { point(tab, 16, row) }
-  expect tab.texts(css(".wishes .badge")).first() != "0 of 12" and tab.is_disabled("Undo")
+  expect counts(tab).first() != "0 of 12" and tab.is_disabled("Undo")
   tab.pointer_up()
   expect tab.is_enabled("Undo")
 }

@@ -1,5 +1,5 @@
 import test_tabs { BrowserTab, css, open_tab }
-import ./page { open_coast, point, saved, stroke }
+import ./page { download, open_coast, point, saved, stroke }
 import ./rules/fixtures { at }
 import ./rules/grid
 
@@ -76,13 +76,6 @@ fn take_step(tab: BrowserTab, step: Step, number: Int) {
   }
 }
 
-// The map that's open, as its file.
-fn open_map(tab: BrowserTab) -> Text {
-  tab.click("Save")
-  tab.click("Map file, to open again")
-  tab.downloads().last()?.text() else panic("it was just saved")
-}
-
 type Steps = List<Step> where it.size <= 8
 
 test "whatever she has done, the browser asks just when a reload would lose some of it" (
@@ -96,10 +89,10 @@ test "whatever she has done, the browser asks just when a reload would lose some
 
   // The other tab may have asked as it closed. Saving a file isn't leaving, so that never asks.
   earlier = tab.browser_messages().size
-  before = open_map(tab)
+  before = download(tab, "Map file, to open again").text()
   expect tab.browser_messages().size == earlier
   tab.reload()
   is_asked = tab.browser_messages().size > earlier
-  is_lost = open_map(tab) != before
+  is_lost = download(tab, "Map file, to open again").text() != before
   expect is_asked == is_lost
 }

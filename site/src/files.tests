@@ -1,16 +1,11 @@
-import test_tabs { BrowserTab, becomes_true, css, open_tab }
-import ./page { open_coast, saved, stroke }
+import test_tabs { css, open_tab }
+import ./page { download, open_coast, open_file, saved, start_new, stroke }
 
 with test_tabs
 
-fn pick(tab: BrowserTab, menu: Str, item: Str) {
-  tab.click(menu)
-  tab.click(item)
-}
-
 test "a new map replaces the old one, which Undo brings back" {
   tab = open_tab("/")
-  pick(tab, "New", "Empty ocean")
+  start_new(tab, "Empty ocean")
   expect tab.count(css(".town")) == 0 and tab.count(css(".legend li:not(.absent)")) == 0
 
   // The brush is ready to paint land.
@@ -24,45 +19,42 @@ test "a new map replaces the old one, which Undo brings back" {
 test "a map that's been worked on isn't replaced without asking, unless it's in a file" {
   tab = open_tab("/")
   tab.type("Map's title", "Mine")
-  pick(tab, "New", "Empty ocean")
+  start_new(tab, "Empty ocean")
   tab.click("Cancel")
   expect saved(tab).title == "Mine"
-  pick(tab, "New", "Empty ocean")
+  start_new(tab, "Empty ocean")
   tab.click("Replace")
   expect saved(tab).title == ""
 
   tab.click("Undo")
-  pick(tab, "Save", "Map file, to open again")
-  pick(tab, "New", "The sample map")
+  _ = download(tab, "Map file, to open again")
+  start_new(tab, "The sample map")
   expect saved(tab) == sample.painting()
 }
 
 test "each random continent is another" {
   tab = open_tab("/")
-  pick(tab, "New", "Random continent")
+  start_new(tab, "Random continent")
   first = saved(tab)
-  pick(tab, "New", "Random continent")
+  start_new(tab, "Random continent")
   expect saved(tab).land != first.land
 }
 
 test "a saved file gives the same world in another browser" {
   tab = open_coast()
   stroke(tab, [(10, 4), (12, 20)])
-  pick(tab, "Save", "Map file, to open again")
-  [file] = tab.downloads() else panic("there should be one download")
-  expect file.name == "Coast.json"
+  file = download(tab, "Map file, to open again")
+  expect file.name == "Coast.json" and tab.downloads().size == 1
 
   other = open_tab("/", browser: "laptop")
-  other.add_file(file.name, "application/json", file.body)
-  other.type(css("input[type=file]"), file.name)
+  open_file(other, file.name, file.body)
   expect saved(other) == saved(tab)
   expect other.texts(css(".legend li")) == tab.texts(css(".legend li"))
 }
 
 test "a file that isn't a map is refused, and the map stays" {
   tab = open_tab("/")
-  tab.add_file("novel.json", "application/json", `{"title":"Chapter 1"}`.bytes)
-  tab.type(css("input[type=file]"), "novel.json")
+  open_file(tab, "novel.json", `{"title":"Chapter 1"}`.bytes)
   expect tab.is_visible("novel.json isn't a map that this page saved.")
   expect tab.count(css(".town")) == 4 and tab.is_disabled("Undo")
 }
@@ -80,10 +72,9 @@ test "painting goes on when the browser can't save it" {
 
 test "the notes and the picture are saved under the map's title" {
   tab = open_tab("/")
-  pick(tab, "Save", "Notes on towns and wishes")
-  pick(tab, "Save", "Picture of the map")
-  expect becomes_true(30s, () => tab.downloads().size == 2)
-  [notes, picture] = tab.downloads() else panic("there should be two downloads")
+  notes = download(tab, "Notes on towns and wishes")
+  picture = download(tab, "Picture of the map")
+  expect tab.downloads().size == 2
   expect notes.name == "The Realm of Ambrath.md" and notes.text() == gazetteer.of(sample.painting())
 
   // A PNG gives its width and height here. A blank one of that size would be far smaller.
@@ -101,9 +92,9 @@ test "the notes escape names that look like markup, and the page and the map fil
     tab.type("Town's name", name)
   }
 
-  pick(tab, "Save", "Notes on towns and wishes")
-  pick(tab, "Save", "Map file, to open again")
-  [notes, map] = tab.downloads() else panic("there should be two downloads")
+  notes = download(tab, "Notes on towns and wishes")
+  map = download(tab, "Map file, to open again")
+  expect tab.downloads().size == 2
   expect notes.text().lines().filter(line => line.starts_with("#")) == [
     `# \<Working title\>`,
     `## \<Capital\>`,

@@ -1,7 +1,9 @@
 import test_tabs { BrowserTab, becomes_true, css, open_tab, wait }
 import ./drawing/colors
 import ./drawing/outline
-import ./page { ask_for_plan, card_text, lock_around_kessary, lock_skies, open_with, saved, stroke }
+import ./page {
+  ask_for_plan, card_text, counts, lock_around_kessary, lock_skies, open_with, saved, stroke,
+}
 import ./rules/advice { advice_for }
 import ./rules/fixtures { Longing, Sketch, all_locked, at, west_coast }
 import ./rules/geography { Geography, Latitudes }
@@ -32,10 +34,10 @@ test "applying a hint does what it promised, and Undo takes it back" {
   expect tab.texts(css(".hints h3")).first() == ridge
   expect tab.texts(css(".hints li b")).first() == "Grants the whole wish."
   tab.click("Apply: {ridge}")
-  expect tab.texts(css(".wishes .badge")).first() == "12 of 12"
+  expect counts(tab).first() == "12 of 12"
   expect tab.count(css(".hints")) == 0 and tab.is_focused(css(".verdict"))
   tab.click("Undo")
-  expect tab.texts(css(".wishes .badge")).first() == "0 of 12"
+  expect counts(tab).first() == "0 of 12"
 }
 
 test "a preview shows the hint's world, and changes nothing until it's kept" {
@@ -61,7 +63,7 @@ test "painting during a preview paints the real map, and ends the preview" {
   stroke(tab, [(2, 2)])
   wait(1s)
   expect tab.count(css(".footprint")) == 0
-  expect tab.texts(css(".wishes .badge")).first() == "0 of 12"
+  expect counts(tab).first() == "0 of 12"
 
   // The new hint was rerun with that stroke in it, so applying it doesn't erase the stroke.
   tab.click("Apply: {ridge}")
@@ -214,7 +216,7 @@ test "a hint that grants part of a wish grants just what it said, and more hints
   expect tab.has_text(css(".hints li", showing: "ground here to hills"), "Grants 3 of 7 hexes.")
   tab.click("Apply: Raise the ground here to hills")
   wait(1s)
-  expect tab.texts(css(".wishes .badge")) == ["0 of 12", "3 of 7", "5 of 5"]
+  expect counts(tab) == ["0 of 12", "3 of 7", "5 of 5"]
   expect tab.count(css(".hints li")) > 0
 }
 
@@ -257,14 +259,14 @@ test "during a preview the panel tells of the hint's world, and the hints stay a
   tab = open_sample()
   (listed, panel) = (tab.texts(css(".hints li")), tab.texts(css(".panel")))
   tab.click("Preview: {ridge}")
-  expect tab.texts(css(".wishes .badge")) == ["12 of 12", "0 of 7", "5 of 5"]
+  expect counts(tab) == ["12 of 12", "0 of 7", "5 of 5"]
   expect tab.has_text(css(".verdict"), "The climate agrees.")
   expect tab.texts(css(".summary small")) == ["Rain shadow", "Rain shadow"]
   expect listed.size == 3 and tab.texts(css(".hints li")) == listed
   expect tab.is_disabled("Undo") and tab.stored(:local, "painting") is none
 
   tab.click("Back to my map")
-  expect tab.texts(css(".wishes .badge")) == ["0 of 12", "0 of 7", "5 of 5"]
+  expect counts(tab) == ["0 of 12", "0 of 7", "5 of 5"]
   expect tab.has_text(css(".verdict"), "It's too wet.")
     and tab.has_text(css(".verdict"), "has 720 mm")
   expect tab.texts(css(".panel")) == panel

@@ -1,8 +1,8 @@
 // Leaving steps out of a plan, on the page.
-import test_tabs { BrowserTab, css, open_blank_tab, open_tab, role, wait }
+import test_tabs { BrowserTab, css, open_tab, role, wait }
 import ./drawing/outline
-import ./page { ask_for_plan, findings, open_with, saved, stroke }
-import ./plans { counts, expect_her_own_map, open_planned, preview_step, sample_with, steps }
+import ./page { ask_for_plan, counts, findings, open_on_phone, open_with, saved, stroke }
+import ./plans { expect_her_own_map, open_planned, preview_step, sample_with, steps }
 import ./rules/fixtures { at, polar_isles }
 import ./rules/geography { Geography, Ground, Latitudes, Winds }
 import ./rules/grid { Cell }
@@ -358,10 +358,7 @@ test "a move that would pass a pole is named, and its preview ends" {
 
 test "on a phone each box is big enough to tap, and stays under the finger" {
   set_time_limit(2m)
-  tab = open_blank_tab()
-  tab.add_touch_screen()
-  tab.resize(360, 600)
-  tab.visit("/")
+  tab = open_on_phone(360, 600)
   tab.tap(role(:button, "Plan for all wishes"))
   wait(1s)
   for number in [3, 2, 1, 2, 3] {

@@ -1,6 +1,6 @@
 // Steps and questions that the page's tests share.
 import json
-import test_tabs { BrowserTab, css, open_blank_tab, role, wait }
+import test_tabs { BrowserTab, TestFile, becomes_true, css, open_blank_tab, role, wait }
 import ./drawing/layout
 import ./rules/advice { Advice, Hint }
 import ./rules/fixtures { at, west_coast }
@@ -14,9 +14,39 @@ pub fn open_with(painting: Painting) -> BrowserTab {
   tab
 }
 
+// The sample, on a touch screen of this size.
+pub fn open_on_phone(width: Int, height: Int) -> BrowserTab {
+  tab = open_blank_tab()
+  tab.add_touch_screen()
+  tab.resize(width, height)
+  tab.visit("/")
+  tab
+}
+
+// The map that's in the browser's storage.
 pub fn saved(tab: BrowserTab) -> Painting {
   text = tab.stored(:local, "painting") else panic("nothing has been saved")
   json.try_decode<Painting>(text) else panic("what was saved can't be read")
+}
+
+// Picks this item of the Save menu, and returns the one file that it gives.
+pub fn download(tab: BrowserTab, item: Str) -> TestFile {
+  earlier = tab.downloads().size
+  tab.click("Save")
+  tab.click(item)
+  expect becomes_true(30s, () => tab.downloads().size == earlier + 1)
+  tab.downloads()[earlier]
+}
+
+pub fn open_file(tab: BrowserTab, name: Str, body: [u8]) {
+  tab.add_file(name, "application/json", body)
+  tab.type(css("input[type=file]"), name)
+}
+
+// Picks this item of the New menu, which may then ask whether to replace her map.
+pub fn start_new(tab: BrowserTab, item: Str) {
+  tab.click("New")
+  tab.click(item)
 }
 
 pub fn point(tab: BrowserTab, column: Int, row: Int) {
@@ -42,6 +72,12 @@ pub fn patches(tab: BrowserTab, color: Str) -> Int {
   path = tab.attribute(css(".picture path[fill='{color}']"), "d") else panic("it has no shape")
   path.bytes.count(it => it == 'M')
 }
+
+// Each wish's count of granted hexes, as in "0 of 12".
+pub fn counts(tab: BrowserTab) -> List<Text> { tab.texts(css(".wishes .badge")) }
+
+// The chosen wish's name and count.
+pub fn chosen_row(tab: BrowserTab) -> List<Text> { tab.texts(css(".wishes [aria-pressed=true]")) }
 
 // What a hint's card should say below its title.
 pub fn card_text(hint: Hint, advice: Advice) -> Text {

@@ -1,21 +1,13 @@
 // Several fingers on the map.
 import random
-import test_tabs { BrowserTab, css, open_blank_tab, wait }
+import test_tabs { BrowserTab, css, wait }
 import ./brush { Tool }
 import ./drawing/layout
-import ./page { ask_for_plan, saved }
+import ./page { ask_for_plan, chosen_row, counts, open_on_phone, saved }
 import ./rules/fixtures { at }
 import ./rules/sample
 
 with test_tabs
-
-fn open_on_phone() -> BrowserTab {
-  tab = open_blank_tab()
-  tab.add_touch_screen()
-  tab.resize(390, 800)
-  tab.visit("/")
-  tab
-}
 
 // These two take a column of the middle row, where it is while the whole map is shown.
 fn land(tab: BrowserTab, finger: Int, column: Int) {
@@ -48,7 +40,7 @@ test "with any brush a pinch zooms and paints nothing, and then one finger paint
   set_time_limit(2m)
   tool = each("Paint land", "Paint wishes", "Locks")
   pinch = each(Pinch.all)
-  tab = open_on_phone()
+  tab = open_on_phone(390, 800)
   tab.tap(tool)
   wait(1s)
   land(tab, 1, if pinch == :after_painting { 17 } else { 15 })
@@ -77,7 +69,7 @@ test "with any brush a pinch zooms and paints nothing, and then one finger paint
 
 test "a brush's pinch moves the map just as Ask why's does, and leaves the plan with its ticks" {
   set_time_limit(2m)
-  tab = open_on_phone()
+  tab = open_on_phone(390, 800)
   ask_for_plan(tab)
   tab.click(css(".planning li:first-child input"))
   var views = List<List<F64>>()
@@ -100,7 +92,7 @@ test "a brush's pinch moves the map just as Ask why's does, and leaves the plan 
 }
 
 test "a finger that lifts under the help isn't counted toward a pinch" {
-  tab = open_on_phone()
+  tab = open_on_phone(390, 800)
   land(tab, 1, 15)
   tab.press("?")
   tab.finger_up()
@@ -137,15 +129,15 @@ fn fumble(tab: BrowserTab, seed: Int) {
 test "with any tool, however two or three fingers come and go, her map and her wish stay" {
   set_time_limit(3m)
   tool = each(Tool.all)
-  tab = open_on_phone()
+  tab = open_on_phone(390, 800)
   tab.tap(css(".wishes button", showing: "Jungle"))
   tab.tap(tool.label)
   for round in 0..8 {
     wait(1s)
     fumble(tab, Int(tool) * 8 + round)
     expect_no_change(tab)
-    expect tab.texts(css(".wishes [aria-pressed=true]")) == ["Jungle southeast of Port Sel 5 of 5"]
-    expect tab.texts(css(".wishes .badge")) == ["0 of 12", "0 of 7", "5 of 5"]
+    expect chosen_row(tab) == ["Jungle southeast of Port Sel 5 of 5"]
+    expect counts(tab) == ["0 of 12", "0 of 7", "5 of 5"]
   }
 
   // No finger is thought to be down still.

@@ -1,7 +1,7 @@
 // Drawn sessions with the plan, in which the page is compared with a plain model after each step.
 import json
 import test_tabs { BrowserTab, css, role, wait }
-import ./page { findings, open_with, saved }
+import ./page { counts, findings, open_with, saved }
 import ./rules/fixtures { at }
 import ./rules/geography { Geography }
 import ./rules/grid { Cell }
@@ -139,8 +139,7 @@ fn expect_same(tab: BrowserTab, model: Model) {
   expect is_same_map and tab.is_disabled("Undo") == model.past.is_empty()
 
   shown = World.of(model.after(model.previewed).land)
-  expect tab.texts(css(".wishes .badge"))
-    == wish.all_in(model.painting).map(it => "{it.granted(shown)} of 1")
+  expect counts(tab) == wish.all_in(model.painting).map(it => "{it.granted(shown)} of 1")
   expect tab.count(css(".preview")) == min(model.previewed, 1)
   expect tab.is_visible("Stop") == model.is_searching
   expect (tab.count(role(:button, "Plan for all wishes")) == 1) == model.can_ask()

@@ -1,7 +1,10 @@
 import json
-import test_tabs { BrowserTab, css, open_blank_tab, open_tab, role, wait }
+import test_tabs { BrowserTab, css, open_tab, role, wait }
 import ./drawing/outline
-import ./page { ask_for_plan, findings, lock_around_kessary, lock_skies, open_with, saved, stroke }
+import ./page {
+  ask_for_plan, counts, download, findings, lock_around_kessary, lock_skies, open_on_phone,
+  open_with, saved, stroke,
+}
 import ./rules/fixtures { all_locked, at }
 import ./rules/geography { Geography }
 import ./rules/grid
@@ -12,8 +15,6 @@ import ./rules/sample
 with test_tabs
 
 pub fn steps(tab: BrowserTab) -> List<Text> { tab.texts(css(".planning li :is(h3, p)")) }
-
-pub fn counts(tab: BrowserTab) -> List<Text> { tab.texts(css(".wishes .badge")) }
 
 pub fn can_ask(tab: BrowserTab) -> Bool { tab.count(role(:button, "Plan for all wishes")) == 1 }
 
@@ -194,9 +195,7 @@ test "the last step's preview outlasts choosing a wish, and what's saved is stil
   expect counts(tab) == ["12 of 12", "7 of 7", "5 of 5"] and tab.count(css(".footprint")) == 1
   expect tab.has_text(css(".verdict"), "The climate agrees.")
 
-  tab.click("Save")
-  tab.click("Map file, to open again")
-  expect json.decode<Painting>(tab.downloads()[0].text()) == sample.painting()
+  expect json.decode<Painting>(download(tab, "Map file, to open again").text()) == sample.painting()
   expect tab.is_disabled("Undo") and tab.stored(:local, "painting") is none
 
   preview_step(tab, 1)
@@ -284,10 +283,7 @@ test "the keyboard alone asks for a plan, stops it, previews a step and applies 
 }
 
 test "on a phone the plan fits, and a step's preview brings the map into view" {
-  tab = open_blank_tab()
-  tab.add_touch_screen()
-  tab.resize(360, 600)
-  tab.visit("/")
+  tab = open_on_phone(360, 600)
   tab.tap(role(:button, "Plan for all wishes"))
   wait(1s)
   tab.tap(css(".planning li:last-child button"))

@@ -1,7 +1,7 @@
 // Drawn sessions with the hints, in which the page is compared with a plain model after each step.
 import json
 import test_tabs { BrowserTab, css, open_tab, wait }
-import ./page { card_text, saved }
+import ./page { card_text, counts, saved }
 import ./rules/advice { Advice, Hint, advice_for }
 import ./rules/grid { Compass }
 import ./rules/painting { Painting }
@@ -102,7 +102,7 @@ fn expect_same_map(tab: BrowserTab, model: Model) {
   expect is_same and tab.is_disabled("Undo") == model.past.is_empty()
 
   shown = World.of(model.previewed?.after.land else model.painting.land)
-  expect tab.texts(css(".wishes .badge"))
+  expect counts(tab)
     == wish.all_in(model.painting).map(it => "{it.granted(shown)} of {it.cells.size}")
   expect tab.count(css(".preview")) == if model.previewed is none { 0 } else { 1 }
 }

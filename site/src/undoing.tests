@@ -1,6 +1,6 @@
 // What one change is, and how far back Undo goes.
 import test_tabs { BrowserTab, css, open_tab, role }
-import ./page { open_with, saved, stroke }
+import ./page { open_with, saved, start_new, stroke }
 import ./rules/fixtures { at }
 import ./rules/geography { Geography }
 import ./rules/grid { Compass }
@@ -16,16 +16,11 @@ fn open_isle() -> BrowserTab {
   open_with(painting)
 }
 
-fn ask_for_ocean(tab: BrowserTab) {
-  tab.click("New")
-  tab.click("Empty ocean")
-}
-
 test "a replaced map comes back after 1,999 more changes" {
   set_time_limit(3m)
   tab = open_tab("/")
   tab.type("Map's title", "Eldermoor")
-  ask_for_ocean(tab)
+  start_new(tab, "Empty ocean")
   tab.click("Replace")
   tab.click("Winds & latitudes")
   tab.focus("Lock the winds")
@@ -119,7 +114,7 @@ test "Ctrl+Z under a dialog takes back nothing" {
 test "Undo goes back one change at a time, just as far as the page says" {
   set_time_limit(5m)
   tab = open_isle()
-  ask_for_ocean(tab)
+  start_new(tab, "Empty ocean")
   expect tab.has_text(role(:dialog), "your last 2,000 changes")
   tab.click("Cancel")
   tab.click("Help")

@@ -1,5 +1,5 @@
-import test_tabs { BrowserTab, becomes_true, css, open_tab, wait }
-import ../page { open_with, saved }
+import test_tabs { css, open_tab, wait }
+import ../page { download, open_with, saved }
 import ../rules/fixtures { at }
 import ../rules/geography { Geography }
 import ../rules/grid { Cell }
@@ -9,13 +9,6 @@ import ./colors
 import ./png { Image }
 
 with test_tabs
-
-fn save_picture(tab: BrowserTab) -> Image {
-  tab.click("Save")
-  tab.click("Picture of the map")
-  expect becomes_true(30s, () => tab.downloads().size == 1)
-  png.decode(tab.downloads()[0].body)
-}
 
 fn color_on_map(image: Image, x: Int, y: Int) -> Text {
   image.color_at(border + x, border + title_height + y)
@@ -61,7 +54,7 @@ test "the saved picture shows her own map hex for hex, and not one that's being 
   tab.click(css(".wishes button", showing: "Forest"))
   wait(1s)
   tab.click("Preview: Let the sea in to the south")
-  image = save_picture(tab)
+  image = png.decode(download(tab, "Picture of the map").body)
   expect tab.is_visible("Keep it")
 
   painting = saved(tab)
@@ -93,7 +86,7 @@ test "the saved picture is colored by rain or warmth when the map is" {
   for lens in [Lens.rain, :warmth] {
     tab = open_tab("/", browser: lens.name)
     tab.click(lens.label)
-    image = save_picture(tab)
+    image = png.decode(download(tab, "Picture of the map").body)
     bands = lens.bands()
     wrong = grid.cells_where(cell => {
       climate = world.climate(cell)
@@ -115,7 +108,7 @@ test "no name runs off the saved picture" {
     for column in [0, grid.columns - 1] { painting.name_town(at(column, 4 + 5 * number), name) }
   }
 
-  image = save_picture(open_with(painting))
+  image = png.decode(download(open_with(painting), "Picture of the map").body)
   for x in [0, layout.width - 1] {
     expect every y in 0..layout.height { color_on_map(image, x, y) != "#2f2418" }
   }

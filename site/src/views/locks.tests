@@ -1,6 +1,8 @@
 import json
-import test_tabs { BrowserTab, becomes_true, css, open_tab, wait }
-import ../page { lock_around_kessary, lock_skies, open_coast, point, saved, stroke }
+import test_tabs { BrowserTab, css, open_tab }
+import ../page {
+  download, lock_around_kessary, lock_skies, open_coast, open_file, saved, start_new, stroke,
+}
 import ../rules/fixtures { at }
 import ../rules/grid
 import ../rules/painting { Locks }
@@ -10,19 +12,6 @@ with test_tabs
 
 fn padlocks(tab: BrowserTab) -> Int {
   (tab.attribute(css(".padlocks"), "d") else "").bytes.count(it => it == 'M')
-}
-
-fn save(tab: BrowserTab, item: Str) -> List<u8> {
-  earlier = tab.downloads().size
-  tab.click("Save")
-  tab.click(item)
-  expect becomes_true(30s, () => tab.downloads().size > earlier)
-  tab.downloads()[earlier].body
-}
-
-fn open_file(tab: BrowserTab, body: [u8]) {
-  tab.add_file("map.json", "application/json", body)
-  tab.type(css("input[type=file]"), "map.json")
 }
 
 test "the broad brush on Kessary locks 14 hexes of land, and changes no landscape" {
@@ -87,15 +76,15 @@ test "her own brush paints locked ground, and only the sea takes its lock" {
 test "locks outlast a reload and a map file, and aren't in the saved picture" {
   set_time_limit(2m)
   tab = open_tab("/")
-  unlocked_picture = save(tab, "Picture of the map")
+  unlocked_picture = download(tab, "Picture of the map").body
   lock_around_kessary(tab)
   lock_skies(tab, ["winds"])
-  is_same_picture = save(tab, "Picture of the map") == unlocked_picture
+  is_same_picture = download(tab, "Picture of the map").body == unlocked_picture
   expect is_same_picture
 
   tab.reload()
   other = open_tab("/", browser: "laptop")
-  open_file(other, save(tab, "Map file, to open again"))
+  open_file(other, "map.json", download(tab, "Map file, to open again").body)
   for opened in [tab, other] {
     opened.click("Winds & latitudes")
     expect padlocks(opened) == 14
@@ -107,11 +96,12 @@ test "a new map has no locks, and nor does a file from before there were any" {
   (before_locks, _) = json.encode(sample.painting()).cut_text(`,"locks":`)
   tab = open_tab("/")
   lock_skies(tab, ["winds", "latitudes"])
-  open_file(tab, (before_locks + "}").bytes)
+  open_file(tab, "map.json", (before_locks + "}").bytes)
   tab.click("Replace")
   expect saved(tab) == sample.painting() and saved(tab).locks == Locks {}
 
   tab.click("Undo")
-  for control in ["New", "Random continent", "Replace"] { tab.click(control) }
+  start_new(tab, "Random continent")
+  tab.click("Replace")
   expect saved(tab).locks == Locks {}
 }

@@ -1,6 +1,6 @@
 import random
-import test_tabs { BoundingBox, BrowserTab, css, open_blank_tab, open_tab, wait }
-import ../page { open_coast, open_with, saved, stroke }
+import test_tabs { BoundingBox, BrowserTab, css, open_tab, wait }
+import ../page { open_coast, open_on_phone, open_with, saved, stroke }
 import ../rules/fixtures { at }
 import ../rules/geography { Geography }
 import ../rules/painting { Painting }
@@ -19,10 +19,7 @@ test "a double click that closes the help doesn't paint the map behind it" {
 }
 
 test "a double tap on Preview doesn't paint the map that scrolls under the finger" {
-  tab = open_blank_tab()
-  tab.add_touch_screen()
-  tab.resize(844, 390)
-  tab.visit("/")
+  tab = open_on_phone(844, 390)
   wait(1s)
   tab.hover(preview)
   button = tab.bounding_box(preview)

@@ -1,5 +1,5 @@
 import test_tabs { BrowserTab, css, open_tab }
-import ../page { open_coast, stroke }
+import ../page { chosen_row, counts, open_coast, stroke }
 import ../rules/grid { Cell, Hex }
 import ../rules/sample
 
@@ -27,7 +27,7 @@ test "a wish is painted, judged, granted by a ridge, and rubbed out" {
   tab.click("Paint wishes")
   tab.click("Erase")
   stroke(tab, [(10, 2)])
-  expect tab.texts(css(".wishes .badge")) == ["1 of 1", "1 of 1"]
+  expect counts(tab) == ["1 of 1", "1 of 1"]
 }
 
 test "the wish that was last painted or clicked is the one explained" {
@@ -47,7 +47,7 @@ test "a wish stays chosen when she rubs out its first hex" {
   tab.click("Paint wishes")
   tab.click("Erase")
   stroke(tab, [(33, 11)])
-  expect tab.texts(css(".wishes [aria-pressed=true]")) == ["Forest northwest of Kessary 0 of 6"]
+  expect chosen_row(tab) == ["Forest northwest of Kessary 0 of 6"]
 }
 
 fn dab(tab: BrowserTab, cell: Cell) { stroke(tab, [(Hex.of(cell).column, Hex.of(cell).row)]) }
@@ -83,8 +83,6 @@ test "however a wish is grown or cut back, it stays chosen for as long as any of
   tab.click("Undo")
   expect tab.count(is_chosen) == 1
 }
-
-fn chosen_row(tab: BrowserTab) -> List<Text> { tab.texts(css(".wishes [aria-pressed=true]")) }
 
 test "undoing a stroke that ran over another wish leaves hers chosen" {
   tab = open_tab("/")
