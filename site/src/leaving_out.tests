@@ -1,9 +1,11 @@
 // Leaving steps out of a plan, on the page.
 import test_tabs { BrowserTab, css, open_tab, role, wait }
 import ./drawing/outline
-import ./page { ask_for_plan, counts, findings, open_on_phone, open_with, saved, stroke }
-import ./plans { expect_her_own_map, open_planned, preview_step, sample_with, steps }
-import ./rules/fixtures { at, polar_isles }
+import ./page {
+  ask_for_plan, counts, expect_her_own_map, findings, open_on_phone, open_planned, open_with,
+  preview_step, saved, steps, stroke, toggle_step,
+}
+import ./rules/fixtures { at, polar_isles, sample_with }
 import ./rules/geography { Geography, Ground, Latitudes, Winds }
 import ./rules/grid { Cell }
 import ./rules/landscape { Landscape }
@@ -15,8 +17,6 @@ import ./rules/wish
 import ./verdict
 
 with test_tabs
-
-fn toggle(tab: BrowserTab, number: Int) { tab.click(css(".planning li:nth-child({number}) input")) }
 
 fn titles(tab: BrowserTab) -> List<Text> { tab.texts(css(".planning h3")) }
 
@@ -53,7 +53,7 @@ test "without the ridge the plan grants the forest alone, and is still one Undo"
   tab = open_planned()
   listed = steps(tab)
   expect left_out(tab) == []
-  toggle(tab, 1)
+  toggle_step(tab, 1)
   expect findings(tab) == [
     "Grants 12 of 24 wished hexes, up from 5. Changes 16 other hexes.",
     "Still unmet: Desert east of Ambrath.",
@@ -71,14 +71,14 @@ test "without the ridge the plan grants the forest alone, and is still one Undo"
 test "without the hills the inlet is the same, and without both there's just the ridge" {
   set_time_limit(2m)
   tab = open_planned()
-  toggle(tab, 2)
+  toggle_step(tab, 2)
   expect titles(tab)[2] == "Let the sea in to the northwest"
   expect findings(tab) == [
     "Grants 21 of 24 wished hexes, up from 5. Changes 56 other hexes.",
     "Still unmet: Forest northwest of Kessary.",
   ]
 
-  toggle(tab, 3)
+  toggle_step(tab, 3)
   expect findings(tab)[0] == "Grants 17 of 24 wished hexes, up from 5. Changes 42 other hexes."
   tab.click("Apply plan")
   alone = open_tab("/", browser: "laptop")
@@ -90,15 +90,15 @@ test "without the hills the inlet is the same, and without both there's just the
 test "a preview follows the ticks, and ends for good when its own step is left out" {
   set_time_limit(2m)
   tab = open_planned()
-  toggle(tab, 1)
+  toggle_step(tab, 1)
   preview_step(tab, 3)
   expect counts(tab) == ["0 of 12", "7 of 7", "5 of 5"]
   without_ridge = tab.attribute(css(".footprint"), "d")
-  toggle(tab, 1)
+  toggle_step(tab, 1)
   expect counts(tab) == ["12 of 12", "7 of 7", "5 of 5"] and tab.is_visible("Keep it")
   with_ridge = tab.attribute(css(".footprint"), "d")
   for _ in 0..2 {
-    toggle(tab, 3)
+    toggle_step(tab, 3)
     expect_her_own_map(tab)
   }
 
@@ -112,7 +112,7 @@ test "a preview follows the ticks, and ends for good when its own step is left o
 test "keeping a step skips an earlier one that's left out" {
   set_time_limit(2m)
   tab = open_planned()
-  toggle(tab, 1)
+  toggle_step(tab, 1)
   preview_step(tab, 2)
   tab.click("Keep it")
   var raised = sample.painting()
@@ -128,7 +128,7 @@ test "she can do without the move for Ambrath's savanna, and still have the inle
   tab = open_planned_with(sample_with(at(14, 12), :savanna))
   expect titles(tab)[2..] == ["Move the whole map 5° south", "Let the sea in to the southwest"]
   expect findings(tab)[0].starts_with("Grants 25 of 25 wished hexes, up from 5. Changes 198 other")
-  toggle(tab, 3)
+  toggle_step(tab, 3)
   expect findings(tab) == [
     "Grants 24 of 25 wished hexes, up from 5. Changes 87 other hexes, turning Kessary to forest.",
     "Still unmet: Savanna at Ambrath.",
@@ -148,7 +148,7 @@ test "without the ridge for Gullhaven's pinewood, the wind and the move are as t
     "Move the whole map 5° north",
   ]
 
-  toggle(tab, 2)
+  toggle_step(tab, 2)
   expect findings(tab) == [
     "Grants 13 of 25 wished hexes, up from 5. Changes 286 other hexes, turning Kessary to forest.",
     "Sets back Desert east of Ambrath.",
@@ -173,7 +173,7 @@ fn ground_in_pass(tab: BrowserTab) -> List<Ground> {
 test "without the ridge that it was cut through, a pass raises nothing and no longer helps" {
   set_time_limit(2m)
   tab = open_planned_with(sample_with(at(18, 10), :rainforest))
-  toggle(tab, 1)
+  toggle_step(tab, 1)
   expect titles(tab)[3] == "Cut a pass to the southwest"
   expect purposes(tab)[3] == "No longer helps Rainforest northeast of Ambrath"
   expect first_words(tab) == ["For", "For", "For", "No", "For"]
@@ -186,7 +186,7 @@ test "without the ridge that it was cut through, a pass raises nothing and no lo
 test "with the ridge put back, the pass lowers its peaks to hills and helps again" {
   set_time_limit(2m)
   tab = open_planned_with(sample_with(at(18, 10), :rainforest))
-  for _ in 0..2 { toggle(tab, 1) }
+  for _ in 0..2 { toggle_step(tab, 1) }
   expect first_words(tab) == ["For", "For", "For", "For", "For"]
   expect findings(tab) == ["Grants 25 of 25 wished hexes, up from 5. Changes 49 other hexes."]
   preview_step(tab, 3)
@@ -201,14 +201,14 @@ test "with the ridge put back, the pass lowers its peaks to hills and helps agai
 test "a step that closes under a quarter of the gap no longer helps, and stays in until it's out" {
   set_time_limit(2m)
   tab = open_planned_with(sample_with(at(35, 14), :rainforest))
-  toggle(tab, 4)
+  toggle_step(tab, 4)
   expect titles(tab)[4] == "Let the sea in to the southwest"
   expect purposes(tab)[4] == "No longer helps Rainforest at Kessary"
   expect findings(tab)[0]
     == "Grants 24 of 25 wished hexes, up from 5. Changes 69 other hexes, turning Kessary to forest."
   expect tab.is_visible("Apply plan") and left_out(tab) == [4]
 
-  toggle(tab, 5)
+  toggle_step(tab, 5)
   expect purposes(tab)[3..] == ["For Rainforest at Kessary", "For Rainforest at Kessary"]
   expect findings(tab)[0] == "Grants 24 of 25 wished hexes, up from 5. Changes 56 other hexes."
 }
@@ -225,7 +225,7 @@ test "whichever steps are left out, a step reads For unless a rerun shows that i
   var ticked = List<Int>()
   for turn in 1..(1 << numbers.size) {
     next = numbers.count(number => turn % (1 << number) == 0) + 1
-    toggle(tab, next)
+    toggle_step(tab, next)
     if ticked.has(next) { ticked.retain(it => it != next) } else { ticked.push(next) }
     expect purposes(tab) == numbers.map(number => {
       name = verdict.name_of(found.steps[number - 1].wish, hers)
@@ -265,7 +265,7 @@ test "the keyboard alone leaves out every step, and puts them back in another or
 test "a tick outlasts choosing a wish or a panel, and goes with the plan" {
   set_time_limit(2m)
   tab = open_planned()
-  toggle(tab, 2)
+  toggle_step(tab, 2)
   tab.click(css(".wishes button", showing: "Forest"))
   wait(1s)
   expect left_out(tab) == [2]
@@ -290,7 +290,7 @@ test "steps that would take away a granted hex can be previewed, but not kept or
   tab = open_planned_with(sample_with(at(10, 6), :pinewood))
   tab.resize(896, 700)
   map = tab.bounding_box(css(".surface"))
-  toggle(tab, 1)
+  toggle_step(tab, 1)
   expect findings(tab)[0].starts_with("Grants 17 of 25 wished hexes, up from 5.")
   expect findings(tab)[1] == "Sets back Jungle southeast of Port Sel."
   expect_nothing_to_apply(tab, "these steps would take away a hex that's already granted.")
@@ -303,7 +303,7 @@ test "steps that would take away a granted hex can be previewed, but not kept or
   expect counts(tab)[3] == "5 of 5" and tab.is_visible("Keep it")
 
   preview_step(tab, 3)
-  toggle(tab, 1)
+  toggle_step(tab, 1)
   expect tab.is_visible("Keep it") and tab.is_visible("Apply plan")
 }
 
@@ -319,14 +319,14 @@ test "steps that grant no more can't be applied, and are kept only if they come 
   tab = open_planned_with(painting)
   expect titles(tab) == ["Move the whole map 50° south", "Raise the ground here to hills"]
 
-  toggle(tab, 1)
+  toggle_step(tab, 1)
   expect findings(tab)[0]
     == "Grants 0 of 2 wished hexes, the same as now. No other landscape changes."
   expect_nothing_to_apply(tab, "these steps grant no more hexes.")
   preview_step(tab, 2)
   expect tab.texts(css(".refusal")) == ["Can't be kept: it helps too little."]
 
-  for number in [1, 2] { toggle(tab, number) }
+  for number in [1, 2] { toggle_step(tab, number) }
   expect_nothing_to_apply(tab, "these steps grant no more hexes.")
   preview_step(tab, 1)
   tab.click("Keep it")
@@ -342,7 +342,7 @@ test "a move that would pass a pole is named, and its preview ends" {
   ]
 
   preview_step(tab, 3)
-  toggle(tab, 1)
+  toggle_step(tab, 1)
   expect_nothing_to_apply(
     tab,
     "step 3 would now move the map past a pole. Leave it out too, or put an earlier move back.",
@@ -350,9 +350,9 @@ test "a move that would pass a pole is named, and its preview ends" {
   expect findings(tab).size == 1 and tab.count(css(".preview")) == 0
   expect tab.is_disabled("Preview step 3: Move the whole map 15° north")
 
-  toggle(tab, 1)
+  toggle_step(tab, 1)
   expect tab.count(css(".preview")) == 0
-  toggle(tab, 3)
+  toggle_step(tab, 3)
   expect saved(tab) == polar_isles() and tab.is_disabled("Undo")
 }
 
@@ -380,7 +380,7 @@ test "a box stays under the finger as its step's warning goes and comes back" {
   set_time_limit(2m)
   tab = open_planned_with(sample_with(at(18, 10), :rainforest))
   tab.resize(360, 600)
-  toggle(tab, 1)
+  toggle_step(tab, 1)
   box = css(".planning li:nth-child(4) label")
   tab.hover(box)
   place = tab.bounding_box(box)

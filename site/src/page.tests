@@ -1,6 +1,6 @@
 // Steps and questions that the page's tests share.
 import json
-import test_tabs { BrowserTab, TestFile, becomes_true, css, open_blank_tab, role, wait }
+import test_tabs { BrowserTab, TestFile, becomes_true, css, open_blank_tab, open_tab, role, wait }
 import ./drawing/layout
 import ./rules/advice { Advice, Hint }
 import ./rules/fixtures { at, west_coast }
@@ -11,6 +11,13 @@ pub fn open_with(painting: Painting) -> BrowserTab {
   tab = open_blank_tab()
   tab.store(:local, "painting", json.encode(painting))
   tab.visit("/")
+  tab
+}
+
+// The sample, once the desert's hints have been found.
+pub fn open_sample() -> BrowserTab {
+  tab = open_tab("/")
+  wait(1s)
   tab
 }
 
@@ -103,6 +110,31 @@ pub fn ask_for_plan(tab: BrowserTab) {
   tab.click(role(:button, "Plan for all wishes"))
   wait(1s)
 }
+
+// The sample, once its plan has been found.
+pub fn open_planned() -> BrowserTab {
+  tab = open_tab("/")
+  ask_for_plan(tab)
+  tab
+}
+
+pub fn preview_step(tab: BrowserTab, number: Int) {
+  tab.click(css(".planning li:nth-child({number}) button"))
+}
+
+// Leaves the step out, or puts it back.
+pub fn toggle_step(tab: BrowserTab, number: Int) {
+  tab.click(css(".planning li:nth-child({number}) input"))
+}
+
+// The sample is shown as it is, with no trace of a preview.
+pub fn expect_her_own_map(tab: BrowserTab) {
+  expect counts(tab) == ["0 of 12", "0 of 7", "5 of 5"]
+  expect tab.count(css(".footprint, .preview, .panel .icon[aria-pressed=true]")) == 0
+}
+
+// Each step's title and second line.
+pub fn steps(tab: BrowserTab) -> List<Text> { tab.texts(css(".planning li :is(h3, p)")) }
 
 // The lines below a plan's steps, or what's said in their place.
 pub fn findings(tab: BrowserTab) -> List<Text> { tab.texts(css(".findings p")) }

@@ -3,7 +3,7 @@ import random
 import test_tabs { BrowserTab, css, wait }
 import ./brush { Tool }
 import ./drawing/layout
-import ./page { ask_for_plan, chosen_row, counts, open_on_phone, saved }
+import ./page { ask_for_plan, chosen_row, counts, open_on_phone, saved, toggle_step }
 import ./rules/fixtures { at }
 import ./rules/sample
 
@@ -71,7 +71,7 @@ test "a brush's pinch moves the map just as Ask why's does, and leaves the plan 
   set_time_limit(2m)
   tab = open_on_phone(390, 800)
   ask_for_plan(tab)
-  tab.click(css(".planning li:first-child input"))
+  toggle_step(tab, 1)
   var views = List<List<F64>>()
   for tool in ["Ask why", "Paint land"] {
     tab.tap(tool)

@@ -1,7 +1,7 @@
 // Drawn sessions with the plan, in which the page is compared with a plain model after each step.
 import json
 import test_tabs { BrowserTab, css, role, wait }
-import ./page { counts, findings, open_with, saved }
+import ./page { counts, findings, open_with, preview_step, saved, toggle_step }
 import ./rules/fixtures { at }
 import ./rules/geography { Geography }
 import ./rules/grid { Cell }
@@ -92,12 +92,12 @@ fn Model.take_step(edit self, step: Step, tab: BrowserTab) {
     :preview(pick) => if size > 0 {
       number = pick % size + 1
       if @left_out.has(number) { return }
-      tab.click(css(".planning li:nth-child({number}) button"))
+      preview_step(tab, number)
       @previewed = if @previewed == number { 0 } else { number }
     }
     :toggle_step(pick) => if size > 0 {
       number = pick % size + 1
-      tab.click(css(".planning li:nth-child({number}) input"))
+      toggle_step(tab, number)
       if @left_out.has(number) {
         @left_out.retain(it => it != number)
       } else {

@@ -2,27 +2,18 @@ import json
 import test_tabs { BrowserTab, css, open_tab, role, wait }
 import ./drawing/outline
 import ./page {
-  ask_for_plan, counts, download, findings, lock_around_kessary, lock_skies, open_on_phone,
-  open_with, saved, stroke,
+  ask_for_plan, counts, download, expect_her_own_map, findings, lock_around_kessary, lock_skies,
+  open_on_phone, open_planned, open_with, preview_step, saved, steps, stroke,
 }
-import ./rules/fixtures { all_locked, at }
+import ./rules/fixtures { all_locked, at, sample_with }
 import ./rules/geography { Geography }
 import ./rules/grid
-import ./rules/landscape { Landscape }
 import ./rules/painting { Painting }
 import ./rules/sample
 
 with test_tabs
 
-pub fn steps(tab: BrowserTab) -> List<Text> { tab.texts(css(".planning li :is(h3, p)")) }
-
-pub fn can_ask(tab: BrowserTab) -> Bool { tab.count(role(:button, "Plan for all wishes")) == 1 }
-
-pub fn sample_with(cell: Int, wanted: Landscape) -> Painting {
-  var painting = sample.painting()
-  painting.wish(cell, wanted)
-  painting
-}
+fn can_ask(tab: BrowserTab) -> Bool { tab.count(role(:button, "Plan for all wishes")) == 1 }
 
 test "the sample's plan grants every wish, and one Undo takes it all back" {
   set_time_limit(2m)
@@ -167,21 +158,6 @@ test "another wish, another panel or a stroke that changes nothing leaves the se
     tab.click("Wishes")
     expect steps(tab).size == 6
   }
-}
-
-pub fn open_planned() -> BrowserTab {
-  tab = open_tab("/")
-  ask_for_plan(tab)
-  tab
-}
-
-pub fn preview_step(tab: BrowserTab, number: Int) {
-  tab.click(css(".planning li:nth-child({number}) button"))
-}
-
-pub fn expect_her_own_map(tab: BrowserTab) {
-  expect counts(tab) == ["0 of 12", "0 of 7", "5 of 5"]
-  expect tab.count(css(".footprint, .preview, .panel .icon[aria-pressed=true]")) == 0
 }
 
 test "the last step's preview outlasts choosing a wish, and what's saved is still her own map" {

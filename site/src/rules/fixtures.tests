@@ -3,6 +3,7 @@ import ./geography { Geography, Ground, Latitudes, Winds }
 import ./grid { Cell }
 import ./landscape { Landscape }
 import ./painting { Painting }
+import ./sample
 
 pub fn at(column: Int, row: Int) -> Cell { row * grid.columns + column }
 
@@ -13,6 +14,12 @@ pub fn west_coast() -> Geography {
   land.winds = Winds { summer: :west, winter: :west }
   for column in 0..5 { fill_column(edit land, column, :sea) }
   land
+}
+
+pub fn sample_with(cell: Cell, wanted: Landscape) -> Painting {
+  var painting = sample.painting()
+  painting.wish(cell, wanted)
+  painting
 }
 
 // A round island of plains, with a desert wished on the seven hexes in its middle.

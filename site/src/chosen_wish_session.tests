@@ -1,9 +1,10 @@
-// Drawn sessions in which wishes are painted over each other, joined, split and undone.
+// Which wish stays chosen, through drawn sessions that paint over, join, split and undo wishes.
 import test_tabs { BrowserTab, css }
 import ./page { open_with, saved }
 import ./rules/fixtures { at }
 import ./rules/geography { Geography }
 import ./rules/painting { Painting }
+import ./rules/wish { Wish }
 
 with test_tabs
 
