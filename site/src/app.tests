@@ -1,5 +1,5 @@
 import test_tabs { css, open_blank_tab, open_tab }
-import ./page { counts, open_on_phone, point }
+import ./page { chosen_row, counts, open_on_phone, open_sample, point }
 
 with test_tabs
 
@@ -11,6 +11,20 @@ test "the page opens on the sample map, with its wishes judged" {
     "Forest northwest of Kessary 0 of 7",
     "Jungle southeast of Port Sel 5 of 5",
   ]
+}
+
+test "README.md's example runs as shown" {
+  tab = open_sample()
+  expect chosen_row(tab) == ["Desert east of Ambrath 0 of 12"]
+  expect tab.texts(css(".verdict"))
+    == ["It's too wet. Desert needs under 250 mm a year, but the marked hex has 720 mm."]
+
+  tab.click("Preview: Raise a ridge of mountains to the southwest")
+  tab.click("Keep it")
+  expect chosen_row(tab) == ["Desert east of Ambrath 12 of 12"]
+  expect tab.texts(css(".verdict"))
+    == ["The climate agrees. The marked hex averages 15.1°C and gets 148 mm of rain a year."]
+  expect tab.texts(css(".summary")) == ["Summer: 100 mm Rain shadow", "Winter: 48 mm Rain shadow"]
 }
 
 test "a saved map that can't be read gives way to the sample, and the page says so" {

@@ -1,5 +1,7 @@
 import test_tabs { css, open_tab, role, wait }
 import ./page { open_coast, point, saved, stroke }
+import ./rules/fixtures { at }
+import ./rules/sample
 
 with test_tabs
 
@@ -31,6 +33,22 @@ test "Undo in the middle of a stroke takes back just that stroke" {
   expect saved(tab).land.ground.count(it => it == :mountains) == 0
   tab.press("ctrl+shift+z")
   expect saved(tab).land.ground.count(it => it == :mountains) == 1
+}
+
+test "Redo in the middle of a stroke does nothing, and is still offered once that's dropped" {
+  tab = open_tab("/")
+  stroke(tab, [(15, 9)])
+  tab.click("Undo")
+  point(tab, 28, 16)
+  tab.pointer_down()
+  point(tab, 30, 16)
+  tab.press("ctrl+shift+z")
+  expect saved(tab) == sample.painting() and tab.has_text(css(".readout"), "on mountains")
+  tab.press("ctrl+z")
+  tab.pointer_up()
+  expect tab.is_disabled("Undo") and tab.is_enabled("Redo")
+  tab.click("Redo")
+  expect [at(15, 9), at(29, 16)].map(cell => saved(tab).land.ground[cell]) == [:mountains, :plains]
 }
 
 test "Escape ends a preview, and a question mark opens the help" {

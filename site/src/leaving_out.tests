@@ -2,8 +2,8 @@
 import test_tabs { BrowserTab, css, open_tab, role, wait }
 import ./drawing/outline
 import ./page {
-  ask_for_plan, counts, expect_her_own_map, findings, open_on_phone, open_planned, open_with,
-  preview_step, saved, steps, stroke, toggle_step,
+  ask_for_plan, counts, expect_her_own_map, findings, open_on_phone, open_planned, open_sample,
+  open_with, preview_step, saved, steps, stroke, toggle_step,
 }
 import ./rules/fixtures { at, polar_isles, sample_with }
 import ./rules/geography { Geography, Ground, Latitudes, Winds }
@@ -85,6 +85,24 @@ test "without the hills the inlet is the same, and without both there's just the
   wait(1s)
   alone.click("Apply: Raise a ridge of mountains to the southwest")
   expect saved(tab) == saved(alone)
+}
+
+test "a hex that's granted to another wish is a cost on a hint's card, but not in a plan" {
+  set_time_limit(2m)
+  tab = open_sample()
+  tab.click("Paint wishes")
+  stroke(tab, [(20, 6)])
+  tab.click(css(".wishes button", showing: "Desert east of Ambrath"))
+  wait(1s)
+  expect tab.texts(css(".hints li:first-child :is(h3, p)")) == [
+    "Raise a ridge of mountains to the southwest",
+    "Grants the whole wish. Changes 42 other hexes.",
+  ]
+
+  ask_for_plan(tab)
+  for number in [2, 3] { toggle_step(tab, number) }
+  expect titles(tab)[0] == "Raise a ridge of mountains to the southwest"
+  expect findings(tab)[0] == "Grants 18 of 25 wished hexes, up from 5. Changes 41 other hexes."
 }
 
 test "a preview follows the ticks, and ends for good when its own step is left out" {

@@ -3,7 +3,9 @@ import random
 import test_tabs { BrowserTab, css, wait }
 import ./brush { Tool }
 import ./drawing/layout
-import ./page { ask_for_plan, chosen_row, counts, open_on_phone, saved, toggle_step }
+import ./page {
+  ask_for_plan, chosen_row, counts, open_on_phone, preview_step, saved, steps, toggle_step,
+}
 import ./rules/fixtures { at }
 import ./rules/sample
 
@@ -89,6 +91,28 @@ test "a brush's pinch moves the map just as Ask why's does, and leaves the plan 
   }
 
   expect views[0] == views[1]
+}
+
+test "a brush's pinch ends a step's preview, and Ask why's doesn't" {
+  set_time_limit(2m)
+  tab = open_on_phone(390, 800)
+  ask_for_plan(tab)
+  listed = steps(tab)
+  for tool in ["Paint land", "Ask why"] {
+    tab.tap(tool)
+    preview_step(tab, 3)
+    wait(1s)
+    before = scale(tab)
+    land(tab, 1, 15)
+    land(tab, 2, 22)
+    slide(tab, 1, 13)
+    slide(tab, 2, 24)
+    for finger in [1, 2] { tab.finger_up(finger: finger) }
+    wait(1s)
+    expect scale(tab) > before * 1.4 and steps(tab) == listed
+    expect tab.is_visible("Keep it") == (tool == "Ask why")
+    expect_no_change(tab)
+  }
 }
 
 test "a finger that lifts under the help isn't counted toward a pinch" {

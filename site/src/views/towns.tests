@@ -1,4 +1,4 @@
-import test_tabs { css, wait }
+import test_tabs { css, open_tab, wait }
 import ../page { open_coast, saved, stroke }
 
 with test_tabs
@@ -29,6 +29,20 @@ test "a name is saved as it's typed, and undone all at once" {
   expect saved(tab).towns.values() == ["Lyonesse"]
   tab.click("Undo")
   expect tab.texts(css(".town")) == [first_name] and tab.value("Town's name") == first_name
+}
+
+test "a town whose name is rubbed out is a bare dot on the map, and the unnamed town in words" {
+  tab = open_tab("/")
+  tab.click("Towns")
+  stroke(tab, [(35, 14)])
+  tab.type("Town's name", "")
+  tab.click("Wishes")
+  tab.click(css(".wishes button", showing: "Forest northwest of the unnamed town"))
+  wait(1s)
+  expect tab.texts(css(".hints li p"))[0]
+    .ends_with(" Changes 34 other hexes, turning the unnamed town to forest.")
+  expect tab.count(css(".town circle")) == 4
+  expect tab.texts(css(".town")) == ["Ambrath", "", "Gullhaven", "Port Sel"]
 }
 
 test "the sea can't have a town" {

@@ -107,6 +107,20 @@ test "so does undoing one that joined it to another wish for the same landscape"
   expect chosen_row(tab) == ["Desert in the northwest 0 of 1"]
 }
 
+test "when a wish comes apart, the part that it has had longest stays chosen" {
+  tab = open_tab("/")
+  tab.click("Paint wishes")
+  tab.click("Tundra")
+  for column in reverse 29..=33 { stroke(tab, [(column, 16)]) }
+  tab.click("Erase")
+  stroke(tab, [(32, 16)])
+  expect tab.texts(css(".wishes li", showing: "Tundra"))
+    == ["Tundra west of Kessary 0 of 3", "Tundra southwest of Kessary 0 of 1"]
+  expect chosen_row(tab) == ["Tundra southwest of Kessary 0 of 1"]
+  tab.click("Undo")
+  expect chosen_row(tab)[0].starts_with("Tundra") and chosen_row(tab)[0].ends_with(" 0 of 5")
+}
+
 test "a wish on the sea is no wish" {
   tab = open_coast()
   tab.click("Paint wishes")
