@@ -5,7 +5,7 @@ import ./atlas
 import ./brush { BrushSize, Tool }
 import ./desk
 import ./drawing/lens { Lens }
-import ./hints
+import ./preview
 
 pub type Deed = pick(Tool) | smaller | larger | next_lens | undo | redo | back_out | help
 
@@ -65,7 +65,7 @@ pub fn run(deed: Deed) {
     }
     :back_out => {
       brush.cancel()
-      hints.preview(none)
+      preview.show(none)
     }
     :help => desk.show_help(true)
   }

@@ -12,6 +12,7 @@ import ./rules/landscape { Landscape }
 import ./rules/painting { Painting }
 import ./rules/sample
 import ./rules/wish
+import ./rules/world { World }
 import ./wording
 
 with test_tabs

@@ -3,7 +3,7 @@ import widgets/tabs
 import ../desk
 import ../drawing/layout
 import ../drawing/section
-import ../hints
+import ../preview
 import ../rules/geography { Season }
 import ../rules/grid { Cell }
 import ../rules/journey { Journey }
@@ -14,7 +14,7 @@ import ./logbook { Logbook }
 // It keeps room for the story of each `possible` journey, which a preview may put in this one's
 // place.
 pub view Journeys(cell: Cell, possible: [Journey] = []) {
-  live journey = Journey.to(hints.shown_world, cell, desk.season)
+  live journey = Journey.to(preview.shown_world, cell, desk.season)
   var shows_logbook = false
 
   <div class="journeys stack">
@@ -27,7 +27,7 @@ pub view Journeys(cell: Cell, possible: [Journey] = []) {
       on.select={desk.follow(value)}
     >
       view label(season) {
-        <Summary journey={Journey.to(hints.shown_world, cell, season)}/>
+        <Summary journey={Journey.to(preview.shown_world, cell, season)}/>
       }
     </tabs.Tabs>
     <tabs.Panel id="seasons" class="telling stack">
@@ -76,7 +76,7 @@ view CrossSection(journey: Journey) {
 // Both seasons' routes, for the map. A route's beads shrink as the air dries.
 pub view Trails(cell: Cell) {
   for season in Season.all {
-    journey = Journey.to(hints.shown_world, cell, season)
+    journey = Journey.to(preview.shown_world, cell, season)
     path = "M" + section.rounded(journey.stops.map(stop => layout.center(stop.cell)))
     <g class="trail {season.name}" class.faint={season != desk.season}>
       <path class="bed" d={path}/>

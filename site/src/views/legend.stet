@@ -4,7 +4,7 @@ import ../atlas
 import ../brush
 import ../desk
 import ../drawing/lens { Lens }
-import ../hints
+import ../preview
 import ../rules/grid { Cell }
 import ../rules/landscape { Landscape }
 import ../rules/world { World }
@@ -13,12 +13,12 @@ import ../words
 import ./layers { LandscapeSwatch, Swatch }
 
 pub view Legend() {
-  live landscapes = hints.shown_world.landscapes()
+  live landscapes = preview.shown_world.landscapes()
 
   <div class="caption">
     <p class="readout" aria-live="polite">
       if brush.cursor is some(cell) {
-        {readout(hints.shown_world, cell)}
+        {readout(preview.shown_world, cell)}
         if atlas.painting.locks.ground.has(cell) { " · Locked" }
       } else {
         <span class="muted">"Paint on the map, and the climate follows."</span>

@@ -10,14 +10,13 @@ import ../drawing/layout { Point }
 import ../drawing/outline
 import ../drawing/panning
 import ../drawing/picture
-import ../hints
-import ../plans
+import ../preview
 import ../rules/grid { Cell, Compass, Hex }
-import ./hint_list { Footprint }
 import ./journey { Trails }
 import ./layers { Layers }
 import ./locks { Fences, Padlocks }
 import ./margins { Margins }
+import ./previewing { Footprint }
 import ./towns { TownMarks }
 import ./wishes { WishMarks }
 
@@ -27,11 +26,11 @@ var zoom = Zoom.new()
 var is_pinching = false
 
 pub view MapView() {
-  live layers = picture.layers(hints.shown_world, desk.lens)
+  live layers = picture.layers(preview.shown_world, desk.lens)
 
   // The hex whose air is traced on the map.
   live traced: Cell? = match desk.note {
-    :wishes => desk.wish.map(it => it.witness(hints.shown_world))
+    :wishes => desk.wish.map(it => it.witness(preview.shown_world))
     :why => desk.asked
     :skies => none
   }
@@ -60,14 +59,11 @@ pub view MapView() {
       </svg>
       // What moves is in a picture of its own, so that the browser needn't redraw every tree.
       <Surface>
-        <Margins land={hints.shown_world.land}/>
+        <Margins land={preview.shown_world.land}/>
         <Fences/>
-        <WishMarks world={hints.shown_world}/>
+        <WishMarks world={preview.shown_world}/>
         <Padlocks/>
-        if hints.previewed is some(hint) { <Footprint cells={hint.proposal.change.cells()}/> }
-        if hints.previewed_step is some(number) and plans.offered is some(plan) {
-          <Footprint cells={plan.reshaped(number)}/>
-        }
+        if preview.current is some(shown) { <Footprint shown={shown}/> }
         if @traced is some(cell) { <Trails key={cell} cell={cell}/> }
         <TownMarks/>
         <path class="cursor" d={outline.around_cells(brush.covered)}/>

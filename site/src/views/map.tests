@@ -7,7 +7,7 @@ import ../rules/painting { Painting }
 
 with test_tabs
 
-const preview = "Preview: Raise a ridge of mountains to the southwest"
+const preview_ridge = "Preview: Raise a ridge of mountains to the southwest"
 
 test "a double click that closes the help doesn't paint the map behind it" {
   tab = open_tab("/")
@@ -21,9 +21,9 @@ test "a double click that closes the help doesn't paint the map behind it" {
 test "a double tap on Preview doesn't paint the map that scrolls under the finger" {
   tab = open_on_phone(844, 390)
   wait(1s)
-  tab.hover(preview)
-  button = tab.bounding_box(preview)
-  tab.tap(preview)
+  tab.hover(preview_ridge)
+  button = tab.bounding_box(preview_ridge)
+  tab.tap(preview_ridge)
   wait(200ms)
 
   // A test's finger scrolls its target into view, so that's done before the map is measured.
@@ -50,8 +50,8 @@ const vanishing: List<List<Text>> = [
   ["New", "Empty ocean", "Cancel"],
   ["Save", "Notes on towns and wishes"],
   ["Save", "Map file, to open again"],
-  [preview],
-  [preview, "Back to my map"],
+  [preview_ridge],
+  [preview_ridge, "Back to my map"],
 ]
 
 test "with any tool and in any window, a double click on a control never reaches the map" {

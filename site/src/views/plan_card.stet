@@ -1,14 +1,14 @@
 // The plan for all wishes: the button that asks for one, the search, and what it found.
 import icons { Icon }
 import ../atlas
-import ../hints
 import ../plans
 import ../rules/painting { Painting }
 import ../rules/plan { most_steps }
 import ../rules/trimming { TrimmedPlan }
 import ../verdict
 import ../wording
-import ./hint_list { PreviewBar, PreviewButton, Setback }
+import ./hint_list { Setback }
+import ./previewing { PreviewButton }
 
 // Its buttons come and go, and it takes the focus from any that goes.
 pub view Planning() {
@@ -69,7 +69,6 @@ view StepRow(offered: TrimmedPlan, number: Int) {
     <PreviewButton
       label="Preview step {number}: {@title}"
       pick={:step(number)}
-      is_previewed={hints.previewed_step == number}
       is_disabled={not offered.can_preview(number)}
     />
     <div class="leaving">
@@ -92,15 +91,6 @@ fn put_back(take trimmed: TrimmedPlan, number: Int) -> TrimmedPlan {
   trimmed
 }
 
-pub view StepBar(offered: TrimmedPlan, number: Int) {
-  <PreviewBar
-    heading="Preview up to step {number}"
-    title={wording.step_title(offered.found, number - 1)}
-    refusal={offered.flaw_up_to(number).map(flaw => wording.cannot_keep(flaw))}
-    on.keep={keep(number)}
-  />
-}
-
 view Summary(hers: Painting, last: Painting) {
   live unmet = wording.still_unmet(hers, last)
 
@@ -117,10 +107,5 @@ view Summary(hers: Painting, last: Painting) {
 // The plan goes once it's taken, so the focus moves to the verdict, as it does from a hint.
 fn apply() {
   plans.apply()
-  Window.focus("verdict")
-}
-
-fn keep(number: Int) {
-  plans.keep(number)
   Window.focus("verdict")
 }

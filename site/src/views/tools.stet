@@ -3,13 +3,11 @@ import icons { Icon }
 import ../brush { BrushSize, Tool }
 import ../drawing/colors
 import ../drawing/symbols
-import ../hints
-import ../plans
+import ../preview
 import ../rules/geography { Ground }
 import ../rules/landscape { Landscape }
-import ./hint_list { HintBar }
 import ./layers { LandscapeSwatch, Swatch }
-import ./plan_card { StepBar }
+import ./previewing { PreviewBar }
 
 pub view Toolbox() {
   <div class="segmented toolbox" role="group" aria-label="Tool">
@@ -32,7 +30,7 @@ table icon_of(tool: Tool) -> icons.Drawing {
 // A preview's bar lies over the paints, so that the map doesn't shift when it comes or goes.
 pub view Paints() {
   <div class="shelf">
-    <div class="paints" class.covered={hints.is_previewing}>
+    <div class="paints" class.covered={preview.current is not none}>
       match brush.tool {
         :land => <Grounds/>
         :wish => <Landscapes/>
@@ -44,12 +42,7 @@ pub view Paints() {
       }
       if brush.tool.paints { <Sizes/> }
     </div>
-    if hints.previewed is some(hint) and hints.advice is some(advice) {
-      <HintBar hint={hint} advice={advice}/>
-    }
-    if hints.previewed_step is some(number) and plans.offered is some(plan) {
-      <StepBar offered={plan} number={number}/>
-    }
+    if preview.current is some(shown) { <PreviewBar shown={shown}/> }
   </div>
 }
 

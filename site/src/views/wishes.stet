@@ -6,7 +6,7 @@ import ../desk
 import ../drawing/colors
 import ../drawing/layout
 import ../drawing/outline
-import ../hints
+import ../preview
 import ../rules/journey as journey_rules { Journey }
 import ../rules/wish { Wish }
 import ../rules/world { World }
@@ -30,15 +30,15 @@ pub view WishesPanel() {
     <section class="stack">
       <div class="steady">
         <p id="verdict" class="verdict" tabindex="-1">
-          {verdict.of_wish(chosen, hints.shown_world)}
+          {verdict.of_wish(chosen, preview.shown_world)}
         </p>
-        for at, world in hints.possible_worlds key at {
+        for at, world in preview.possible_worlds key at {
           <p class="spare">{verdict.of_wish(chosen, world)}</p>
         }
       </div>
       <Journeys
-        cell={chosen.witness(hints.shown_world)}
-        possible={hints.possible_worlds.map(
+        cell={chosen.witness(preview.shown_world)}
+        possible={preview.possible_worlds.map(
           world => Journey.to(world, chosen.witness(world), desk.season)
         )}
       />
@@ -59,7 +59,7 @@ pub view WishesPanel() {
 }
 
 view WishRow(wish: Wish, is_chosen: Bool) {
-  live is_granted = wish.is_granted(hints.shown_world)
+  live is_granted = wish.is_granted(preview.shown_world)
 
   <li>
     <button class="plain" aria-pressed={is_chosen} on.click={desk.choose_wish(wish.cells[0])}>
@@ -69,7 +69,7 @@ view WishRow(wish: Wish, is_chosen: Bool) {
       <span class="count" style.width="{"{wish.cells.size} of {wish.cells.size}".size}ch">
         <span class="badge" class.success={@is_granted} class.warning={not @is_granted}>
           if @is_granted { <Icon name={icons.check}/> }
-          "{wish.granted(hints.shown_world)} of {wish.cells.size}"
+          "{wish.granted(preview.shown_world)} of {wish.cells.size}"
         </span>
       </span>
     </button>
