@@ -1,25 +1,36 @@
-// The open map: its painting, which is kept in the browser, its history and its world.
+// The open map: its painting, which is kept in the browser, its world, its history and its chosen
+// wish. A change is what one Undo takes back.
 import router
 import storage
-import extra/undo
+import extra/undo as undoing { History }
 import widgets/toasts
+import ./rules/choice { Choice }
+import ./rules/grid { Cell }
 import ./rules/painting { Painting }
 import ./rules/sample
-import ./rules/wish
+import ./rules/wish { Wish }
 import ./rules/world { World }
 
-pub const undo_steps = 2000
+pub const changes_kept = 2000
 
 live saved = storage.slot("painting", sample.painting(), on.outside_change: start_afresh())
-var history = undo.History<Painting>.new(max_steps: undo_steps)
+var history = History<Painting>.new(max_steps: changes_kept)
 
-// The painting as it is partway through a stroke of the brush.
+// Which wish is chosen. It's kept here so that whoever paints or undoes can't lose track of it.
+var choice = Choice()
+
+// A stroke of the brush may choose another wish, which dropping it has to take back too.
+type Stroke { earlier_choice: Choice }
+
+var stroke: Stroke? = none
+
+// The painting as it is partway through that stroke.
 var draft: Painting? = none
 
 // The controls that change the painting a little at a time.
 pub type Field = title | town_name | latitudes
 
-// The one whose changes are being gathered into a single step.
+// The one whose adjustments are being gathered into a single change.
 var adjusting: Field? = none
 
 pub live painting = @draft else @saved.value
@@ -32,10 +43,37 @@ live land = @painting.land
 pub live world = World.of(@land)
 pub live wishes = wish.all_in(@painting)
 
+pub live chosen_wish: Wish? = if @choice.cell_in(@painting) is some(cell) {
+  wish_at(cell)
+} else {
+  @wishes.first()
+}
+
+pub live has_stroke = @stroke is not none
 pub live can_undo = @history.can_undo()
 pub live can_redo = @history.can_redo()
 
-// Makes one part of a stroke. All the parts up to the next `finish` are undone together.
+fn wish_at(cell: Cell) -> Wish? { @wishes.first_where(it => it.cells.has(cell)) }
+
+pub fn choose_wish(cell: Cell) {
+  if wish_at(cell) is some(chosen) { @choice.switch_to(chosen) }
+}
+
+pub fn forget_choice() { @choice = Choice() }
+
+// The chosen wish is found by the hexes that it's known to have had, and it may have gained some
+// since she chose it. So before a stroke, Undo or Redo can take any away, all of them are noted.
+fn note_chosen_hexes() {
+  if @chosen_wish is some(chosen) { @choice.include(chosen) }
+}
+
+// All that's sketched from here until the stroke ends is one change.
+pub fn begin_stroke() {
+  @stroke = Stroke { earlier_choice: @choice }
+  note_chosen_hexes()
+}
+
+// Alters the painting that's shown, and doesn't yet store it.
 pub fn sketch(change: fn(edit Painting)) {
   var changed = copy @painting
   change(edit changed)
@@ -43,7 +81,20 @@ pub fn sketch(change: fn(edit Painting)) {
   @adjusting = none
 }
 
-pub fn finish() {
+pub fn end_stroke() {
+  @stroke = none
+  finish()
+}
+
+// Takes back the stroke that's under way, if there is one.
+pub fn drop_stroke() {
+  dropped = @stroke.take() else return
+  @draft = none
+  @choice = dropped.earlier_choice
+}
+
+// Stores what has been sketched, as one change.
+fn finish() {
   @adjusting = none
   finished = @draft.take() else return
   if finished == @saved.value { return }
@@ -51,9 +102,7 @@ pub fn finish() {
   @saved.set(finished)
 }
 
-pub fn abandon() { @draft = none }
-
-// Makes a change that's one whole step.
+// Makes a whole change at once.
 pub fn change(make_change: fn(edit Painting)) {
   finish()
   sketch(make_change)
@@ -62,8 +111,8 @@ pub fn change(make_change: fn(edit Painting)) {
 
 pub fn replace(painting: Painting) { change(it => it = copy painting) }
 
-// Makes a change that's saved at once, but undone together with the field's last few. A field may
-// go while it has the focus, so its changes can't wait for it to be finished.
+// Makes an adjustment that's saved at once, but undone together with the field's last few. A field
+// may go while it has the focus, so they can't wait for it to be finished.
 pub fn adjust(field: Field, make_change: fn(edit Painting)) {
   if @adjusting != field { finish() }
   var changed = copy @painting
@@ -74,20 +123,27 @@ pub fn adjust(field: Field, make_change: fn(edit Painting)) {
   @saved.set(changed)
 }
 
-// A field reports its change as the focus leaves, by when a press on the map has begun a stroke. So
-// this ends the field's step, and leaves the stroke alone.
+// A field reports that it's done as the focus leaves, by when a press on the map has begun a
+// stroke. So this ends the field's change, and leaves the stroke alone.
 pub fn stop_adjusting() { @adjusting = none }
 
-pub fn undo_step() {
-  finish()
-  var shown = copy @painting
-  if @history.undo(edit shown) { @saved.set(shown) }
+// In the middle of a stroke, this drops just that.
+pub fn undo() {
+  if @has_stroke { return drop_stroke() }
+  travel(it => @history.undo(edit it))
 }
 
-pub fn redo_step() {
+// In the middle of a stroke, this does nothing.
+pub fn redo() {
+  if not @has_stroke { travel(it => @history.redo(edit it)) }
+}
+
+// `move` puts another version of the painting in its place, or returns false if there's none.
+fn travel(move: fn(edit Painting) -> Bool) {
+  note_chosen_hexes()
   finish()
   var shown = copy @painting
-  if @history.redo(edit shown) { @saved.set(shown) }
+  if move(edit shown) { @saved.set(shown) }
 }
 
 // Another tab has changed the map. Going back to one of this tab's versions would erase its work.

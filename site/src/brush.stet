@@ -3,7 +3,6 @@ import widgets/toasts
 import ./atlas
 import ./desk
 import ./drawing/layout
-import ./rules/choice { Choice }
 import ./rules/geography { Ground }
 import ./rules/grid { Cell }
 import ./rules/landscape { Landscape }
@@ -36,13 +35,8 @@ pub var is_locking = true
 // The hex that the pointer or the keyboard is on.
 pub var cursor: Cell? = none
 
-// Where the stroke that's being painted has got to.
+// Where the latest stroke has got to.
 var stroke_end: Cell? = none
-
-// The wish that was chosen as that stroke began.
-var earlier_choice = Choice()
-
-pub live is_painting = @stroke_end is not none
 
 pub live covered: List<Cell> = if @cursor is some(cell) {
   grid.disc(cell, if @tool.paints { @size.radius } else { 0 })
@@ -51,7 +45,7 @@ pub live covered: List<Cell> = if @cursor is some(cell) {
 }
 
 pub fn choose_tool(chosen: Tool) {
-  release()
+  atlas.end_stroke()
   @tool = chosen
 }
 
@@ -69,7 +63,7 @@ pub fn tap(cell: Cell) {
   match @tool {
     :land | :wish | :lock => {
       begin_stroke(cell)
-      release()
+      atlas.end_stroke()
     }
     :town => found_town(cell)
     :ask => desk.ask_about(cell)
@@ -90,29 +84,16 @@ fn found_town(cell: Cell) {
 pub fn begin_stroke(cell: Cell) {
   @cursor = cell
   @stroke_end = cell
-  @earlier_choice = desk.choice
-  desk.hold_wish()
+  atlas.begin_stroke()
   dab([cell])
 }
 
 pub fn move_to(cell: Cell) {
   @cursor = cell
-  from = @stroke_end else return
-  if from == cell { return }
-  @stroke_end = cell
-  dab(layout.cells_between(from, cell))
-}
-
-pub fn release() {
-  @stroke_end = none
-  atlas.finish()
-}
-
-// Takes back the stroke that's under way.
-pub fn cancel() {
-  if @stroke_end.take() is none { return }
-  atlas.abandon()
-  desk.go_back_to(@earlier_choice)
+  if atlas.has_stroke and @stroke_end is some(from) and from != cell {
+    @stroke_end = cell
+    dab(layout.cells_between(from, cell))
+  }
 }
 
 pub fn leave() { @cursor = none }

@@ -10,7 +10,7 @@ fn cells_of(tab: BrowserTab, wanted: Ground) -> List<Cell> {
   grid.cells_where(cell => land.ground[cell] == wanted)
 }
 
-test "a quick stroke paints every hex on its way, and is one step to undo" {
+test "a quick stroke paints every hex on its way, and is one change to undo" {
   tab = open_coast()
   expect tab.is_disabled("Undo")
   tab.click("Peaks")
@@ -31,7 +31,7 @@ test "a broad brush covers 19 hexes" {
   expect cells_of(tab, :hills).size == 19
 }
 
-test "a stroke that changes nothing isn't a step" {
+test "a stroke that changes nothing leaves nothing to undo" {
   tab = open_coast()
   tab.click("Plains")
   stroke(tab, [(20, 10), (22, 10)])
@@ -77,7 +77,7 @@ fn adjust(tab: BrowserTab, field: Field) {
   }
 }
 
-test "whichever field has the focus, a stroke is saved only as it ends, and is one step" {
+test "whichever field has the focus, a stroke is saved only as it ends, and is one change" {
   set_time_limit(2m)
   field = each(Field.all)
   tab = open_coast()

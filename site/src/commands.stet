@@ -47,24 +47,16 @@ pub fn take_over_undo(asked: TextEvent) {
   if screen.rect("dialog[open]") is none { run(deed) }
 }
 
-pub fn run(deed: Deed) {
+fn run(deed: Deed) {
   match deed {
     :pick(tool) => brush.choose_tool(tool)
     :smaller => brush.choose_size(BrushSize.all[max(Int(brush.size) - 1, 0)])
     :larger => brush.choose_size(BrushSize.all.get(Int(brush.size) + 1) else brush.size)
     :next_lens => desk.look_through(Lens.all[(Int(desk.lens) + 1) % Lens.all.size])
-    :undo => if brush.is_painting {
-      brush.cancel()
-    } else {
-      desk.hold_wish()
-      atlas.undo_step()
-    }
-    :redo => if not brush.is_painting {
-      desk.hold_wish()
-      atlas.redo_step()
-    }
+    :undo => atlas.undo()
+    :redo => atlas.redo()
     :back_out => {
-      brush.cancel()
+      atlas.drop_stroke()
       preview.show(none)
     }
     :help => desk.show_help(true)

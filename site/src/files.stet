@@ -26,7 +26,7 @@ fn replace_map(painting: Painting) -> Bool {
     is_sure = await dialog.confirm(
       "Replace this map?",
       detail: "Undo can bring it back only while this page stays open, and keeps only your last"
-        + " {atlas.undo_steps.with_commas()} changes. To keep this map, save a map file first.",
+        + " {atlas.changes_kept.with_commas()} changes. To keep this map, save a map file first.",
       accept: "Replace",
       is_destructive: true,
     )

@@ -1,6 +1,5 @@
 // The search for hints for the chosen wish, and the hints that are on offer.
 import ./atlas
-import ./brush
 import ./desk
 import ./rules/advice { Advice }
 import ./rules/proposal { Kind }
@@ -14,26 +13,29 @@ pub live advice: Advice? = current_advice()
 
 fn current_advice() -> Advice? {
   // Advice that was worked out for some other painting or wish is never shown.
-  claim if result is some(found) { found.painting == atlas.painting and desk.wish == found.wish }
+  claim if result is some(found) {
+    found.painting == atlas.painting and atlas.chosen_wish == found.wish
+  }
+
   claim if @finished is some(found) and found.painting == atlas.painting {
-    (result is not none) == (desk.note == :wishes and desk.wish == found.wish)
+    (result is not none) == (desk.note == :wishes and atlas.chosen_wish == found.wish)
   }
 
   if @finished is some(found) and is_current(found) { found } else { none }
 }
 
 fn is_current(found: Advice) -> Bool {
-  desk.note == :wishes and found.painting == atlas.painting and desk.wish == found.wish
+  desk.note == :wishes and found.painting == atlas.painting and atlas.chosen_wish == found.wish
 }
 
 task search {
-  run while desk.note == :wishes and not brush.is_painting
-  restart on atlas.painting, desk.wish
+  run while desk.note == :wishes and not atlas.has_stroke
+  restart on atlas.painting, atlas.chosen_wish
 
   claim never uses Storage
   claim never uses atlas.sketch
 
-  wish = desk.wish else return
+  wish = atlas.chosen_wish else return
   if wish.is_granted(atlas.world) or @advice is not none { return }
 
   var found = Advice(atlas.painting, wish)
@@ -50,7 +52,7 @@ pub fn apply(kind: Kind) {
   claim before atlas.replace(painting) {
     old @finished is some(found)
       and found.painting == old atlas.painting
-      and old desk.wish == found.wish
+      and old atlas.chosen_wish == found.wish
       and found.hints.any(hint => hint.proposal.kind == kind and identical(hint.after, painting))
   }
 

@@ -1,6 +1,5 @@
 // The hint or the plan's step that's being previewed, what ends that, and the world that's shown.
 import ./atlas
-import ./brush
 import ./desk
 import ./hints
 import ./plans
@@ -92,8 +91,8 @@ pub fn show(pick: Pick?) {
 
 // A hint's ends when the map, the chosen wish or the panel changes, and as a stroke ends.
 task end_preview_of_hint {
-  run while not brush.is_painting
-  restart on atlas.painting, desk.wish, desk.note
+  run while not atlas.has_stroke
+  restart on atlas.painting, atlas.chosen_wish, desk.note
 
   claim never uses Storage
   claim never uses atlas.sketch
@@ -106,7 +105,7 @@ live has_lost_step = @picked is some(:step(_)) and @current is none
 
 // A step's outlasts choosing another wish, but ends as soon as a stroke begins.
 task end_preview_of_step {
-  restart on @has_lost_step, brush.is_painting
+  restart on @has_lost_step, atlas.has_stroke
 
   if @picked is some(:step(_)) { @picked = none }
 }

@@ -1,7 +1,6 @@
 // The bar along the top of the page.
 import icons { Icon }
 import ../atlas
-import ../commands
 import ../desk
 import ./file_menus { FileMenus }
 import ./tools { Toolbox }
@@ -27,7 +26,7 @@ pub view Header() {
         aria-label="Undo"
         data-tip="Undo"
         disabled={not atlas.can_undo}
-        on.click={commands.run(:undo)}
+        on.click={atlas.undo()}
       >
         <Icon name={icons.undo_2}/>
       </button>
@@ -36,7 +35,7 @@ pub view Header() {
         aria-label="Redo"
         data-tip="Redo"
         disabled={not atlas.can_redo}
-        on.click={commands.run(:redo)}
+        on.click={atlas.redo()}
       >
         <Icon name={icons.redo_2}/>
       </button>

@@ -44,7 +44,7 @@ pub view Help() {
         <shortcuts.Sheet commands={commands.all}/>
         <p class="muted">"On the map, the arrow keys move and Enter uses the tool."</p>
         <p class="muted">
-          "Undo keeps your last {atlas.undo_steps.with_commas()} changes, while this page stays open."
+          "Undo keeps your last {atlas.changes_kept.with_commas()} changes, while this page stays open."
         </p>
       </div>
     </div>

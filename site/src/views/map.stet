@@ -3,6 +3,7 @@ import page as screen
 import extra/gestures
 import extra/zoomable { Zoom, Zoomable }
 import extra/zoomable/zoom as zooming { Extent }
+import ../atlas
 import ../brush
 import ../desk
 import ../double_press
@@ -30,7 +31,7 @@ pub view MapView() {
 
   // The hex whose air is traced on the map.
   live traced: Cell? = match desk.note {
-    :wishes => desk.wish.map(it => it.witness(preview.shown_world))
+    :wishes => atlas.chosen_wish.map(it => it.witness(preview.shown_world))
     :why => desk.asked
     :skies => none
   }
@@ -90,10 +91,10 @@ view Surface(children: view()) {
     if event.touch { @fingers.press(in_frame(event)) }
     if @fingers.count() > 1 {
       @is_pinching = true
-      brush.cancel()
+      atlas.drop_stroke()
     }
 
-    if @is_pinching or brush.is_painting or double_press.is_second_half(event) { return }
+    if @is_pinching or atlas.has_stroke or double_press.is_second_half(event) { return }
     @holder = event.id
     brush.begin_stroke(cell_under(event))
   }
@@ -102,7 +103,7 @@ view Surface(children: view()) {
     motion = if event.touch { @fingers.move(in_frame(event)) } else { none }
     if @is_pinching {
       if motion is some(pinch) { follow(pinch) }
-    } else if is_holder(event) or not brush.is_painting {
+    } else if is_holder(event) or not atlas.has_stroke {
       brush.move_to(cell_under(event))
     }
   }
@@ -112,12 +113,12 @@ view Surface(children: view()) {
 
     // Otherwise the next quick dab would be taken for the rest of a double click on a control.
     if was_pinching or is_holder(event) { event.stop_propagation() }
-    if is_holder(event) { brush.release() }
+    if is_holder(event) { atlas.end_stroke() }
   }
 
   fn interrupt(event: PointerEvent) {
     _ = forget_finger(event)
-    if is_holder(event) { brush.cancel() }
+    if is_holder(event) { atlas.drop_stroke() }
   }
 
   // Returns whether it was one of a pinch's.
@@ -129,7 +130,7 @@ view Surface(children: view()) {
     was_pinching
   }
 
-  fn is_holder(event: PointerEvent) -> Bool { brush.is_painting and @holder == event.id }
+  fn is_holder(event: PointerEvent) -> Bool { atlas.has_stroke and @holder == event.id }
 
   <svg
     class="surface"

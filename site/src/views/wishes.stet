@@ -17,7 +17,7 @@ import ./layers { LandscapeSwatch }
 import ./plan_card { Planning }
 
 pub view WishesPanel() {
-  if desk.wish is some(chosen) {
+  if atlas.chosen_wish is some(chosen) {
     <div>
       <p class="headings"><span>"Your wishes"</span><span>"Hexes granted"</span></p>
       <ul class="wishes" aria-label="Your wishes">
