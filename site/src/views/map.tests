@@ -1,5 +1,6 @@
 import random
 import test_tabs { BoundingBox, BrowserTab, css, open_tab, wait }
+import ../drawing/outline
 import ../page { open_coast, open_on_phone, open_with, saved, stroke }
 import ../rules/fixtures { at }
 import ../rules/geography { Geography }
