@@ -72,40 +72,33 @@ pub fn leave_out(number: Int, is_left_out: Bool) {
   if edit @stage is :found(it) { it.leave_out(number, is_left_out) }
 }
 
-// Replaces the painting with the one that's rerun for all the steps that are left.
-pub fn apply() {
+// "Apply plan" takes the whole plan, and "Keep it" the steps up to the one with this number.
+pub type Portion = whole | up_to(number: Int)
+
+// Replaces the painting with the one that's rerun for those of the steps that are left.
+pub fn apply(portion: Portion) {
   claim before atlas.replace(painting) {
-    old @stage is :found(it)
-      and it.found.painting == old atlas.painting
-      and it.objection() is none
-      and it.end() is some(last)
-      and identical(last, painting)
+    old @stage is :found(it) and it.found.painting == old atlas.painting and match portion {
+      :whole => it.objection() is none and it.end() is some(last) and identical(last, painting)
+      :up_to(number) =>
+        it.can_keep(number) and it.after(number) is some(reached) and identical(reached, painting)
+    }
   }
 
-  spec is_offered = old @offered is some(it) and it.objection() is none
+  spec is_offered = old @offered is some(it) and match portion {
+    :whole => it.objection() is none
+    :up_to(number) => it.can_keep(number)
+  }
+
   claim atlas.replace.calls.size == if is_offered { 1 } else { 0 }
   claim never uses Storage except [atlas.replace]
   claim never uses atlas.sketch except [atlas.replace]
 
   trimmed = @offered else return
-  if trimmed.objection() is none and trimmed.end() is some(last) { atlas.replace(last) }
-}
-
-// The same, for those up to the step with this number.
-pub fn keep(number: Int) {
-  claim before atlas.replace(painting) {
-    old @stage is :found(it)
-      and it.found.painting == old atlas.painting
-      and it.can_keep(number)
-      and it.after(number) is some(reached)
-      and identical(reached, painting)
+  (count, is_allowed) = match portion {
+    :whole => (trimmed.size(), trimmed.objection() is none)
+    :up_to(number) => (number, trimmed.can_keep(number))
   }
 
-  spec is_offered = old @offered is some(it) and it.can_keep(number)
-  claim atlas.replace.calls.size == if is_offered { 1 } else { 0 }
-  claim never uses Storage except [atlas.replace]
-  claim never uses atlas.sketch except [atlas.replace]
-
-  trimmed = @offered else return
-  if trimmed.can_keep(number) and trimmed.after(number) is some(reached) { atlas.replace(reached) }
+  if is_allowed and trimmed.after(count) is some(reached) { atlas.replace(reached) }
 }

@@ -184,11 +184,15 @@ fn Advice.rerun(self, proposal: Proposal) -> Hint? {
 
   after = proposal.change.applied_to(@painting)
   world = World.of(after.land)
-  (granted, gap, old_gap) = (@wish.granted(world), @wish.gap(world), @wish.gap(@world))
-  if gap >= old_gap { return none }
-  if granted <= @wish.granted(@world) and gap * 4 > old_gap * 3 { return none }
+  if not is_helped(@wish, @world, world) { return none }
   if not spares(@painting, @world, after, world) { return none }
-  Hint { proposal, after, granted, gap }
+  Hint { proposal, after, granted: @wish.granted(world), gap: @wish.gap(world) }
+}
+
+// These two are the code for `helps` and `does_no_harm`, given worlds that have already been run.
+pub fn is_helped(wish: Wish, was: World, now: World) -> Bool {
+  (old_gap, gap) = (wish.gap(was), wish.gap(now))
+  gap < old_gap and (wish.granted(now) > wish.granted(was) or gap * 4 <= old_gap * 3)
 }
 
 pub fn spares(before: Painting, was: World, after: Painting, now: World) -> Bool {

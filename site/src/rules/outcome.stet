@@ -59,13 +59,8 @@ pub fn cost(hint: Hint, advice: Advice) -> Cost {
       or (now.landscape(cell) is some(grown) and advice.painting.wishes.get(cell) == grown)
   }
 
-  (before, after) = (advice.world, World.of(hint.after.land))
-  hexes = grid.cells_where(cell => {
-    is_granted = after.landscape(cell) == advice.wish.landscape and advice.wish.cells.has(cell)
-    before.landscape(cell) != after.landscape(cell) and not is_granted
-  })
-
-  Cost { hexes, towns: towns_on(hexes, advice.painting, after) }
+  after = World.of(hint.after.land)
+  cost_between(advice.painting, advice.world, after, cell => advice.wish.cells.has(cell))
 }
 
 // This compares her map with a plan's last one, and leaves out the hexes that any wish gains.
@@ -82,10 +77,15 @@ pub fn cost_of_all(hers: Painting, last: Painting) -> Cost {
   claim every town in result.towns { now.landscape(town.cell) == town.becomes }
   claim result.towns.map(town => town.cell) == result.hexes.filter(cell => hers.towns.has(cell))
 
-  (before, after) = (World.of(hers.land), World.of(last.land))
+  cost_between(hers, World.of(hers.land), World.of(last.land), cell => hers.wishes.has(cell))
+}
+
+// A hex that's granted is no cost if the change `is_for` it. A hint is for the hexes of one wish,
+// and a plan for those of every wish.
+fn cost_between(hers: Painting, before: World, after: World, is_for: fn(Cell) -> Bool) -> Cost {
   hexes = grid.cells_where(cell => {
-    is_granted = hers.wishes.get(cell) is some(wanted) and after.landscape(cell) == wanted
-    before.landscape(cell) != after.landscape(cell) and not is_granted
+    grown = after.landscape(cell)
+    grown != before.landscape(cell) and not (is_for(cell) and grown == hers.wishes.get(cell))
   })
 
   Cost { hexes, towns: towns_on(hexes, hers, after) }

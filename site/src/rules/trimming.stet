@@ -1,5 +1,5 @@
 // A plan that was found, less the steps that she has left out.
-import ./advice { does_no_harm, helps, is_sound, keeps_locks }
+import ./advice { does_no_harm, helps, is_helped, is_sound, keeps_locks }
 import ./geography { Geography, Ground, Latitude, Latitudes, Season }
 import ./grid { Cell }
 import ./painting { Painting }
@@ -353,9 +353,4 @@ fn TrimmedPlan.helps_a_wish(self, reached: Painting) -> Bool {
 
   (was, now) = (World.of(@found.painting.land), World.of(reached.land))
   wish.all_in(@found.painting).any(it => is_helped(it, was, now))
-}
-
-fn is_helped(wish: Wish, was: World, now: World) -> Bool {
-  (old_gap, gap) = (wish.gap(was), wish.gap(now))
-  gap < old_gap and (wish.granted(now) > wish.granted(was) or gap * 4 <= old_gap * 3)
 }

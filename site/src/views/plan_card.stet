@@ -106,6 +106,6 @@ view Summary(hers: Painting, last: Painting) {
 
 // The plan goes once it's taken, so the focus moves to the verdict, as it does from a hint.
 fn apply() {
-  plans.apply()
+  plans.apply(:whole)
   Window.focus("verdict")
 }

@@ -39,7 +39,7 @@ pub view PreviewBar(shown: Preview) {
       heading="Preview up to step {number}"
       title={wording.step_title(plan.found, number - 1)}
       refusal={plan.flaw_up_to(number).map(flaw => wording.cannot_keep(flaw))}
-      on.keep={plans.keep(number)}
+      on.keep={plans.apply(:up_to(number))}
     />
   }
 }
