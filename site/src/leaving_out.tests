@@ -12,7 +12,7 @@ import ./rules/landscape { Landscape }
 import ./rules/painting { Painting }
 import ./rules/planner { plan_for }
 import ./rules/sample
-import ./rules/trimming { fails_its_wish }
+import ./rules/vetting { fails_its_wish }
 import ./rules/wish
 import ./verdict
 

@@ -3,6 +3,7 @@ import worker
 import ./atlas
 import ./rules/planner { Search }
 import ./rules/trimming { TrimmedPlan }
+import ./rules/vetting
 
 pub type Stage = unasked | searching(rounds_done: Int) | fruitless | found(TrimmedPlan)
 
@@ -79,15 +80,17 @@ pub type Portion = whole | up_to(number: Int)
 pub fn apply(portion: Portion) {
   claim before atlas.replace(painting) {
     old @stage is :found(it) and it.found.painting == old atlas.painting and match portion {
-      :whole => it.objection() is none and it.end() is some(last) and identical(last, painting)
-      :up_to(number) =>
-        it.can_keep(number) and it.after(number) is some(reached) and identical(reached, painting)
+      :whole =>
+        vetting.objection(it) is none and it.end() is some(last) and identical(last, painting)
+      :up_to(number) => vetting.can_keep(it, number)
+        and it.after(number) is some(reached)
+        and identical(reached, painting)
     }
   }
 
   spec is_offered = old @offered is some(it) and match portion {
-    :whole => it.objection() is none
-    :up_to(number) => it.can_keep(number)
+    :whole => vetting.objection(it) is none
+    :up_to(number) => vetting.can_keep(it, number)
   }
 
   claim atlas.replace.calls.size == if is_offered { 1 } else { 0 }
@@ -96,8 +99,8 @@ pub fn apply(portion: Portion) {
 
   trimmed = @offered else return
   (count, is_allowed) = match portion {
-    :whole => (trimmed.size(), trimmed.objection() is none)
-    :up_to(number) => (number, trimmed.can_keep(number))
+    :whole => (trimmed.size(), vetting.objection(trimmed) is none)
+    :up_to(number) => (number, vetting.can_keep(trimmed, number))
   }
 
   if is_allowed and trimmed.after(count) is some(reached) { atlas.replace(reached) }

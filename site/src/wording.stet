@@ -6,7 +6,7 @@ import ./rules/outcome { Cost }
 import ./rules/painting { Painting }
 import ./rules/plan { Plan, count_granted, unmet_in }
 import ./rules/proposal { Earthwork, Kind, Proposal }
-import ./rules/trimming { Flaw, Objection }
+import ./rules/vetting { Flaw, Objection }
 import ./rules/wish { Wish }
 import ./sides
 import ./verdict

@@ -1,12 +1,11 @@
-// A plan that was found, less the steps that she has left out.
-import ./advice { does_no_harm, helps, is_helped, is_sound, keeps_locks }
+// A plan that was found, less the steps that she has left out, and the maps that the rest leave.
+// vetting.stet judges whether those are any good.
+import ./advice { does_no_harm, is_sound, keeps_locks }
 import ./geography { Geography, Ground, Latitude, Latitudes, Season }
 import ./grid { Cell }
 import ./painting { Painting }
-import ./plan { Plan, count_granted, hexes_met }
+import ./plan { Plan }
 import ./proposal { Change, Earthwork, Kind, last_ground }
-import ./wish { Wish }
-import ./world { World }
 
 // Steps are known by their numbers, which count from 1.
 pub data TrimmedPlan { found: Plan, left_out: Set<Int> = Set() }
@@ -22,79 +21,10 @@ pub fn TrimmedPlan.leave_out(edit self, number: Int, is_left_out: Bool) {
   if is_left_out { @left_out.add(number) } else { @left_out.swap_remove(number) }
 }
 
-fn numbers_to(last: Size) -> List<Int> {
+pub fn numbers_to(last: Size) -> List<Int> {
   claim every number: Int { result.has(number) == (1 <= number <= last) }
 
   List.filled_by(last, at => at + 1)
-}
-
-spec fn TrimmedPlan.is_whole_up_to(self, count: Int) -> Bool {
-  every number in 1..=count { not @left_out.has(number) }
-}
-
-spec fn TrimmedPlan.is_empty_up_to(self, count: Int) -> Bool {
-  every number in 1..=count { @left_out.has(number) }
-}
-
-spec fn TrimmedPlan.is_owed_to_kept_steps(self, count: Int, now: Geography) -> Bool {
-  was = @found.painting.land
-  ground_is = every cell in 0..grid.cell_count {
-    now.ground[cell] == was.ground[cell] or any at in 0..count {
-      not @left_out.has(at + 1) and @found.steps[at].hint.proposal.change.touches(cell)
-    }
-  }
-
-  winds_are = now.winds == was.winds or any at in 0..count {
-    not @left_out.has(at + 1) and @found.steps[at].hint.proposal.change is :turn(_)
-  }
-
-  latitudes_are = now.latitudes == was.latitudes or any at in 0..count {
-    not @left_out.has(at + 1) and @found.steps[at].hint.proposal.change is :move(_)
-  }
-
-  ground_is and winds_are and latitudes_are
-}
-
-// The step with this number, in the plan that was found, changes `before` into `after`: the same
-// ground on the same hexes, the same wind in the same seasons, as many degrees, and nothing else.
-// But where it raised a hex that's now higher still, or lowered one that's now lower, it leaves it.
-spec fn is_repeated(found: Plan, number: Int, before: Geography, after: Geography) -> Bool {
-  (was, now) = (found.after(number - 1).land, found.after(number).land)
-  same_ground = every cell in 0..grid.cell_count {
-    (from, to, met) = (was.ground[cell], now.ground[cell], before.ground[cell])
-    is_raised = from.meters < to.meters and met.meters < to.meters
-    is_lowered = from.meters > to.meters and met.meters > to.meters
-    after.ground[cell] == if is_raised or is_lowered { to } else { met }
-  }
-
-  same_winds = every season: Season {
-    wind = now.winds.during(season)
-    after.winds.during(season)
-      == if wind != was.winds.during(season) { wind } else { before.winds.during(season) }
-  }
-
-  degrees = now.latitudes.south - was.latitudes.south
-  same_ground
-    and same_winds
-    and after.latitudes.south == before.latitudes.south + degrees
-    and after.latitudes.north == before.latitudes.north + degrees
-}
-
-// A step's title goes by its kind.
-spec fn is_true_to_title(kind: Kind, before: Geography, after: Geography) -> Bool {
-  every cell in 0..grid.cell_count {
-    rise = after.ground[cell].meters - before.ground[cell].meters
-    match kind {
-      :ridge | :raising => rise >= 0
-      :inlet | :pass | :lowering => rise <= 0
-      :wind | :latitude => rise == 0
-    }
-  }
-}
-
-spec fn passes_pole(found: Plan, number: Int, before: Geography) -> Bool {
-  degrees = found.after(number).land.latitudes.south - found.after(number - 1).land.latitudes.south
-  before.latitudes.south + degrees < -90 or before.latitudes.north + degrees > 90
 }
 
 // The map that's left by those of the first `count` steps that are still in, or none if one of them
@@ -130,25 +60,29 @@ pub fn TrimmedPlan.after(self, count: Int) -> Painting? {
   if @left_out.has(count) { before } else { repeated(@found, count, before) }
 }
 
-// Whichever steps are left out, each moves ground only the way that its title says.
-pub proof fn never_moves_ground_against_title(trimmed: TrimmedPlan, number: Int) {
-  require 1 <= number <= trimmed.size()
+pub fn TrimmedPlan.end(self) -> Painting? { @after(@size()) }
 
-  spec step = trimmed.found.steps[number - 1]
-  claim if trimmed.after(number - 1) is some(before) and trimmed.after(number) is some(reached) {
-    is_true_to_title(step.hint.proposal.kind, before.land, reached.land)
-  }
-
-  // It did so in the plan that was found, and each hex now goes that way or nowhere.
-  prove is_sound(step.hint, step.wish, trimmed.found.after(number - 1))
-  prove is_true_to_title(
-    step.hint.proposal.kind,
-    trimmed.found.after(number - 1).land,
-    trimmed.found.after(number).land,
-  )
+pub fn TrimmedPlan.can_preview(self, number: Int) -> Bool {
+  1 <= number <= @size() and not @left_out.has(number) and @after(number) is not none
 }
 
-pub fn TrimmedPlan.end(self) -> Painting? { @after(@size()) }
+// The map of each step that can be previewed.
+pub fn TrimmedPlan.previews(self) -> List<Painting> {
+  numbers_to(@size()).filter(number => @can_preview(number)).filter_map(number => @after(number))
+}
+
+// The hexes whose ground differs from hers after the first `count` steps.
+pub fn TrimmedPlan.reshaped(self, count: Int) -> List<Cell> {
+  require 0 <= count <= @size()
+  claim if @after(count) is some(reached) {
+    every cell in 0..grid.cell_count {
+      result.has(cell) == (reached.land.ground[cell] != @found.painting.land.ground[cell])
+    }
+  }
+
+  reached = @after(count) else return []
+  grid.cells_where(cell => reached.land.ground[cell] != @found.painting.land.ground[cell])
+}
 
 // Makes the change of the step with this number, on a map that may lack earlier steps.
 fn repeated(found: Plan, number: Int, before: Painting) -> Painting? {
@@ -245,112 +179,91 @@ fn ground_reached(from: Ground, to: Ground, met: Ground) -> Ground {
   if (to.meters > met.meters) == (to.meters > from.meters) { to } else { met }
 }
 
-pub fn TrimmedPlan.can_preview(self, number: Int) -> Bool {
-  1 <= number <= @size() and not @left_out.has(number) and @after(number) is not none
+// The rest is only for the claims, and never runs.
+
+pub spec fn TrimmedPlan.is_whole_up_to(self, count: Int) -> Bool {
+  every number in 1..=count { not @left_out.has(number) }
 }
 
-// Whether a rerun of this step, after the earlier ones that are left, fails to help its wish. It's
-// false for one that can't be previewed, which has no rerun.
-pub fn TrimmedPlan.no_longer_helps(self, number: Int) -> Bool {
-  require 1 <= number <= @size()
-  claim result
-    == (not @left_out.has(number)
-      and @after(number - 1) is some(before)
-      and @after(number) is some(reached)
-      and not helps(@found.steps[number - 1].wish, before, reached))
-  claim if @is_whole_up_to(number) { not result }
-
-  if @left_out.has(number) { return false }
-  (some(before), some(reached)) = (@after(number - 1), @after(number)) else return false
-  not is_helped(@found.steps[number - 1].wish, World.of(before.land), World.of(reached.land))
+pub spec fn TrimmedPlan.is_empty_up_to(self, count: Int) -> Bool {
+  every number in 1..=count { @left_out.has(number) }
 }
 
-// The map of each step that can be previewed.
-pub fn TrimmedPlan.previews(self) -> List<Painting> {
-  numbers_to(@size()).filter(number => @can_preview(number)).filter_map(number => @after(number))
-}
-
-// The hexes whose ground differs from hers after the first `count` steps.
-pub fn TrimmedPlan.reshaped(self, count: Int) -> List<Cell> {
-  require 0 <= count <= @size()
-  claim if @after(count) is some(reached) {
-    every cell in 0..grid.cell_count {
-      result.has(cell) == (reached.land.ground[cell] != @found.painting.land.ground[cell])
+spec fn TrimmedPlan.is_owed_to_kept_steps(self, count: Int, now: Geography) -> Bool {
+  was = @found.painting.land
+  ground_is = every cell in 0..grid.cell_count {
+    now.ground[cell] == was.ground[cell] or any at in 0..count {
+      not @left_out.has(at + 1) and @found.steps[at].hint.proposal.change.touches(cell)
     }
   }
 
-  reached = @after(count) else return []
-  grid.cells_where(cell => reached.land.ground[cell] != @found.painting.land.ground[cell])
-}
-
-// Steps were found one on top of another, so only a rerun can tell what they do without the rest.
-pub type Flaw = takes_granted_hex | gains_nothing
-
-pub type Objection = no_step_left | past_pole(number: Int) | flawed(Flaw)
-
-// None if the steps that are left are still a plan, and so may be applied.
-pub fn TrimmedPlan.objection(self) -> Objection? {
-  spec hers = @found.painting
-  claim (result is none)
-    == (@end() is some(last) and does_no_harm(hers, last) and hexes_met(last) > hexes_met(hers))
-  claim (result == :no_step_left) == @is_empty_up_to(@size())
-  claim if @is_whole_up_to(@size()) { result is none }
-
-  if numbers_to(@size()).all(number => @left_out.has(number)) { return :no_step_left }
-
-  last = @end()
-    else return :past_pole(1 + numbers_to(@size()).count(number => @after(number) is not none))
-
-  if not @spares(last) { return :flawed(:takes_granted_hex) }
-  if @grants_more(last) { none } else { :flawed(:gains_nothing) }
-}
-
-// None if she may keep the steps up to this one. They needn't grant a hex, any more than a hint
-// must.
-pub fn TrimmedPlan.flaw_up_to(self, number: Int) -> Flaw? {
-  require @can_preview(number)
-  spec hers = @found.painting
-  claim if @after(number) is some(map) {
-    gains = @is_whole_up_to(number)
-      or hexes_met(map) > hexes_met(hers)
-      or wish.all_in(hers).any(it => helps(it, hers, map))
-    (result is none) == (gains and does_no_harm(hers, map))
+  winds_are = now.winds == was.winds or any at in 0..count {
+    not @left_out.has(at + 1) and @found.steps[at].hint.proposal.change is :turn(_)
   }
 
-  reached = @after(number) else panic("it can be previewed")
-
-  // Each of these was rerun on the map before it when the plan was found.
-  if numbers_to(number).all(earlier => not @left_out.has(earlier)) {
-    prove @is_whole_up_to(number)
-    return none
+  latitudes_are = now.latitudes == was.latitudes or any at in 0..count {
+    not @left_out.has(at + 1) and @found.steps[at].hint.proposal.change is :move(_)
   }
 
-  if not @spares(reached) { return :takes_granted_hex }
-  if @grants_more(reached) or @helps_a_wish(reached) { none } else { :gains_nothing }
+  ground_is and winds_are and latitudes_are
 }
 
-pub fn TrimmedPlan.can_keep(self, number: Int) -> Bool {
-  claim if 1 <= number <= @size() and @is_whole_up_to(number) { result }
+// The step with this number, in the plan that was found, changes `before` into `after`: the same
+// ground on the same hexes, the same wind in the same seasons, as many degrees, and nothing else.
+// But where it raised a hex that's now higher still, or lowered one that's now lower, it leaves it.
+spec fn is_repeated(found: Plan, number: Int, before: Geography, after: Geography) -> Bool {
+  (was, now) = (found.after(number - 1).land, found.after(number).land)
+  same_ground = every cell in 0..grid.cell_count {
+    (from, to, met) = (was.ground[cell], now.ground[cell], before.ground[cell])
+    is_raised = from.meters < to.meters and met.meters < to.meters
+    is_lowered = from.meters > to.meters and met.meters > to.meters
+    after.ground[cell] == if is_raised or is_lowered { to } else { met }
+  }
 
-  @can_preview(number) and @flaw_up_to(number) is none
+  same_winds = every season: Season {
+    wind = now.winds.during(season)
+    after.winds.during(season)
+      == if wind != was.winds.during(season) { wind } else { before.winds.during(season) }
+  }
+
+  degrees = now.latitudes.south - was.latitudes.south
+  same_ground
+    and same_winds
+    and after.latitudes.south == before.latitudes.south + degrees
+    and after.latitudes.north == before.latitudes.north + degrees
 }
 
-// These three compare a rerun of the map that's been reached with one of hers.
-fn TrimmedPlan.spares(self, reached: Painting) -> Bool {
-  claim result == does_no_harm(@found.painting, reached)
-
-  advice.spares(@found.painting, World.of(@found.painting.land), reached, World.of(reached.land))
+// A step's title goes by its kind.
+spec fn is_true_to_title(kind: Kind, before: Geography, after: Geography) -> Bool {
+  every cell in 0..grid.cell_count {
+    rise = after.ground[cell].meters - before.ground[cell].meters
+    match kind {
+      :ridge | :raising => rise >= 0
+      :inlet | :pass | :lowering => rise <= 0
+      :wind | :latitude => rise == 0
+    }
+  }
 }
 
-fn TrimmedPlan.grants_more(self, reached: Painting) -> Bool {
-  claim result == (hexes_met(reached) > hexes_met(@found.painting))
-
-  count_granted(reached) > @found.granted_at_first
+spec fn passes_pole(found: Plan, number: Int, before: Geography) -> Bool {
+  degrees = found.after(number).land.latitudes.south - found.after(number - 1).land.latitudes.south
+  before.latitudes.south + degrees < -90 or before.latitudes.north + degrees > 90
 }
 
-fn TrimmedPlan.helps_a_wish(self, reached: Painting) -> Bool {
-  claim result == wish.all_in(@found.painting).any(it => helps(it, @found.painting, reached))
+// Whichever steps are left out, each moves ground only the way that its title says.
+pub proof fn never_moves_ground_against_title(trimmed: TrimmedPlan, number: Int) {
+  require 1 <= number <= trimmed.size()
 
-  (was, now) = (World.of(@found.painting.land), World.of(reached.land))
-  wish.all_in(@found.painting).any(it => is_helped(it, was, now))
+  spec step = trimmed.found.steps[number - 1]
+  claim if trimmed.after(number - 1) is some(before) and trimmed.after(number) is some(reached) {
+    is_true_to_title(step.hint.proposal.kind, before.land, reached.land)
+  }
+
+  // It did so in the plan that was found, and each hex now goes that way or nowhere.
+  prove is_sound(step.hint, step.wish, trimmed.found.after(number - 1))
+  prove is_true_to_title(
+    step.hint.proposal.kind,
+    trimmed.found.after(number - 1).land,
+    trimmed.found.after(number).land,
+  )
 }

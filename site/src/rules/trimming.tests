@@ -3,8 +3,9 @@ import ./fixtures { at, polar_isles }
 import ./geography { Ground, Winds }
 import ./grid { Compass }
 import ./plan { Chain, then }
-import ./planner { Drawing, granted_in, plan_for }
+import ./planner { Drawing, plan_for }
 import ./sample
+import ./wish
 
 pub fn without(numbers: [Int], found: Plan) -> TrimmedPlan {
   TrimmedPlan { found, left_out: Set.of(numbers) }
@@ -83,28 +84,7 @@ test "without the move south, there's no map after the move north" {
   expect without([], found).end()?.land.latitudes == Latitudes { south: 15, north: 55 }
   expect without([1], found).after(2) is not none and without([1], found).end() is none
   expect without([1, 3], found).end() == without([1], found).after(2)
-  expect without([1], found).objection() == Objection.past_pole(3)
   expect [0, 1, 2, 3, 4].filter(number => without([1], found).can_preview(number)) == [2]
-}
-
-test "steps that grant more in all are still no plan if they take a granted hex" {
-  var hers = sample.painting()
-  hers.wish(at(10, 6), :pinewood)
-  found = plan_for(hers) else panic("it has a plan")
-  no_wind = without([1], found)
-  expect no_wind.end().map(last => count_granted(last)) == 17
-  expect no_wind.objection() == Objection.flawed(:takes_granted_hex)
-  expect no_wind.flaw_up_to(3) == Flaw.takes_granted_hex and no_wind.flaw_up_to(2) is none
-  expect without([2], found).objection() is none
-  expect without([1, 2, 3], found).objection() == Objection.no_step_left
-}
-
-test "a step that only comes closer is no plan, but can be kept as its hint could" {
-  chain = then(then(Chain(sample.painting()), 1, :raising), 0, :latitude)
-  found = Plan.of(then(chain, 0, :ridge)) else panic("it grants more")
-  move_alone = without([1, 3], found)
-  expect move_alone.objection() == Objection.flawed(:gains_nothing)
-  expect move_alone.flaw_up_to(2) is none
 }
 
 // This goes by the ticket's words: a step does what its title says. None is for a map that's moved
@@ -137,22 +117,12 @@ pub fn by_titles(found: Plan, left_out: [Int], count: Int) -> Painting? {
   reached
 }
 
-// So does this: whether a step that can be previewed fails to help its wish, as README.md has it.
-pub fn fails_its_wish(found: Plan, left_out: [Int], number: Int) -> Bool {
-  if left_out.has(number) { return false }
-  before = by_titles(found, left_out, number - 1) else return false
-  after = by_titles(found, left_out, number) else return false
-  (wished, was, now) = (found.steps[number - 1].wish, World.of(before.land), World.of(after.land))
-  closed = wished.gap(was) - wished.gap(now)
-  closed <= 0 or (wished.granted(now) <= wished.granted(was) and closed * 4 < wished.gap(was))
-}
-
 fn compass(name: Str) -> Compass { Compass.from_name(name) else panic("that's no wind") }
 
 // The search seldom takes two turns or two moves, so these chains are of any hints at all.
-data Pick { wish: u8, kind: Kind, is_left_out: Bool }
+pub data Pick { wish: u8, kind: Kind, is_left_out: Bool }
 
-fn drawn_plan(drawing: Drawing, picks: [Pick]) -> TrimmedPlan? {
+pub fn drawn_plan(drawing: Drawing, picks: [Pick]) -> TrimmedPlan? {
   var chain = Chain(drawing.painting()), left_out = Set<Int>()
   wishes = wish.all_in(chain.painting)
   for index, pick in picks {
@@ -177,51 +147,6 @@ test "the steps that are left do what their titles say, and all put back are the
     expect trimmed.after(count) == by_titles(found, left_out, count)
   }
 
-  for number in 1..=trimmed.size() {
-    expect trimmed.no_longer_helps(number) == fails_its_wish(found, left_out, number)
-  }
-
   for number in left_out { trimmed.leave_out(number, false) }
   for count in 0..=trimmed.size() { expect trimmed.after(count) == found.after(count) }
-}
-
-fn expect_fair_offers(trimmed: TrimmedPlan) {
-  (hers, left_out) = (trimmed.found.painting, trimmed.left_out.keys())
-  (had, was) = (granted_in(hers), World.of(hers.land))
-  for number in 1..=trimmed.size() {
-    reached = by_titles(trimmed.found, left_out, number) else {
-      expect not trimmed.can_preview(number) and trimmed.objection() == Objection.past_pole(number)
-      return
-    }
-
-    (has, now) = (granted_in(reached), World.of(reached.land))
-    loses_nothing = had.all(cell => has.has(cell))
-    if number == trimmed.size() {
-      expect (trimmed.objection() is none) == (loses_nothing and has.size > had.size)
-    }
-
-    expect trimmed.can_preview(number) == not left_out.has(number)
-    if left_out.has(number) { continue }
-    gains = has.size > had.size
-      or left_out.all(it => it > number)
-      or wish.all_in(hers).any(it => it.gap(was) > 0 and it.gap(now) * 100 <= it.gap(was) * 75)
-    expect (trimmed.flaw_up_to(number) is none) == (loses_nothing and gains)
-  }
-}
-
-test "what's left is offered just when it gains her something, and loses her nothing" (
-  drawing: Drawing,
-  picks: [Pick; 6],
-) {
-  set_time_limit(3m)
-  expect_fair_offers(drawn_plan(drawing, picks) else return)
-}
-
-test "that holds near a pole too, whichever steps are left out" {
-  found = plan_for(polar_isles()) else panic("it has a plan")
-  for mask in 0..8 {
-    expect_fair_offers(
-      without([1, 2, 3].filter(number => (mask & (1 << (number - 1))) != 0), found)
-    )
-  }
 }

@@ -5,6 +5,7 @@ import ../plans
 import ../rules/painting { Painting }
 import ../rules/plan { most_steps }
 import ../rules/trimming { TrimmedPlan }
+import ../rules/vetting
 import ../verdict
 import ../wording
 import ./hint_list { Setback }
@@ -12,7 +13,7 @@ import ./previewing { PreviewButton }
 
 // Its buttons come and go, and it takes the focus from any that goes.
 pub view Planning() {
-  live objection = plans.offered?.objection()
+  live objection = if plans.offered is some(offered) { vetting.objection(offered) } else { none }
 
   <section class="planning" aria-label="The plan" tabindex="-1">
     if plans.offered is some(offered) {
@@ -55,7 +56,7 @@ view StepRow(offered: TrimmedPlan, number: Int) {
   live title = wording.step_title(offered.found, number - 1)
   live wish_name = verdict.name_of(offered.found.steps[number - 1].wish, offered.found.painting)
   live is_left_out = offered.left_out.has(number)
-  live is_futile = put_back(offered, number).no_longer_helps(number)
+  live is_futile = vetting.no_longer_helps(put_back(offered, number), number)
 
   <li class.left-out={@is_left_out}>
     <h3>{@title}</h3>

@@ -4,6 +4,7 @@ import ../drawing/outline
 import ../hints
 import ../plans
 import ../preview { Pick, Preview }
+import ../rules/vetting
 import ../wording
 
 pub view PreviewButton(label: Str, pick: Pick, is_disabled: Bool = false) {
@@ -38,7 +39,7 @@ pub view PreviewBar(shown: Preview) {
     :step(number, plan) => <Bar
       heading="Preview up to step {number}"
       title={wording.step_title(plan.found, number - 1)}
-      refusal={plan.flaw_up_to(number).map(flaw => wording.cannot_keep(flaw))}
+      refusal={vetting.flaw_up_to(plan, number).map(flaw => wording.cannot_keep(flaw))}
       on.keep={plans.apply(:up_to(number))}
     />
   }
