@@ -146,7 +146,7 @@ fn expect_same(tab: BrowserTab, model: Model) {
 
   titles = tab.texts(css(".planning h3"))
   if model.plan() is some(found) {
-    expect titles == List.filled_by(found.steps.size, number => wording.step_title(found, number))
+    expect titles == List.filled_by(found.steps.size, index => wording.step_title(found, index + 1))
     for index, title in titles {
       is_left_out = model.left_out.has(index + 1)
       expect tab.is_checked("Leave out step {index + 1}: {title}") == is_left_out

@@ -17,8 +17,9 @@ pub fn title(hint: Hint, advice: Advice) -> Text {
 }
 
 // The title that a step's hint has on the map that the earlier steps leave.
-pub fn step_title(plan: Plan, at: Int) -> Text {
-  title_on(plan.after(at).land, plan.steps[at].hint.proposal, plan.steps[at].wish)
+pub fn step_title(plan: Plan, number: Int) -> Text {
+  step = plan.step(number)
+  title_on(plan.after(number - 1).land, step.hint.proposal, step.wish)
 }
 
 fn title_on(land: Geography, proposal: Proposal, wish: Wish) -> Text {

@@ -407,7 +407,7 @@ test "on any continent, a plan's words tell the difference between her painting 
   [had, has] = [was, now].map(world => wishes.sum(it => it.granted(world))) else panic("two worlds")
   expect (Plan.of(chain) is not none) == (has > had)
   whole = Plan.of(chain) else return
-  expect List.filled_by(titles.size, number => step_title(whole, number)) == titles
+  expect List.filled_by(titles.size, index => step_title(whole, index + 1)) == titles
 
   wished = painting.wishes.size
   expect plan_gain(painting, whole.end())

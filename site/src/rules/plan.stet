@@ -89,6 +89,13 @@ pub fn unmet_in(painting: Painting) -> List<Wish> {
   wish.all_in(painting).filter(it => not it.is_granted(world))
 }
 
+// Steps are known by their numbers, which count from 1.
+pub fn Chain.step(self, number: Int) -> read Step {
+  require 1 <= number <= @steps.size
+
+  @steps[number - 1]
+}
+
 // The map that the first `count` steps leave.
 pub fn Chain.after(self, count: Int) -> read Painting {
   require 0 <= count <= @steps.size

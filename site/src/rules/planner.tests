@@ -64,7 +64,8 @@ pub fn Drawing.painting(self) -> Painting {
   painting
 }
 
-// The rest of these go by the ticket's words, and use nothing of a chain or the search.
+// The rest of these do what she could do by hand with the hints' cards. They use nothing of a chain
+// or the search, so that a slip there can't change them too.
 fn offered(painting: Painting, wished: Wish) -> List<Hint> {
   if wished.is_granted(World.of(painting.land)) { [] } else { advice_for(painting, wished).hints }
 }

@@ -38,6 +38,9 @@ pub fn Change.applied_to(self, painting: Painting) -> Painting {
     }
   }
 
+  // This follows from the next claim, but only by induction on `last_ground`, which the prover
+  // doesn't do unasked. `is_true_to_kind` speaks of every work, so `outlines_just_what_changes` and
+  // `never_moves_ground_against_title` need to know that a hex's ground comes from one of them.
   claim every cell in 0..grid.cell_count {
     if @touches(cell) and not painting.towns.has(cell) { @leaves(cell, result.land.ground[cell]) }
   }

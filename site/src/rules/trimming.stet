@@ -7,7 +7,7 @@ import ./painting { Painting }
 import ./plan { Plan }
 import ./proposal { Change, Earthwork, Kind, last_ground }
 
-// Steps are known by their numbers, which count from 1.
+// `left_out` has the steps' numbers, which count from 1.
 pub data TrimmedPlan { found: Plan, left_out: Set<Int> = Set() }
 
 pub fn TrimmedPlan.size(self) -> Int { @found.steps.size }
@@ -100,7 +100,7 @@ fn repeated(found: Plan, number: Int, before: Painting) -> Painting? {
 
   claim (result is none) == passes_pole(found, number, before.land)
 
-  step = found.steps[number - 1]
+  step = found.step(number)
   change = step.hint.proposal.change
 
   // The step kept off the towns and locks of the map that it was meant for, and these are the same.

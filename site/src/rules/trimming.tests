@@ -87,13 +87,13 @@ test "without the move south, there's no map after the move north" {
   expect [0, 1, 2, 3, 4].filter(number => without([1], found).can_preview(number)) == [2]
 }
 
-// This goes by the ticket's words: a step does what its title says. None is for a map that's moved
-// past a pole.
+// A model of `after`, in which each step that's left does what its title says. None is for a map
+// that's moved past a pole.
 pub fn by_titles(found: Plan, left_out: [Int], count: Int) -> Painting? {
   var reached = copy found.painting
   for index, step in found.steps[..count] {
     if left_out.has(index + 1) { continue }
-    match wording.step_title(found, index).split(' ').list() {
+    match wording.step_title(found, index + 1).split(' ').list() {
       ["Move", _, _, _, amount, way] => {
         size = amount.replace("°", "").to_int() else panic("it has no degrees")
         (was, degrees) = (reached.land.latitudes, if way == "north" { size } else { -size })

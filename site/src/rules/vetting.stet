@@ -21,7 +21,7 @@ pub fn no_longer_helps(trimmed: TrimmedPlan, number: Int) -> Bool {
   if trimmed.left_out.has(number) { return false }
   before = trimmed.after(number - 1) else return false
   reached = trimmed.after(number) else return false
-  not is_helped(trimmed.found.steps[number - 1].wish, World.of(before.land), World.of(reached.land))
+  not is_helped(trimmed.found.step(number).wish, World.of(before.land), World.of(reached.land))
 }
 
 pub type Flaw = takes_granted_hex | gains_nothing

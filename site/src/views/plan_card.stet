@@ -53,8 +53,8 @@ pub view Planning() {
 }
 
 view StepRow(offered: TrimmedPlan, number: Int) {
-  live title = wording.step_title(offered.found, number - 1)
-  live wish_name = verdict.name_of(offered.found.steps[number - 1].wish, offered.found.painting)
+  live title = wording.step_title(offered.found, number)
+  live wish_name = verdict.name_of(offered.found.step(number).wish, offered.found.painting)
   live is_left_out = offered.left_out.has(number)
   live is_futile = vetting.no_longer_helps(put_back(offered, number), number)
 

@@ -38,7 +38,7 @@ pub view PreviewBar(shown: Preview) {
     />
     :step(number, plan) => <Bar
       heading="Preview up to step {number}"
-      title={wording.step_title(plan.found, number - 1)}
+      title={wording.step_title(plan.found, number)}
       refusal={vetting.flaw_up_to(plan, number).map(flaw => wording.cannot_keep(flaw))}
       on.keep={plans.apply(:up_to(number))}
     />
