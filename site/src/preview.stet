@@ -3,24 +3,24 @@ import ./atlas
 import ./desk
 import ./hints
 import ./plans
-import ./rules/advice { Advice, Hint }
+import ./rules/geography { Geography }
 import ./rules/grid { Cell }
 import ./rules/proposal { Kind }
-import ./rules/trimming { TrimmedPlan }
+import ./rules/vetting { Flaw }
 import ./rules/world { World }
+import ./wording
 
 // What she asks to see: the hint of this kind, or the plan up to the step with this number.
 pub type Pick = hint(Kind) | step(Int)
 
-// What a pick stands for, among the hints and the plan that are on offer.
-pub type Preview = hint(hint: Hint, advice: Advice) | step(number: Int, plan: TrimmedPlan)
-
-// The hexes whose ground differs from hers.
-pub fn Preview.reshaped(self) -> List<Cell> {
-  match self {
-    :hint(hint, _) => hint.proposal.change.cells()
-    :step(number, plan) => plan.reshaped(number)
-  }
+pub data Preview {
+  pick: Pick,
+  title: Text,
+  land: Geography,
+  // The hexes whose ground differs from hers.
+  reshaped: List<Cell>,
+  // Why she can't keep it. A hint never has a flaw.
+  flaw: Flaw? = none,
 }
 
 var picked: Pick? = none
@@ -39,43 +39,51 @@ pub live possible_worlds: List<World> = if hints.advice is some(found) {
 }
 
 fn look_up_pick() -> Preview? {
-  claim if result is some(:hint(hint, advice)) {
-    hints.advice == advice and advice.hints.has(hint) and @picked == Pick.hint(hint.proposal.kind)
-  }
-
-  claim if result is some(:step(number, plan)) {
-    plans.offered == plan and 1 <= number <= plan.size() and not plan.left_out.has(number)
+  claim if result is some(shown) {
+    @picked == shown.pick and match shown.pick {
+      :hint(kind) => hints.advice is some(found)
+        and found.hints.any(hint => hint.proposal.kind == kind and hint.after.land == shown.land)
+      :step(number) => plans.offered is some(plan)
+        and 1 <= number <= plan.size()
+        and not plan.left_out.has(number)
+        and plan.after(number)?.land == shown.land
+    }
   }
 
   match try @picked {
-    :hint(kind) => {
-      advice = try hints.advice
-      Preview.hint(try advice.hints.first_where(hint => hint.proposal.kind == kind), advice)
-    }
-    :step(number) => {
-      plan = try plans.offered
-      if desk.note != :wishes or not plan.can_preview(number) { return none }
-      Preview.step(number, plan)
-    }
+    :hint(kind) => of_hint(kind)
+    :step(number) => of_step(number)
+  }
+}
+
+fn of_hint(kind: Kind) -> Preview? {
+  found = try hints.advice
+  hint = try found.hints.first_where(it => it.proposal.kind == kind)
+  Preview {
+    pick: :hint(kind),
+    title: wording.title(hint, found),
+    land: hint.after.land,
+    reshaped: hint.proposal.change.cells(),
+  }
+}
+
+fn of_step(number: Int) -> Preview? {
+  plan = try plans.offered
+  if desk.note != :wishes or not plan.can_preview(number) { return none }
+  Preview {
+    pick: :step(number),
+    title: wording.step_title(plan.found, number),
+    land: plan.after(number)?.land else panic("it can be previewed"),
+    reshaped: plan.reshaped(number),
+    flaw: vetting.flaw_up_to(plan, number),
   }
 }
 
 fn world_to_show() -> World {
-  claim match @current {
-    some(:hint(hint, _)) => result.land == hint.after.land
-    some(:step(number, plan)) => plan.after(number)?.land == result.land
-    none => result.land == atlas.painting.land
-  }
+  claim result.land == (@current?.land else atlas.painting.land)
 
-  match @current {
-    some(:hint(hint, _)) => World.of(hint.after.land)
-    some(:step(number, plan)) =>
-      World.of(plan.after(number)?.land else panic("a previewed step has a map"))
-    none => atlas.world
-  }
+  if @current is some(shown) { World.of(shown.land) } else { atlas.world }
 }
-
-pub fn is_of(pick: Pick) -> Bool { @picked == pick and @current is not none }
 
 // Starts a preview in place of any other, or with none, ends it.
 pub fn show(pick: Pick?) {

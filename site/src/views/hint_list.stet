@@ -1,7 +1,7 @@
 // The hints for the chosen wish.
 import icons { Icon }
 import ../hints
-import ../preview
+import ../preview { Pick }
 import ../rules/advice { Advice, Hint }
 import ../rules/proposal { Kind }
 import ../wording
@@ -33,7 +33,7 @@ view HintCard(hint: Hint, advice: Advice) {
   live kind = hint.proposal.kind
   live title = wording.title(hint, advice)
 
-  <li class.previewed={preview.is_of(:hint(@kind))}>
+  <li class.previewed={preview.current?.pick == Pick.hint(@kind)}>
     <h3>{@title}</h3>
     <p>
       <b class.success={hint.granted == advice.wish.cells.size}>"{wording.gain(hint, advice)} "</b>

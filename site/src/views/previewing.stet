@@ -4,11 +4,10 @@ import ../drawing/outline
 import ../hints
 import ../plans
 import ../preview { Pick, Preview }
-import ../rules/vetting
 import ../wording
 
 pub view PreviewButton(label: Str, pick: Pick, is_disabled: Bool = false) {
-  live is_previewed = preview.is_of(pick)
+  live is_previewed = preview.current?.pick == pick
 
   <button
     class="small icon"
@@ -30,42 +29,31 @@ fn start(pick: Pick) {
 
 // Takes the place of the paints while the map shows a hint or a step.
 pub view PreviewBar(shown: Preview) {
-  match shown {
-    :hint(hint, advice) => <Bar
-      heading="Preview"
-      title={wording.title(hint, advice)}
-      on.keep={hints.apply(hint.proposal.kind)}
-    />
-    :step(number, plan) => <Bar
-      heading="Preview up to step {number}"
-      title={wording.step_title(plan.found, number)}
-      refusal={vetting.flaw_up_to(plan, number).map(flaw => wording.cannot_keep(flaw))}
-      on.keep={plans.apply(:up_to(number))}
-    />
-  }
-}
-
-// A `refusal` takes the place of "Keep it".
-view Bar(heading: Str, title: Str, refusal: Str? = none, on.keep) {
-  // The bar goes with its preview, so the focus moves to the verdict, which says what happened.
-  fn keep() {
-    on.keep()
-    Window.focus("verdict")
-  }
+  live heading = if shown.pick is :step(number) { "Preview up to step {number}" } else { "Preview" }
 
   <div id="preview" class="preview" role="status">
     <Icon name={icons.eye}/>
-    <p>"{heading}: " <b>{title}</b></p>
-    if refusal is some(reason) {
-      <strong class="refusal warning">{reason}</strong>
+    <p>"{@heading}: " <b>{shown.title}</b></p>
+    if shown.flaw is some(flaw) {
+      <strong class="refusal warning">{wording.cannot_keep(flaw)}</strong>
     } else {
-      <button class="primary" on.click={keep()}>"Keep it"</button>
+      <button class="primary" on.click={keep(shown.pick)}>"Keep it"</button>
     }
     <button on.click={preview.show(none)}>"Back to my map"</button>
   </div>
 }
 
+// The bar goes with its preview, so the focus moves to the verdict, which says what happened.
+fn keep(pick: Pick) {
+  match pick {
+    :hint(kind) => hints.apply(kind)
+    :step(number) => plans.apply(:up_to(number))
+  }
+
+  Window.focus("verdict")
+}
+
 // Outlines the ground that a preview changes, on the map.
 pub view Footprint(shown: Preview) {
-  <path class="footprint" d={outline.around_cells(shown.reshaped())}/>
+  <path class="footprint" d={outline.around_cells(shown.reshaped)}/>
 }
